@@ -3,6 +3,7 @@ import server/backend
 import server/http
 import ./account
 import ./account_mail
+import ./counts
 import ./people
 import ./pools
 import ./reset
@@ -11,13 +12,15 @@ import ./state { database }
 // To keep one user from filling the server, add `calls_per_tenant` (`stet doc OVERLOAD`).
 pub fn config() -> http.Config {
   http.Config {
-    logged_params: ["id"],  // The log shows each mutation's id, so it mustn't be a secret.
+    // The log shows each mutation's id, so it mustn't be a secret.
+    logged_params: ["id", "pool_id"],
   }
 }
 
 // A file's add_routes serves its queries and mutations.
 pub fn add(edit router: backend.Router) {
   account.add_routes(edit router)
+  counts.add_routes(edit router)
   people.add_routes(edit router)
   pools.add_routes(edit router)
   reset.add_routes(edit router)

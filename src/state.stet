@@ -1,8 +1,13 @@
-// What the server saves, and the rules that it follows. Rows are held in memory, and each change is
-// synced to a log on disk before the reply is sent.
+// What the server saves. Rows are held in memory, and each change is synced to a log on disk before
+// the reply is sent. rules.stet has the rules that every change has to follow.
+part rules
+
+import time { Date }
+import tzdata
 import server/members
 import server/saved_state
 import server/store
+import ../share/run { DailyCount, Fish }
 import ../share/terms { Terms }
 import ./roles { Role }
 
@@ -12,14 +17,35 @@ pub type UserName = Text
 
 pub data Pool { terms: Terms }
 
+// The date at the pool's station.
+pub fn Pool.today(self, now: Moment) -> Date {
+  zone = tzdata.load(@terms.zone) else panic("a zone is checked before it's saved")
+  zone.to_local(now).date
+}
+
+// A figure that a technician entered for a day.
+pub data Entry { fish: Fish, technician_id: Text, at: Moment }
+
+// `replaced` has the figures that have been corrected, oldest first.
+pub data Count { latest: Entry, replaced: List<Entry> = [] }
+
 // Everyone who is signed in may see all of these rows.
 pub type State {
   // By user id. Show these to others, and not email addresses.
   pub names: store.Table<Text, UserName> = store.Table(),
-  pub pools: store.Table<Text, Pool> = store.Table(),  // by id
+  pub pools: store.Table<Text, Pool> = store.Table(),            // by id
+  pub counts: store.Table<(Text, Date), Count> = store.Table(),  // by pool and day
 }
 
 pub State is store.Tables
+
+// A pool's counts, in order of date.
+pub fn State.daily_counts(self, pool_id: Str) -> List<DailyCount> {
+  @counts.all()
+    .under(pool_id)
+    .to_list()
+    .map(((key, count)) => DailyCount { day: key.1, fish: count.latest.fish })
+}
 
 pub const database = saved_state.Database<State>.new()
 
@@ -32,29 +58,4 @@ pub const store_options: saved_state.Options = saved_state.Options {
     // the rest, so say that in your README.
     top_role: Role.admin.rank(),
   },
-}
-
-pub State is saved_state.Stored {
-  keeps_members = true
-  keeps_jobs = true
-  staff_role = Role.technician.rank()  // The lowest rank for an export that takes `Staff`.
-
-  // This runs after every change, whichever mutation, job or sign-up made it. If a rule is broken,
-  // nothing is saved. To add a rule, copy one of these, and test it in state.tests.
-  fn rules(before: State, after: State, edit tx: saved_state.Tx) {
-    // A new table won't compile until it's listed here. Give it a rule, or write `name: _`.
-    State { names, pools } = after
-
-    only_own_name = names.all_changes(before.names, (member_id, _, _) => member_id == tx.user_id)
-    tx.guard_rule(
-      "only staff can set someone else's name",
-      only_own_name or tx.role >= Role.technician.rank(),
-    )
-
-    pools_unchanged = pools.all_changes(before.pools, (_, _, _) => false)
-    tx.guard_rule(
-      "only a technician opens or edits a pool",
-      pools_unchanged or tx.role >= Role.technician.rank(),
-    )
-  }
 }

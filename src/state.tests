@@ -1,20 +1,35 @@
 // These tests break each rule in `State.rules` on purpose. The mutations never do, so nothing else
 // would notice if a rule were weakened or removed.
-import ./pools { steelhead }
+import ./pools { march, steelhead }
 
 const technician = Role.technician.rank()
 
-// Returns whether the rules let `user_id` make this edit, starting from a State with one pool.
-fn is_allowed(user_id: Str, role: Int = 0, make_edit: fn(edit State)) -> Bool {
-  var before = State {}
-  before.pools.insert("pool", Pool { terms: steelhead() })
-  var after = copy before, tx = saved_state.fake_tx(user_id, Moment.epoch(), role)
-  make_edit(edit after)
-  saved_state.run_rules(before, after, edit tx)
-  tx.broken_rule is none  // It's an Error, whose text() is the rule's message, or else its name.
+// A pool in which 400 fish were counted on March 1.
+fn sample() -> State {
+  var db = State {}
+  db.pools.insert("pool", Pool { terms: steelhead() })
+  db.counts.insert(("pool", march(1)), Count { latest: entry(400) })
+  db
 }
 
-test "only staff can set someone else's name" {
+fn entry(fish: Fish, technician_id: Str = "tess") -> Entry {
+  Entry { fish, technician_id, at: Moment.epoch() }
+}
+
+// Returns whether the rules let `user_id` make this edit on March 5.
+fn is_allowed(
+  user_id: Str,
+  role: Int = 0,
+  before: State = sample(),
+  make_edit: fn(edit State),
+) -> Bool {
+  var after = copy before, tx = saved_state.fake_tx(user_id, march(5).start_of_day(), role)
+  make_edit(edit after)
+  saved_state.run_rules(before, after, edit tx)
+  tx.broken_rule is none
+}
+
+test "only a technician can set someone else's name" {
   expect is_allowed("ann", current => current.names.put("ann", "Ann"))
   expect not is_allowed("bo", current => current.names.put("ann", "Ann"))
   expect is_allowed("bo", Role.technician.rank(), current => current.names.put("ann", "Ann"))
@@ -24,4 +39,28 @@ test "only a technician opens or edits a pool" {
   (id, pool) = (each("pool", "new"), Pool { terms: Terms { ..steelhead(), species: "Coho" } })
   expect is_allowed("tess", technician, db => db.pools.put(id, pool))
   expect not is_allowed("ann", db => db.pools.put(id, pool))
+}
+
+test "only a technician enters a count, in their own name" {
+  key = ("pool", march(2))
+  count = Count { latest: entry(7) }
+  expect is_allowed("tess", technician, db => db.counts.put(key, count))
+  expect not is_allowed("tess", db => db.counts.put(key, count))
+  expect not is_allowed("tom", technician, db => db.counts.put(key, count))
+}
+
+test "a count is for a day of the season that has begun" {
+  count = Count { latest: entry(7) }
+  expect is_allowed("tess", technician, db => db.counts.put(("pool", march(5)), count))
+  day = each(march(6), Date { year: 2027, month: 2, day: 28 })
+  expect not is_allowed("tess", technician, db => db.counts.put(("pool", day), count))
+  expect not is_allowed("tess", technician, db => db.counts.put(("other", march(5)), count))
+}
+
+test "a correction keeps the figure that it replaces" {
+  key = ("pool", march(1))
+  corrected = Count { latest: entry(40), replaced: [entry(400)] }
+  expect is_allowed("tess", technician, db => db.counts.put(key, corrected))
+  expect not is_allowed("tess", technician, db => db.counts.put(key, Count { latest: entry(40) }))
+  expect not is_allowed("tess", technician, db => db.counts.remove(key))
 }

@@ -1,0 +1,27 @@
+// The arithmetic of a run of fish. Each function takes the daily counts in order of date.
+import time { Date }
+import ./terms { Target }
+
+pub type Fish = Int where 0 <= it <= 10_000_000, "Enter a count from 0 to 10,000,000 fish."
+
+pub data DailyCount { day: Date, fish: Fish }
+
+pub fn total(counts: [DailyCount]) -> Int { counts.sum(count => count.fish) }
+
+// Returns the day on which the running total first reaches the target.
+pub fn target_day(counts: [DailyCount], target: Target) -> Date? {
+  claim (result is none) == (total(counts) < target)
+  claim if result is some(day) {
+    any i in 0..counts.size {
+      counts[i].day == day and total(counts[..i]) < target <= total(counts[..i]) + counts[i].fish
+    }
+  }
+
+  var so_far = 0
+  for count in counts {
+    so_far += count.fish
+    if so_far >= target { return count.day }
+  }
+
+  none
+}
