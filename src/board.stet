@@ -1,0 +1,60 @@
+// Who holds which day. A board is never saved, but is worked out from a pool's picks.
+import time { Date }
+
+// A claim or a move. `made_on` is the station's date at the time.
+pub data Pick { player_id: Text, day: Date, made_on: Date, at: Moment }
+
+pub data Guess { day: Date, moves: Size }
+
+pub type Board { pub readonly guesses: Map<Text, Guess> }  // by player
+  // A day has only one owner.
+  claim every one, a in @guesses {
+    every other, b in @guesses { one == other or a.day != b.day }
+  }
+
+// Plays the picks, oldest first.
+pub fn Board.after(picks: [Pick]) -> Board {
+  var board = Board { guesses: Map() }
+  for pick in picks { board.play(pick.player_id, pick.day) }
+  board
+}
+
+pub fn Board.owner_of(self, day: Date) -> Text? {
+  claim (result is none) == every _, guess in @guesses { guess.day != day }
+  claim if result is some(id) { @guesses.get(id)?.day == day }
+
+  for id, guess in @guesses {
+    if guess.day == day { return id }
+  }
+
+  none
+}
+
+fn Board.play(edit self, player_id: Str, day: Date) {
+  // A first claim isn't a move, each later pick is one, and nobody else's guess changes.
+  claim @guesses.get(player_id) is some(guess)
+    and guess.day == day
+    and guess.moves
+      == (if (old @guesses).get(player_id) is some(held) { held.moves + 1 } else { 0 })
+  claim every other: Text {
+    other == player_id or @guesses.get(other) == (old @guesses).get(other)
+  }
+
+  if @owner_of(day) is not none { panic("the rules only let a pick of a free day be saved") }
+  moves = if @guesses.get(player_id) is some(held) { held.moves + 1 } else { 0 }
+  @guesses[player_id] = Guess { day, moves }
+}
+
+// Counts are entered after the fish have passed, so a pool can look open when it's already decided.
+// This returns how many of the picks were made by the end of the target's day. Only those count.
+pub fn count_in_time(picks: [Pick], target_day: Date?) -> Size {
+  claim result <= picks.size
+  claim if target_day is some(day) {
+    every pick in picks[..result] { pick.made_on <= day }
+  }
+
+  claim result == picks.size or (target_day is some(day) and picks[result].made_on > day)
+
+  last_day = target_day else return picks.size
+  picks.find_where(pick => pick.made_on > last_day) else picks.size
+}

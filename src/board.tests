@@ -1,0 +1,21 @@
+import ./pools { march }
+
+pub fn pick(player_id: Str, day: Int, made_on: Int = 1) -> Pick {
+  Pick { player_id, day: march(day), made_on: march(made_on), at: march(made_on).start_of_day() }
+}
+
+test "a move frees a day, and going back is another move" {
+  board =
+    Board.after([pick("ann", 9), pick("ann", 12), pick("bo", 9), pick("ann", 14), pick("ann", 12)])
+  expect board.guesses.get("ann") == Guess { day: march(12), moves: 3 }
+  expect board.guesses.get("bo") == Guess { day: march(9), moves: 0 }
+  expect board.owner_of(march(9)) == "bo" and board.owner_of(march(14)) is none
+}
+
+test "a pick counts if it was made by the end of the target's day" {
+  picks = [pick("ann", 20, made_on: 3), pick("bo", 21, made_on: 4), pick("ann", 6, made_on: 5)]
+  expect count_in_time(picks, none) == 3
+  expect count_in_time(picks, march(5)) == 3
+  expect count_in_time(picks, march(4)) == 2
+  expect count_in_time(picks, march(2)) == 0
+}

@@ -1,0 +1,65 @@
+// Who wins, and how much.
+import time
+import time { Date }
+import ../share/terms { Prize }
+import ./board { Board }
+
+// The largest prize is gone after this many halvings.
+const halvings_to_nothing = 20
+
+// What a guess would win after this many moves.
+pub fn points(prize: Prize, moves: Size) -> Int {
+  claim 0 <= result <= prize
+
+  if moves < halvings_to_nothing { prize >> moves } else { 0 }
+}
+
+pub proof fn every_move_halves_the_points(prize: Prize, moves: Size) {
+  claim points(prize, moves) == if moves == 0 { prize } else { points(prize, moves - 1) / 2 }
+}
+
+spec fn distance(a: Date, b: Date) -> Int { (time.epoch_day(a) - time.epoch_day(b)).abs() }
+
+// Returns the player who wins if the target is reached on `day`.
+pub fn nearest(board: Board, day: Date) -> Text? {
+  claim (result is none) == (board.guesses.size == 0)
+  claim if result is some(id) {
+    board.guesses.get(id) is some(won) and every _, other in board.guesses {
+      distance(won.day, day) < distance(other.day, day)
+        or (distance(won.day, day) == distance(other.day, day) and won.day <= other.day)
+    }
+  }
+
+  var best: (Text, Date)? = none
+  for id, guess in board.guesses {
+    if best is some((_, best_day)) and not beats(guess.day, best_day, day) { continue }
+    best = (id, guess.day)
+  }
+
+  best?.0
+}
+
+fn beats(guess: Date, rival: Date, day: Date) -> Bool {
+  (gap, rival_gap) = (time.days_between(guess, day).abs(), time.days_between(rival, day).abs())
+  gap < rival_gap or (gap == rival_gap and guess < rival)
+}
+
+// Whoever guessed the very day never loses.
+pub proof fn an_exact_guess_wins(board: Board, player_id: Text) {
+  claim if board.guesses.get(player_id) is some(guess) { nearest(board, guess.day) == player_id }
+}
+
+// Days in a row, including both ends.
+pub data Stretch { first: Date, last: Date }
+
+// Returns the days of the season on which each player would win. It asks `nearest` about each day,
+// so that the chart can't disagree with the result.
+pub fn stretches(board: Board, season: Stretch) -> Map<Text, Stretch> {
+  var found = Map<Text, Stretch>()
+  for day in season.first.through(season.last) {
+    winner = nearest(board, day) else break
+    found.get_or_insert(winner, Stretch { first: day, last: day }).last = day
+  }
+
+  found
+}
