@@ -1,7 +1,8 @@
 // Who may see and do what. Queries and mutations get their pools from here, and an export that
 // takes `Staff` is only for technicians and admins.
 import calls
-import server/backend { Staff }
+import server/backend { Staff, User }
+import ./contest { Contest, Phase }
 import ./state { Pool, State }
 
 fn find(db: State, id: Str) -> Pool {
@@ -9,3 +10,25 @@ fn find(db: State, id: Str) -> Pool {
 }
 
 pub fn pool_to_manage(db: State, _staff: Staff, id: Str) -> Pool { find(db, id) }
+
+// Everyone who is signed in may see every pool.
+pub fn contest(db: State, _user: User, id: Str, now: Moment) -> Contest {
+  Contest(db, id, find(db, id), now)
+}
+
+// Returns why this player may not claim or move, or none if they may. The page is sent the answer,
+// so it offers only what the server would allow.
+pub fn pick_refusal(pool: Contest, player_id: Str) -> Text? {
+  is_too_late_to_join = not pool.board.guesses.has(player_id)
+    and pool.terms.last_day_to_join is some(last_day)
+    and pool.today > last_day
+
+  pick_rules(pool.phase, is_too_late_to_join)
+}
+
+table pick_rules(phase: Phase, is_too_late_to_join: Bool) -> Text? {
+  :decided    | _     => "The target has been reached, so nobody can claim or move."
+  :fell_short | _     => "The season is over."
+  :open       | true  => "The last day to join this pool has passed."
+  :open       | false => none
+}

@@ -4,20 +4,18 @@ import server/two_worlds
 import ./account { joined, signed_in }
 import ./main { play }
 import ./people { invited }
+import ./picks { claiming, open_pool }
 
-// This fails if a user can see or change what's another's, or use what's only for staff. It finds
-// each export by itself. What the app is meant to share is listed here.
-test "each route keeps users apart" with scenarios {
+// Everyone at a station shares its pools, so this is about roles. It fails if a player can use
+// what's only for technicians, or a technician what's only for admins. It finds each export by
+// itself.
+test "each route refuses the roles that it isn't for" with scenarios {
   set_time_limit(5m)
-  access_test.run(play, set_up_users, [
-    :shared("/_calls/account/join"),
-    :shared("/_calls/reset/*"),
-  ])
+  access_test.run(play, set_up_users, [:shared("/*")])
 }
 
 // The test above lets a `:shared` route send anything. This one plays a scene twice, changing only
-// a secret, and fails if any route then sends an outsider something different. Copy it for each
-// thing that your app hides, such as a private title or a bid.
+// a secret, and fails if any route then sends an outsider something different.
 test "only staff can tell what a member's email address is" with scenarios {
   set_time_limit(5m)
   two_worlds.run(play, worlds => {
@@ -37,18 +35,28 @@ const only_for_admins = """
   /_calls/people/set_disabled
   """
 
+const needs_an_account = """
+  /_calls/* except /_calls/account/join /_calls/account/sign_in /_calls/reset/* /_calls/session
+  /_calls/sign_out
+  """
+
 // This is called for each of two users, on one server. If the test can't make an export work, it
 // prints a line to add here, and a release waits for that.
 fn set_up_users(name: Str) -> Customer {
-  (user, signed_out, admin) = (joined(name), joined("old-{name}"), signed_in("admin"))
+  (user, signed_out, (admin, id)) = (joined(name), joined("old-{name}"), open_pool())
   expect signed_out.post("/_calls/sign_out", "").status() == 204
-  ((clerk, _), (leaver, leaver_id)) =
-    (invited("clerk-{name}", :technician), invited("left-{name}", :technician))
+  (technician, _) = invited("technician-{name}", :technician)
+  (leaver, leaver_id) = invited("left-{name}", :technician)
+  admin.send(Server.people.set_disabled(leaver_id, true))
+  user.send(claiming(id, 10))
   Customer {
     people: [user],
-    staff: [copy admin, copy clerk],  // They may see every user's data.
+    staff: [admin, copy technician],
     staff_only: ["/_calls/people/*", "/_calls/pools/*", "/_calls/counts/*"],
-    refused: [(signed_out, "/_calls/account/my_name"), (clerk, only_for_admins)],
-    leavers: [(leaver, admin.new_call(Server.people.set_disabled(leaver_id, true)))],
+    refused: [
+      (signed_out, needs_an_account),
+      (leaver, needs_an_account),
+      (technician, only_for_admins),
+    ],
   }
 }

@@ -5,6 +5,7 @@ import ./account
 import ./account_mail
 import ./counts
 import ./people
+import ./picks
 import ./pools
 import ./reset
 import ./state { database }
@@ -22,6 +23,7 @@ pub fn add(edit router: backend.Router) {
   account.add_routes(edit router)
   counts.add_routes(edit router)
   people.add_routes(edit router)
+  picks.add_routes(edit router)
   pools.add_routes(edit router)
   reset.add_routes(edit router)
   backend.add_sign_out(edit router, database)

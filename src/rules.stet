@@ -9,11 +9,12 @@ pub State is saved_state.Stored {
 
   fn rules(before: State, after: State, edit tx: saved_state.Tx) {
     // A new table won't compile until it's listed here. Give it rules of its own.
-    State { names: _, pools: _, counts: _ } = after
+    State { names: _, pools: _, counts: _, picks: _ } = after
 
     name_rules(before, after, edit tx)
     pool_rules(before, after, edit tx)
     count_rules(before, after, edit tx)
+    pick_rules(before, after, edit tx)
   }
 }
 
@@ -51,4 +52,39 @@ fn count_rules(before: State, after: State, edit tx: saved_state.Tx) {
   })
 
   tx.guard_rule("a correction keeps the figure that it replaces", keeps_figures)
+}
+
+fn pick_rules(before: State, after: State, edit tx: saved_state.Tx) {
+  // A change can add only one pick to a pool, so the rules below needn't compare new ones.
+  is_appended = after.picks.all_changes(before.picks, ((pool_id, number), old_pick, _) => {
+    old_pick is none and number == before.picks.count_under(pool_id)
+  })
+
+  tx.guard_rule("picks are added one at a time, and never changed", is_appended)
+
+  is_own = after.picks.all_new_values(before.picks, pick => pick.player_id, id => id == tx.user_id)
+  tx.guard_rule("nobody claims or moves for someone else", is_own)
+
+  was_free = after.picks.all_changes(before.picks, ((pool_id, _), _, new_pick) => {
+    new_pick is some(pick) and Board.after(before.picks_in(pool_id)).owner_of(pick.day) is none
+  })
+
+  tx.guard_rule("a day has only one owner", was_free)
+
+  is_to_come = after.picks.all_changes(before.picks, ((pool_id, _), _, new_pick) => {
+    new_pick is some(pick)
+      and before.pools.get(pool_id) is some(pool)
+      and pick.made_on == pool.today(tx.now)
+      and pick.day > pick.made_on
+      and pool.terms.covers(pick.day)
+  })
+
+  tx.guard_rule("a pick is for a day of the season that's still to come", is_to_come)
+
+  was_open = after.picks.all_changes(before.picks, ((pool_id, _), _, _) => {
+    before.pools.get(pool_id) is some(pool)
+      and run.total(before.daily_counts(pool_id)) < pool.terms.target
+  })
+
+  tx.guard_rule("nobody claims or moves once the target is reached", was_open)
 }

@@ -7,8 +7,10 @@ import tzdata
 import server/members
 import server/saved_state
 import server/store
+import ../share/run
 import ../share/run { DailyCount, Fish }
 import ../share/terms { Terms }
+import ./board { Board, Pick }
 import ./roles { Role }
 
 // A form shows the message that follows each `where`.
@@ -35,6 +37,9 @@ pub type State {
   pub names: store.Table<Text, UserName> = store.Table(),
   pub pools: store.Table<Text, Pool> = store.Table(),            // by id
   pub counts: store.Table<(Text, Date), Count> = store.Table(),  // by pool and day
+
+  // Every claim and move, by pool. Each pool's are numbered from 0, in the order they were made.
+  pub picks: store.Table<(Text, Int), Pick> = store.Table(),
 }
 
 pub State is store.Tables
@@ -46,6 +51,9 @@ pub fn State.daily_counts(self, pool_id: Str) -> List<DailyCount> {
     .to_list()
     .map(((key, count)) => DailyCount { day: key.1, fish: count.latest.fish })
 }
+
+// A pool's claims and moves, oldest first.
+pub fn State.picks_in(self, pool_id: Str) -> List<Pick> { @picks.all().under(pool_id).values() }
 
 pub const database = saved_state.Database<State>.new()
 

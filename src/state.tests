@@ -1,14 +1,16 @@
 // These tests break each rule in `State.rules` on purpose. The mutations never do, so nothing else
 // would notice if a rule were weakened or removed.
+import ./board { pick }
 import ./pools { march, steelhead }
 
 const technician = Role.technician.rank()
 
-// A pool in which 400 fish were counted on March 1.
+// A pool in which 400 fish were counted on March 1, and Ann has March 10.
 fn sample() -> State {
   var db = State {}
   db.pools.insert("pool", Pool { terms: steelhead() })
   db.counts.insert(("pool", march(1)), Count { latest: entry(400) })
+  db.picks.insert(("pool", 0), pick("ann", 10))
   db
 }
 
@@ -63,4 +65,42 @@ test "a correction keeps the figure that it replaces" {
   expect is_allowed("tess", technician, db => db.counts.put(key, corrected))
   expect not is_allowed("tess", technician, db => db.counts.put(key, Count { latest: entry(40) }))
   expect not is_allowed("tess", technician, db => db.counts.remove(key))
+}
+
+// Adds a pick that's made on March 5, with none of the mutation's checks.
+fn force_pick(edit db: State, player_id: Str, day: Int) {
+  db.picks.insert(("pool", db.picks.size()), pick(player_id, day, made_on: 5))
+}
+
+test "picks are added one at a time, and never changed" {
+  expect is_allowed("ann", db => force_pick(edit db, "ann", 11))
+  expect not is_allowed(
+    "ann",
+    db => db.picks.put(("pool", each(0, 2)), pick("ann", 11, made_on: 5)),
+  )
+  expect not is_allowed("ann", db => db.picks.remove(("pool", 0)))
+}
+
+test "nobody claims or moves for someone else" {
+  expect not is_allowed("admin", Role.admin.rank(), db => force_pick(edit db, "ann", 11))
+}
+
+test "a day has only one owner" {
+  expect not is_allowed("bo", db => force_pick(edit db, "bo", 10))
+}
+
+test "a pick is for a day of the season that's still to come" {
+  expect is_allowed("bo", db => force_pick(edit db, "bo", each(6, 31)))
+  expect not is_allowed("bo", db => force_pick(edit db, "bo", 5))
+  expect not is_allowed("bo", db => db.picks.put(("pool", 1), pick("bo", 6, made_on: 4)))
+
+  in_april = Pick { ..pick("bo", 6, made_on: 5), day: Date { year: 2027, month: 4, day: 1 } }
+  expect not is_allowed("bo", db => db.picks.put(("pool", 1), in_april))
+}
+
+test "nobody claims or moves once the target is reached" {
+  fish = each(599, 600)
+  var before = sample()
+  before.counts.insert(("pool", march(2)), Count { latest: entry(fish) })
+  expect is_allowed("ann", before: before, db => force_pick(edit db, "ann", 11)) == (fish == 599)
 }

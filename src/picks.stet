@@ -1,0 +1,48 @@
+// Claiming a day, and moving to another.
+import calls { Seen }
+import time { Date }
+import server/backend { Tx, User }
+import ./access
+import ./account
+import ./board { Pick }
+import ./contest { Contest, Offer }
+import ./state { State }
+
+// `seen` is what the player agreed to. So a screen that's out of date can't turn a free claim into
+// a move, or charge more for a move than it showed.
+export mutation take_day(
+  user: User,
+  edit db: State,
+  edit tx: Tx,
+  pool_id: Text,
+  day: Date,
+  seen: Seen<Offer>,
+) {
+  contest = access.contest(db, user, pool_id, tx.now)
+  if access.pick_refusal(contest, tx.user_id) is some(reason) { fail calls.invalid(reason) }
+  seen.check_unchanged(
+    contest.offer_to(tx.user_id),
+    message: "Your guess or the stakes have changed since you looked. Check them, and choose again.",
+  )
+
+  check_day(db, contest, day)
+  pick = Pick { player_id: tx.user_id, day, made_on: contest.today, at: tx.now }
+  db.picks.insert((pool_id, db.picks.count_under(pool_id)), pick)
+}
+
+fn check_day(db: State, contest: Contest, day: Date) {
+  // The rules would all hold if every day were refused, so this says just when one is accepted.
+  claim succeeds
+    == (contest.terms.first_day <= day <= contest.terms.last_day
+      and day > contest.today
+      and contest.board.owner_of(day) is none)
+
+  if not contest.terms.covers(day) { fail calls.invalid("That day is outside the season.") }
+  if day <= contest.today {
+    fail calls.invalid("That day has already begun at the station. Choose a later one.")
+  }
+
+  if contest.board.owner_of(day) is some(owner_id) {
+    fail calls.invalid("{account.name_of(db, owner_id)} already has that day. Choose another.")
+  }
+}

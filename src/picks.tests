@@ -1,0 +1,127 @@
+import calls { ExportCall }
+import tasks
+import server/scenarios { TestClient, anonymous, kill, start, wait }
+import ../share/terms { Terms }
+import ./account { joined, signed_in }
+import ./counts
+import ./main { play }
+import ./pools
+import ./pools { march, steelhead }
+
+// Returns the admin, and the id of the pool that they've opened.
+pub fn open_pool(terms: Terms = steelhead()) -> (TestClient, Text) {
+  admin = signed_in("admin")
+  id = admin.send(Server.pools.open(terms))
+  (admin, id)
+}
+
+// These two are for days of March, in a pool with the stakes of `steelhead`.
+pub fn claiming(id: Str, day: Int) -> ExportCall<()> {
+  Server.picks.take_day(
+    id,
+    march(day),
+    Seen.of(Offer { held_day: none, points: 100, target: 1000 }),
+  )
+}
+
+pub fn moving(id: Str, from: Int, to: Int, points: Int = 50) -> ExportCall<()> {
+  Server.picks.take_day(
+    id,
+    march(to),
+    Seen.of(Offer { held_day: march(from), points, target: 1000 }),
+  )
+}
+
+test "a player can only take a free day of the season that's still to come" with scenarios {
+  play(() => {
+    ((_, id), ann, bo) =
+      (open_pool(Terms { ..steelhead(), last_day: march(20) }), joined("ann"), joined("bo"))
+    expect anonymous().send(claiming(id, 2)) fails e and e.kind is :signed_out
+    expect ann.send(claiming("other", 2)) fails e and e.kind is :not_found
+    expect ann.send(claiming(id, 1)) fails e and e.message.contains("already begun")
+    expect ann.send(claiming(id, 21)) fails e and e.message == "That day is outside the season."
+    ann.send(claiming(id, 2))
+    expect bo.send(claiming(id, 2)) fails e and e.message.starts_with("ann already has that day.")
+    expect ann.send(moving(id, 2, 2)) fails e and e.message.starts_with("ann already has that day.")
+    ann.send(moving(id, 2, 20))
+    bo.send(claiming(id, 2))
+  })
+}
+
+test "a day stops being free at the station's midnight" with scenarios {
+  play(() => {
+    // It's 22:00 in Auckland.
+    ((_, id), ann) = (open_pool(Terms { ..steelhead(), zone: "Pacific/Auckland" }), joined("ann"))
+    ann.send(claiming(id, 2))
+    ann.send(moving(id, 2, 3))
+    wait(2h)
+    expect joined("bo").send(claiming(id, 2)) fails e and e.message.contains("already begun")
+  })
+}
+
+test "a screen that's out of date can't spend a player's points" with scenarios {
+  play(() => {
+    ((_, id), ann) = (open_pool(), joined("ann"))
+    ann.send(claiming(id, 10))
+    expect ann.send(claiming(id, 11)) fails e and e.message.contains("changed since you looked")
+    ann.send(moving(id, 10, 11))
+    ann.send(moving(id, 11, 10, points: 25))
+    expect ann.send(moving(id, 10, 11)) fails e and e.message.contains("changed since you looked")
+    ann.send(moving(id, 10, 11, points: 12))
+  })
+}
+
+test "nobody claims or moves once the target is reached" with scenarios {
+  play(() => {
+    ((admin, id), ann, bo) = (open_pool(), joined("ann"), joined("bo"))
+    admin.send(Server.counts.enter(id, march(1), 999))
+    ann.send(claiming(id, 10))
+    wait(24h)
+    admin.send(Server.counts.enter(id, march(2), 1))
+    expect ann.send(moving(id, 10, 3)) fails e and e.message.contains("target has been reached")
+    expect bo.send(claiming(id, 3)) fails e and e.message.contains("target has been reached")
+  })
+}
+
+test "after the last day to join, only those who have a day can choose one" with scenarios {
+  play(() => {
+    (_, id) = open_pool(Terms { ..steelhead(), last_day_to_join: march(1) })
+    ann = joined("ann")
+    ann.send(claiming(id, 10))
+    wait(24h)
+    expect joined("bo").send(claiming(id, 11)) fails e
+      and e.message == "The last day to join this pool has passed."
+    ann.send(moving(id, 10, 11))
+  })
+}
+
+test "when four people move to one day at once, one gets it and the rest pay nothing"
+    with scenarios {
+  play(() => {
+    simulate(only: [], () => {
+      (_, id) = open_pool()
+      players = ["ann", "bo", "cy", "di"].map(name => joined(name))
+      for i, player in players { player.send(claiming(id, 10 + i)) }
+      replies = tasks.map_index(players.size, i => players[i].post_call(moving(id, 10 + i, 5)))
+      expect replies.count(reply => reply.status() == 200) == 1
+
+      // This only works for someone who still has their first day and all their points.
+      for i, reply in replies {
+        if reply.status() != 200 { players[i].send(moving(id, 10 + i, 20 + i)) }
+      }
+    })
+  })
+}
+
+test "a move is charged once, even if the server crashes and it's sent again" with scenarios {
+  play(() => {
+    ((_, id), ann) = (open_pool(), joined("ann"))
+    ann.send(claiming(id, 10))
+    same_call = ann.with_header("idempotency-key", "first-move")
+    _ = simulate(() => same_call.post_call(moving(id, 10, 11)))
+    same_call.send(moving(id, 10, 11))
+    kill()
+    start([])
+    ann.send(moving(id, 11, 12, points: 25))
+  })
+}
