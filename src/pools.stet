@@ -8,6 +8,8 @@ import ./state { Pool, State }
 
 const longest_season = 366
 
+export query zones(_: Staff) -> List<Text> { tzdata.names() }
+
 // Returns the new pool's id.
 export mutation open(_: Staff, edit db: State, edit tx: Tx, terms: Terms) -> Text {
   id = tx.new_id()

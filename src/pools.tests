@@ -1,3 +1,4 @@
+import test_tabs
 import time { Date }
 import server/scenarios { anonymous }
 import ./account { joined, signed_in }
@@ -41,4 +42,21 @@ test "a season lasts up to 366 days" {
   _ = checked(Terms { ..steelhead(), last_day: Date { year: 2028, month: 2, day: 29 } })
   expect checked(Terms { ..steelhead(), last_day: Date { year: 2028, month: 3, day: 1 } }) fails e
     and e.message == "A season can last a year at most."
+}
+
+test "a technician opens a pool by its form, which explains a mistake" with scenarios, test_tabs {
+  play(() => {
+    tab = signed_in("admin").open_tab("/")
+    tab.click("Open a pool")
+    expect tab.value("Target, in fish") == "1000" and tab.value("Station's time zone") == "UTC"
+    tab.type("Species", "Sockeye")
+    tab.type("Counting starts", "2027-06-01")
+    tab.type("Counting ends", "2027-05-31")
+    tab.click("Open the pool")
+    expect tab.is_visible("The season can't end before it starts.")
+    tab.type("Counting ends", "2027-08-31")
+    tab.click("Open the pool")
+    expect tab.address() != "/pools/new"
+    expect not joined("ann").open_tab("/").is_visible("Open a pool")
+  })
 }

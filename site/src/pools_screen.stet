@@ -1,11 +1,15 @@
 // The first screen.
+import icons { Icon }
 import ../../src/account
-import ./layout { Layout }
+import ./layout { Shell }
 
-view PoolsScreen() at "/" in Layout {
-  live name = await Server.account.my_name()
+view PoolsScreen() at "/" in Shell {
+  live is_technician = await Server.account.is_technician()
 
-  <h1>"Pools"</h1>
-  <a href="/account">{@name}</a>
-  <button on.click={Server.sign_out("/")}>"Sign out"</button>
+  <header>
+    <h1>"Pools"</h1>
+    if @is_technician {
+      <a class="button primary" href="/pools/new"><Icon name={icons.plus}/>"Open a pool"</a>
+    }
+  </header>
 }

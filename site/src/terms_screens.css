@@ -1,0 +1,3 @@
+form { max-width: 48rem }
+.three { display: grid; grid-template-columns: repeat(auto-fit, minmax(12rem, 1fr)); gap: 1rem }
+select { width: 100%; min-width: 0 }
