@@ -16,6 +16,12 @@ pub fn contest(db: State, _user: User, id: Str, now: Moment) -> Contest {
   Contest(db, id, find(db, id), now)
 }
 
+// Returns every pool, in the order in which their seasons start.
+pub fn contests(db: State, _user: User, now: Moment) -> List<Contest> {
+  all = db.pools.all().map(row => Contest(db, row.key(), row.value(), now))
+  all.sorted_by(pool => pool.terms.first_day)
+}
+
 // Returns why this player may not claim or move, or none if they may. The page is sent the answer,
 // so it offers only what the server would allow.
 pub fn pick_refusal(pool: Contest, player_id: Str) -> Text? {

@@ -47,3 +47,5 @@ pub fn Contest.offer_to(self, player_id: Str) -> Offer {
   moves = if held is some(guess) { guess.moves + 1 } else { 0 }
   Offer { held_day: held?.day, points: scoring.points(@terms.prize, moves), target: @terms.target }
 }
+
+pub fn Contest.winner_id(self) -> Text? { scoring.nearest(@board, try @target_day) }

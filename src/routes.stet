@@ -7,6 +7,7 @@ import ./counts
 import ./people
 import ./picks
 import ./pools
+import ./reports
 import ./reset
 import ./state { database }
 
@@ -25,6 +26,7 @@ pub fn add(edit router: backend.Router) {
   people.add_routes(edit router)
   picks.add_routes(edit router)
   pools.add_routes(edit router)
+  reports.add_routes(edit router)
   reset.add_routes(edit router)
   backend.add_sign_out(edit router, database)
   router.background(() => account_mail.send_codes(database))

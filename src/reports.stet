@@ -1,0 +1,81 @@
+// What the page shows of the pools.
+import time { Date }
+import server/backend { Now, User }
+import ../share/run { DailyCount }
+import ../share/terms { Terms }
+import ./access
+import ./account
+import ./contest { Contest, Offer, Phase }
+import ./scoring
+import ./scoring { Stretch }
+import ./state { State }
+
+pub data Player {
+  key id: Text,
+  name: Text,
+  is_me: Bool,
+  day: Date,
+  moves: Int,
+
+  // What they'd win, and the days on which they would.
+  points: Int,
+  stretch: Stretch,
+}
+
+pub data PoolReport {
+  key id: Text,
+  terms: Terms,
+  today: Date,
+  phase: Phase,
+  counts: List<DailyCount>,
+  target_day: Date?,
+  players: List<Player>,  // in the order of their days
+  winner: Player?,
+  me: Player?,
+
+  // What the user's next pick would mean, and why they can't make one, if they can't.
+  offer: Offer,
+  refusal: Text?,
+}
+
+export query pool(user: User, db: State, now: Now, id: Text) -> PoolReport {
+  report(db, access.contest(db, user, id, now), user.id)
+}
+
+// Gives the pool that starts latest first.
+export query all_pools(user: User, db: State, now: Now) -> List<PoolReport> {
+  access.contests(db, user, now).reversed().map(contest => report(db, contest, user.id))
+}
+
+fn report(db: State, contest: Contest, user_id: Str) -> PoolReport {
+  (players, winner_id) = (players_in(db, contest, user_id), contest.winner_id())
+  PoolReport {
+    id: contest.id,
+    terms: contest.terms,
+    today: contest.today,
+    phase: contest.phase,
+    counts: contest.counts,
+    target_day: contest.target_day,
+    winner: players.first_where(player => player.id == winner_id),
+    me: players.first_where(player => player.is_me),
+    players,
+    offer: contest.offer_to(user_id),
+    refusal: access.pick_refusal(contest, user_id),
+  }
+}
+
+fn players_in(db: State, contest: Contest, user_id: Str) -> List<Player> {
+  season = Stretch { first: contest.terms.first_day, last: contest.terms.last_day }
+  scoring.stretches(contest.board, season).map((id, stretch) => {
+    guess = contest.board.guesses.get(id) else panic("each stretch comes from a guess")
+    Player {
+      id,
+      name: account.name_of(db, id),
+      is_me: id == user_id,
+      day: guess.day,
+      moves: guess.moves,
+      points: scoring.points(contest.terms.prize, guess.moves),
+      stretch,
+    }
+  })
+}
