@@ -1,12 +1,15 @@
 import calls { ExportCall }
 import tasks
-import server/scenarios { TestClient, anonymous, kill, start, wait }
+import test_tabs { css }
+import server/scenarios { TestClient, anonymous, becomes_true, kill, start, wait }
 import ../share/terms { Terms }
 import ./account { joined, signed_in }
 import ./counts
 import ./main { play }
 import ./pools
 import ./pools { march, steelhead }
+import ./reports
+import ./reports { mid_run }
 
 // Returns the admin, and the id of the pool that they've opened.
 pub fn open_pool(terms: Terms = steelhead()) -> (TestClient, Text) {
@@ -123,5 +126,80 @@ test "a move is charged once, even if the server crashes and it's sent again" wi
     kill()
     start([])
     ann.send(moving(id, 11, 12, points: 25))
+  })
+}
+
+// ## Through the page
+
+test "a player claims a day, and is told the cost of each move" with scenarios, test_tabs {
+  play(() => {
+    _ = open_pool()
+    tab = joined("ann").open_tab("/")
+    tab.click("Steelhead 2027")
+    expect tab.is_visible("Claim one to play for 100 points.")
+    tab.click("Mar 10")
+    tab.click("Claim this day")
+    expect tab.is_visible("Your day is Mar 10")
+
+    tab.click("Mar 12")
+    tab.click("Cancel")
+    tab.click("Mar 14")
+    expect tab.has_text(
+      css("dialog"),
+      "You'll play for 50 points instead of 100, and give up Mar 10.",
+    )
+    tab.click("Move my guess")
+    expect tab.is_visible("Your day is Mar 14") and tab.is_enabled("Mar 10")
+    expect tab.has_text(css("main"), "Moving halves your 50 points to 25.")
+  })
+}
+
+test "the calendar shows each day's owner, and offers only free days to come"
+    with scenarios, test_tabs {
+  play(() => {
+    scene = mid_run()
+    tab = scene.bo.open_tab(scene.address())
+    expect tab.texts(css(".taken > *")) == ["2", "cy", "6", "ann", "12", "You"]
+    free_days = List.filled_by(25, i => 7 + i).filter(day => day != 12).map(day => "{day}")
+    expect tab.texts(css(".day:not([disabled]) span")) == free_days
+
+    // March 1 is a Monday.
+    expect tab.texts(css(".weekday"))[tab.count(css(".blank"))] == "Mon"
+    scene.count(5, 400)
+    expect becomes_true(5s, () => tab.count(css(".day:not([disabled])")) == 0)
+  })
+}
+
+test "a move that's overtaken is refused in plain words, and costs nothing"
+    with scenarios, test_tabs {
+  is_rival = each(true, false)
+  play(() => {
+    scene = mid_run()
+    tab = scene.ann.open_tab(scene.address())
+    tab.click("Mar 8")
+    tab.set_network(:late_request(3s))
+    tab.click("Move my guess")
+    if is_rival { scene.cy.send(moving(scene.id, 2, 8)) } else { scene.count(5, 400) }
+
+    reason = if is_rival { "cy already has that day." } else { "The target has been reached" }
+    wait(5s)
+    expect tab.texts(css("[role=alert]")).any(text => text.contains(reason))
+    me = scene.ann.send(Server.reports.pool(scene.id)).me
+    expect me?.day == march(6) and me?.points == 100
+  })
+}
+
+test "a move is made once, whatever the network does" with scenarios, test_tabs {
+  play(() => {
+    scene = mid_run()
+    tab = scene.ann.open_tab(scene.address())
+    tab.click("Mar 8")
+    tab.set_network(each(:lost_request(1), :lost_reply(1), :repeat(5s)), only: "take_day")
+    tab.click("Move my guess")
+    wait(45s)
+    expect tab.texts(css(".news > *")) == [
+      "Your day is Mar 8",
+      "As the guesses stand, you win 50 points if the target is reached on Mar 6 – Mar 10.",
+    ]
   })
 }

@@ -56,7 +56,8 @@ test "a technician opens a pool by its form, which explains a mistake" with scen
     expect tab.is_visible("The season can't end before it starts.")
     tab.type("Counting ends", "2027-08-31")
     tab.click("Open the pool")
-    expect tab.address() != "/pools/new"
+    expect tab.is_visible("Sockeye 2027")
+      and tab.is_visible("The day of the 1,000th fish · Jun 1 – Aug 31")
     expect not joined("ann").open_tab("/").is_visible("Open a pool")
   })
 }

@@ -1,5 +1,6 @@
+import calls { Edit }
 import test_tabs { BrowserTab, css }
-import server/scenarios { TestClient, wait }
+import server/scenarios { TestClient, becomes_true, wait }
 import ../share/run { Fish }
 import ./account { joined }
 import ./counts
@@ -60,5 +61,62 @@ test "past pools are listed with their results, latest first" with scenarios, te
       "Coho 2027 | Fell short |  |  |  | 0",
       "Steelhead 2027 | Target reached | Mar 10, 2027 | bo | 50 | 1,050",
     ]
+  })
+}
+
+fn banner(tab: BrowserTab) -> List<Text> { tab.texts(css(".news > *")) }
+
+test "a tie goes to the earlier date, and later counts don't change that"
+    with scenarios, test_tabs {
+  play(() => {
+    scene = mid_run()
+    wait(120h)
+    scene.count(10, 900)
+    scene.count(9, 400)
+    detail = "The 1,000th fish passed on Mar 9. The winning guess was Mar 6, 3 days early."
+    expect banner(scene.bo.open_tab(scene.address())) == ["ann wins 100 points", detail]
+    expect banner(scene.ann.open_tab(scene.address())) == ["You win 100 points", detail]
+  })
+}
+
+test "a move after the fish has passed can't win, even before it's counted" with scenarios {
+  play(() => {
+    scene = mid_run()
+    wait(360h)
+
+    // It's March 20, and Cy has heard that yesterday's count will reach the target.
+    scene.cy.send(moving(scene.id, 2, 21))
+    scene.count(19, 400)
+    shown = scene.cy.send(Server.reports.pool(scene.id))
+    expect shown.winner?.name == "bo"
+    expect shown.me?.day == march(2) and shown.me?.moves == 0
+  })
+}
+
+test "correcting a mistyped count reopens the pool" with scenarios, test_tabs {
+  play(() => {
+    scene = mid_run()
+    scene.count(5, 440)
+    tab = scene.cy.open_tab(scene.address())
+    expect banner(tab) == [
+      "ann wins 100 points",
+      "The 1,000th fish passed on Mar 5. The winning guess was Mar 6, 1 day late.",
+    ]
+    _ = scene.admin.send(Server.counts.correct(scene.id, march(5), Edit.of(440, 44)))
+    expect becomes_true(5s, () => tab.is_visible("Your day is Mar 2"))
+    scene.cy.send(moving(scene.id, 2, 8))
+  })
+}
+
+test "nobody wins a pool that falls short, or that nobody played" with scenarios, test_tabs {
+  play(() => {
+    (admin, id) = open_pool(Terms { ..steelhead(), last_day: march(2) })
+    wait(48h)
+    admin.send(Server.counts.enter(id, march(1), 999))
+    tab = admin.open_tab("/pools/{id}")
+    expect tab.is_visible("The season ended with 999 fish counted, so nobody has won.")
+    expect admin.send(claiming(id, 9)) fails e and e.message == "The season is over."
+    admin.send(Server.counts.enter(id, march(2), 1))
+    expect becomes_true(5s, () => tab.is_visible("Nobody wins"))
   })
 }

@@ -5,6 +5,7 @@ import site
 import ./layout { Layout }
 import ./account_screen
 import ./people_screen
+import ./pool_screen
 import ./pools_screen
 import ./reset_screens
 import ./terms_screens

@@ -2,6 +2,7 @@
 import locale
 import time
 import time { Date }
+import ../../src/reports { Player }
 import ../../src/scoring { Stretch }
 
 pub fn day(date: Date) -> Text { locale.date(date, :month_and_day) }
@@ -13,6 +14,11 @@ pub fn days(first: Date, last: Date) -> Text {
 pub fn stretch(range: Stretch) -> Text { days(range.first, range.last) }
 
 pub fn points(amount: Int) -> Text { amount.with_noun("point", "points") }
+
+// For a space that's too small for a whole name.
+pub fn short_name(player: Player) -> Text {
+  if player.is_me { "You" } else { player.name.trim().cut(' ').0 }
+}
 
 // As in "1,000th".
 pub fn ordinal(number: Int) -> Text { "{number.with_commas()}{suffix(number % 100, number % 10)}" }

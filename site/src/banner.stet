@@ -1,0 +1,59 @@
+// The first thing that a pool's screen says: who won, or else where the reader stands.
+import icons { Icon }
+import time { Date }
+import ../../share/run
+import ../../src/reports { Player, PoolReport }
+import ./wording
+
+data News { headline: Text, detail: Text }
+
+pub view Banner(pool: PoolReport) {
+  live news = news_of(pool)
+
+  <div class="banner">
+    <Icon name={if pool.winner is none { icons.fish } else { icons.trophy }} class="emblem"/>
+    <div class="news" role="status"><h2>{@news.headline}</h2><p>{@news.detail}</p></div>
+  </div>
+}
+
+fn news_of(pool: PoolReport) -> News {
+  if pool.target_day is some(day) { return result_news(pool, day) }
+  if pool.phase is :fell_short {
+    return News {
+      headline: "The run fell short",
+      detail: "The season ended with {run.total(pool.counts).with_commas()} fish counted, so nobody has won.",
+    }
+  }
+
+  if pool.me is some(me) { return guess_news(me) }
+  if pool.refusal is some(reason) {
+    return News { headline: "You're watching this one", detail: reason }
+  }
+
+  deadline = if pool.terms.last_day_to_join is some(day) { " by {wording.day(day)}" } else { "" }
+  News {
+    headline: "You haven't claimed a day",
+    detail: "Claim one{deadline} to play for {wording.points(pool.offer.points)}.",
+  }
+}
+
+fn guess_news(me: Player) -> News {
+  News {
+    headline: "Your day is {wording.day(me.day)}",
+    detail: "As the guesses stand, you win {wording.points(me.points)} if the target is reached on {wording.stretch(me.stretch)}.",
+  }
+}
+
+fn result_news(pool: PoolReport, day: Date) -> News {
+  passed = "The {wording.ordinal(pool.terms.target)} fish passed on {wording.day(day)}."
+  winner = pool.winner else return News {
+    headline: "Nobody wins",
+    detail: "{passed} Nobody had claimed a day by then.",
+  }
+
+  who = if winner.is_me { "You win" } else { "{winner.name} wins" }
+  News {
+    headline: "{who} {wording.points(winner.points)}",
+    detail: "{passed} The winning guess was {wording.day(winner.day)}, {wording.miss(winner.day, day)}.",
+  }
+}
