@@ -25,3 +25,16 @@ pub fn target_day(counts: [DailyCount], target: Target) -> Date? {
 
   none
 }
+
+// A day's count, and the total up to the end of that day.
+pub data RunningTotal { day: Date, fish: Int, total: Int }
+
+pub fn running_totals(counts: [DailyCount]) -> List<RunningTotal> {
+  var totals = List<RunningTotal>(), so_far = 0
+  for count in counts {
+    so_far += count.fish
+    totals.push(RunningTotal { day: count.day, fish: count.fish, total: so_far })
+  }
+
+  totals
+}

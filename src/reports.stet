@@ -10,6 +10,9 @@ import ./scoring
 import ./scoring { Stretch }
 import ./state { State }
 
+// A player has been `passed` if the counts have gone by their stretch, and they could still move.
+pub type Outlook = won | in_the_running | passed | lost
+
 pub data Player {
   key id: Text,
   name: Text,
@@ -20,6 +23,7 @@ pub data Player {
   // What they'd win, and the days on which they would.
   points: Int,
   stretch: Stretch,
+  outlook: Outlook,
 }
 
 pub data PoolReport {
@@ -48,7 +52,7 @@ export query all_pools(user: User, db: State, now: Now) -> List<PoolReport> {
 }
 
 fn report(db: State, contest: Contest, user_id: Str) -> PoolReport {
-  (players, winner_id) = (players_in(db, contest, user_id), contest.winner_id())
+  players = players_in(db, contest, user_id)
   PoolReport {
     id: contest.id,
     terms: contest.terms,
@@ -56,7 +60,7 @@ fn report(db: State, contest: Contest, user_id: Str) -> PoolReport {
     phase: contest.phase,
     counts: contest.counts,
     target_day: contest.target_day,
-    winner: players.first_where(player => player.id == winner_id),
+    winner: players.first_where(player => player.outlook is :won),
     me: players.first_where(player => player.is_me),
     players,
     offer: contest.offer_to(user_id),
@@ -65,6 +69,7 @@ fn report(db: State, contest: Contest, user_id: Str) -> PoolReport {
 }
 
 fn players_in(db: State, contest: Contest, user_id: Str) -> List<Player> {
+  winner_id = contest.winner_id()
   season = Stretch { first: contest.terms.first_day, last: contest.terms.last_day }
   scoring.stretches(contest.board, season).map((id, stretch) => {
     guess = contest.board.guesses.get(id) else panic("each stretch comes from a guess")
@@ -76,6 +81,17 @@ fn players_in(db: State, contest: Contest, user_id: Str) -> List<Player> {
       moves: guess.moves,
       points: scoring.points(contest.terms.prize, guess.moves),
       stretch,
+      outlook: if id == winner_id { :won } else { outlook_for(contest, stretch) },
     }
   })
+}
+
+// This is for a player who hasn't won.
+fn outlook_for(contest: Contest, stretch: Stretch) -> Outlook {
+  if contest.phase is not :open { return :lost }
+  if contest.counts.last() is some(latest) and latest.day >= stretch.last {
+    :passed
+  } else {
+    :in_the_running
+  }
 }

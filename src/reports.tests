@@ -120,3 +120,42 @@ test "nobody wins a pool that falls short, or that nobody played" with scenarios
     expect becomes_true(5s, () => tab.is_visible("Nobody wins"))
   })
 }
+
+// ## The chart
+// Each of March's 31 days is 3.226% of the width, and the top is 1,250 fish.
+
+fn style(tab: BrowserTab, selector: Str) -> Text {
+  (tab.attribute(css(selector), "style") else "").replace(" ", "").replace(";", " ").trim()
+}
+
+test "the chart draws the running total above each player's stretch" with scenarios, test_tabs {
+  play(() => {
+    scene = mid_run()
+    tab = scene.ann.open_tab(scene.address())
+    expect tab.attribute(css(".total"), "points") == "1.61,92.00 4.84,76.00 11.29,52.00"
+    expect style(tab, ".totals .target") == "bottom:80%"
+    expect style(tab, ".marker") == "left:14.52%" and tab.texts(css(".marker")) == ["Today"]
+    expect tab.texts(css(".gridline")) == ["0", "200", "400", "600", "800", "1,000", "1,200"]
+
+    // The stretches are March 1 to 4, 5 to 9, and 10 to 31.
+    expect tab.texts(css("li .name")) == ["cy", "ann", "bo"]
+    expect [1, 2, 3].map(lane => style(tab, "li:nth-child({lane}) .stretch"))
+      == ["left:0% width:12.9%", "left:12.9% width:16.13%", "left:29.03% width:70.97%"]
+    expect style(tab, ".mine .guess") == "left:17.74%"
+    expect tab.texts(css(".out .name")) == ["cy"]
+
+    tab.hover(css(".day-columns > :nth-child(4)"))
+    expect tab.is_visible("Mar 4 · 300 fish, 600 in all · cy is nearest")
+  })
+}
+
+test "the chart marks the target's day and the winner" with scenarios, test_tabs {
+  play(() => {
+    scene = mid_run()
+    wait(144h)
+    scene.count(10, 400)
+    tab = scene.ann.open_tab(scene.address())
+    expect style(tab, ".marker") == "left:30.65%" and tab.texts(css(".marker")) == ["Mar 10"]
+    expect tab.texts(css(".won .name")) == ["bo"] and tab.texts(css(".out .name")) == ["cy", "ann"]
+  })
+}

@@ -4,6 +4,7 @@ import ./banner { Banner }
 import ./day_picker { DayPicker }
 import ./layout { Shell }
 import ./phase_badge { PhaseBadge }
+import ./run_chart { RunChart }
 import ./wording
 
 view PoolScreen(id: Text) at "/pools/{id}" in Shell {
@@ -20,5 +21,6 @@ view PoolScreen(id: Text) at "/pools/{id}" in Shell {
     </hgroup>
   </header>
   <Banner pool={@pool}/>
+  <RunChart pool={@pool}/>
   <DayPicker pool={@pool}/>
 }
