@@ -38,3 +38,8 @@ pub fn running_totals(counts: [DailyCount]) -> List<RunningTotal> {
 
   totals
 }
+
+// Returns the counts as they'd be if this one were entered, in place of any that its day has.
+pub fn with_count(counts: [DailyCount], entered: DailyCount) -> List<DailyCount> {
+  (counts.filter(count => count.day != entered.day) + [entered]).sorted_by(count => count.day)
+}

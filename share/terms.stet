@@ -29,3 +29,8 @@ pub fn Terms.title(self) -> Text { "{@species} {@season()}" }
 pub fn Terms.covers(self, day: Date) -> Bool { @first_day <= day <= @last_day }
 
 pub fn Terms.day_count(self) -> Int { time.days_between(@first_day, @last_day) + 1 }
+
+// The days of the season that can have a count by now.
+pub fn Terms.days_begun(self, today: Date) -> List<Date> {
+  @first_day.through(min(today, @last_day))
+}

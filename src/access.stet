@@ -3,6 +3,7 @@
 import calls
 import server/backend { Staff, User }
 import ./contest { Contest, Phase }
+import ./roles { Role }
 import ./state { Pool, State }
 
 fn find(db: State, id: Str) -> Pool {
@@ -10,6 +11,8 @@ fn find(db: State, id: Str) -> Pool {
 }
 
 pub fn pool_to_manage(db: State, _staff: Staff, id: Str) -> Pool { find(db, id) }
+
+pub fn may_manage(user: User) -> Bool { user.role >= Role.technician.rank() }
 
 // Everyone who is signed in may see every pool.
 pub fn contest(db: State, _user: User, id: Str, now: Moment) -> Contest {

@@ -40,19 +40,20 @@ pub data PoolReport {
   // What the user's next pick would mean, and why they can't make one, if they can't.
   offer: Offer,
   refusal: Text?,
+  may_manage: Bool,
 }
 
 export query pool(user: User, db: State, now: Now, id: Text) -> PoolReport {
-  report(db, access.contest(db, user, id, now), user.id)
+  report(db, access.contest(db, user, id, now), user)
 }
 
 // Gives the pool that starts latest first.
 export query all_pools(user: User, db: State, now: Now) -> List<PoolReport> {
-  access.contests(db, user, now).reversed().map(contest => report(db, contest, user.id))
+  access.contests(db, user, now).reversed().map(contest => report(db, contest, user))
 }
 
-fn report(db: State, contest: Contest, user_id: Str) -> PoolReport {
-  players = players_in(db, contest, user_id)
+fn report(db: State, contest: Contest, user: User) -> PoolReport {
+  players = players_in(db, contest, user.id)
   PoolReport {
     id: contest.id,
     terms: contest.terms,
@@ -63,8 +64,9 @@ fn report(db: State, contest: Contest, user_id: Str) -> PoolReport {
     winner: players.first_where(player => player.outlook is :won),
     me: players.first_where(player => player.is_me),
     players,
-    offer: contest.offer_to(user_id),
-    refusal: access.pick_refusal(contest, user_id),
+    offer: contest.offer_to(user.id),
+    refusal: access.pick_refusal(contest, user.id),
+    may_manage: access.may_manage(user),
   }
 }
 

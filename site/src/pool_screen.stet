@@ -1,26 +1,79 @@
-// One pool: how it stands, and the calendar on which a player claims a day.
+// One pool: how it stands, its chart, and tabs for the detail.
+import icons { Icon }
+import time { Date }
+import widgets/tabs
 import ../../src/reports
+import ../../src/reports { PoolReport }
 import ./banner { Banner }
+import ./count_dialogs { CorrectCount, EnterCount }
+import ./count_table { CountTable }
 import ./day_picker { DayPicker }
 import ./layout { Shell }
 import ./phase_badge { PhaseBadge }
 import ./run_chart { RunChart }
 import ./wording
 
-view PoolScreen(id: Text) at "/pools/{id}" in Shell {
-  live pool = await Server.reports.pool(id)
-  live terms = @pool.terms
+table Detail | label: Str {
+  calendar   | "Calendar"
+  counts     | "Daily counts"
+}
 
-  <title>{@terms.title()}</title>
+view PoolScreen(id: Text, edit show: Detail = :calendar) at "/pools/{id}" in Shell {
+  live pool = await Server.reports.pool(id)
+  var entering: Date? = none
+  var correcting: Date? = none
+
+  <title>{@pool.terms.title()}</title>
   <header>
-    <hgroup>
-      <div class="row"><h1>{@terms.title()}</h1><PhaseBadge phase={@pool.phase}/></div>
-      <p>
-        "The day of the {wording.ordinal(@terms.target)} fish · {wording.days(@terms.first_day, @terms.last_day)}"
-      </p>
-    </hgroup>
+    <Heading pool={@pool}/>
+    if @pool.may_manage and next_to_count(@pool) is some(day) {
+      <button class="primary" on.click={@entering = day}>
+        <Icon name={icons.plus}/>"Enter a count"
+      </button>
+    }
   </header>
   <Banner pool={@pool}/>
   <RunChart pool={@pool}/>
-  <DayPicker pool={@pool}/>
+  <tabs.Tabs
+    id="detail"
+    aria-label="Detail"
+    items={Detail.all}
+    selected={@show}
+    on.select={@show = value}
+  >
+    view label(detail) { {detail.label} }
+  </tabs.Tabs>
+  <tabs.Panel id="detail" class="stack">
+    match @show {
+      :calendar => <DayPicker pool={@pool}/>
+      :counts => <CountTable
+        pool={@pool}
+        on.enter={@entering = value}
+        on.correct={@correcting = value}
+      />
+    }
+  </tabs.Panel>
+  if @entering is some(day) {
+    <EnterCount pool={@pool} day={day} on.close={@entering = none}/>
+  }
+  if @pool.counts.first_where(count => count.day == @correcting) is some(saved) {
+    <CorrectCount pool={@pool} saved={saved} on.close={@correcting = none}/>
+  }
+}
+
+view Heading(pool: PoolReport) {
+  live terms = pool.terms
+
+  <hgroup>
+    <div class="row"><h1>{@terms.title()}</h1><PhaseBadge phase={pool.phase}/></div>
+    <p>
+      "The day of the {wording.ordinal(@terms.target)} fish · {wording.days(@terms.first_day, @terms.last_day)}"
+    </p>
+  </hgroup>
+}
+
+// This is the day after the latest count, or else the latest day that was missed.
+fn next_to_count(pool: PoolReport) -> Date? {
+  uncounted = pool.terms.days_begun(pool.today).filter(day => pool.counts.all(it => it.day != day))
+  uncounted.first_where(day => pool.counts.all(it => it.day < day)) else uncounted.last()
 }
