@@ -1,4 +1,5 @@
 // What the page shows of the pools.
+import fields
 import time { Date }
 import server/backend { Now, User }
 import ../share/run { DailyCount }
@@ -25,6 +26,8 @@ pub data Player {
   stretch: Stretch,
   outlook: Outlook,
 }
+
+pub Player is fields.Fields
 
 pub data PoolReport {
   key id: Text,

@@ -32,7 +32,8 @@ pub fn Scene.count(self, day: Int, fish: Fish) {
 
 pub fn Scene.address(self) -> Text { "/pools/{@id}" }
 
-// Returns each row of the table on the screen, with a bar between its cells.
+// Returns each row of the table on the screen, with a bar between its cells. A player's name
+// follows the initial that's in their avatar.
 pub fn table_rows(tab: BrowserTab) -> List<Text> {
   tab.texts(css("tbody td")).chunks(tab.count(css("thead th"))).map(cells => cells.join(" | "))
 }
@@ -118,6 +119,20 @@ test "nobody wins a pool that falls short, or that nobody played" with scenarios
     expect admin.send(claiming(id, 9)) fails e and e.message == "The season is over."
     admin.send(Server.counts.enter(id, march(2), 1))
     expect becomes_true(5s, () => tab.is_visible("Nobody wins"))
+  })
+}
+
+test "the table of players has each one's day, stretch, moves and points"
+    with scenarios, test_tabs {
+  play(() => {
+    scene = mid_run()
+    tab = scene.ann.open_tab(scene.address())
+    tab.click("Players")
+    expect table_rows(tab) == [
+      "c cy | Mar 2 | Mar 1 – Mar 4 | 0 | 100 points | Passed by",
+      "a ann | Mar 6 | Mar 5 – Mar 9 | 0 | 100 points | In the running",
+      "b bo | Mar 12 | Mar 10 – Mar 31 | 1 | 50 points | In the running",
+    ]
   })
 }
 

@@ -4,6 +4,7 @@ import server/http
 import ./account
 import ./account_mail
 import ./counts
+import ./history
 import ./people
 import ./picks
 import ./pools
@@ -23,6 +24,7 @@ pub fn config() -> http.Config {
 pub fn add(edit router: backend.Router) {
   account.add_routes(edit router)
   counts.add_routes(edit router)
+  history.add_routes(edit router)
   people.add_routes(edit router)
   picks.add_routes(edit router)
   pools.add_routes(edit router)

@@ -8,14 +8,18 @@ import ./banner { Banner }
 import ./count_dialogs { CorrectCount, EnterCount }
 import ./count_table { CountTable }
 import ./day_picker { DayPicker }
+import ./history_table { HistoryTable }
 import ./layout { Shell }
 import ./phase_badge { PhaseBadge }
+import ./player_table { PlayerTable }
 import ./run_chart { RunChart }
 import ./wording
 
 table Detail | label: Str {
   calendar   | "Calendar"
+  players    | "Players"
   counts     | "Daily counts"
+  history    | "History"
 }
 
 view PoolScreen(id: Text, edit show: Detail = :calendar) at "/pools/{id}" in Shell {
@@ -46,11 +50,13 @@ view PoolScreen(id: Text, edit show: Detail = :calendar) at "/pools/{id}" in She
   <tabs.Panel id="detail" class="stack">
     match @show {
       :calendar => <DayPicker pool={@pool}/>
+      :players => <PlayerTable players={@pool.players}/>
       :counts => <CountTable
         pool={@pool}
         on.enter={@entering = value}
         on.correct={@correcting = value}
       />
+      :history => <HistoryTable pool_id={id}/>
     }
   </tabs.Panel>
   if @entering is some(day) {

@@ -1,0 +1,65 @@
+// Who did what in a pool. Technicians can play too, so every count and correction is in the open.
+import time { Date }
+import server/backend { Now, User }
+import ./access
+import ./account
+import ./contest { Contest }
+import ./state { State }
+
+pub type Deed =
+  | claimed(day: Date)
+  | moved(from: Date, to: Date)
+  | counted(day: Date, fish: Int)
+  | corrected(day: Date, from: Int, to: Int)
+
+// A pick is set aside if it was made after the target's day.
+pub data Event { key id: Text, at: Moment, name: Text, deed: Deed, is_set_aside: Bool = false }
+
+// Gives the newest first.
+export query of_pool(user: User, db: State, now: Now, id: Text) -> List<Event> {
+  contest = access.contest(db, user, id, now)
+  (pick_events(db, contest) + count_events(db, contest)).sorted_by(event => event.at).reversed()
+}
+
+fn pick_events(db: State, contest: Contest) -> List<Event> {
+  var events = List<Event>(), held = Map<Text, Date>()
+  for number, pick in contest.picks {
+    events.push(Event {
+      id: "pick {number}",
+      at: pick.at,
+      name: account.name_of(db, pick.player_id),
+      deed: if held.get(pick.player_id) is some(from) {
+        :moved(from, pick.day)
+      } else {
+        :claimed(pick.day)
+      },
+      is_set_aside: number >= contest.picks_in_time,
+    })
+
+    held[pick.player_id] = pick.day
+  }
+
+  events
+}
+
+fn count_events(db: State, contest: Contest) -> List<Event> {
+  var events = List<Event>()
+  for row in db.counts.all().under(contest.id) {
+    (day, count) = (row.key().1, row.value())
+    entries = count.replaced + [count.latest]
+    for i, entry in entries {
+      events.push(Event {
+        id: "count {day} {i}",
+        at: entry.at,
+        name: account.name_of(db, entry.technician_id),
+        deed: if i == 0 {
+          :counted(day, entry.fish)
+        } else {
+          :corrected(day, entries[i - 1].fish, entry.fish)
+        },
+      })
+    }
+  }
+
+  events
+}
