@@ -28,6 +28,13 @@ pub fn Terms.title(self) -> Text { "{@species} {@season()}" }
 
 pub fn Terms.covers(self, day: Date) -> Bool { @first_day <= day <= @last_day }
 
+pub fn Terms.covers_season_of(self, other: Terms) -> Bool {
+  @first_day <= other.first_day and other.last_day <= @last_day
+}
+
+// What players rely on when they claim a day.
+pub fn Terms.stakes(self) -> (Target, Prize, Text) { (@target, @prize, @zone) }
+
 pub fn Terms.day_count(self) -> Int { time.days_between(@first_day, @last_day) + 1 }
 
 // The days of the season that can have a count by now.

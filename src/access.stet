@@ -10,9 +10,20 @@ fn find(db: State, id: Str) -> Pool {
   db.pools.get(id) else fail calls.not_found("There's no such pool.")
 }
 
-pub fn pool_to_manage(db: State, _staff: Staff, id: Str) -> Pool { find(db, id) }
+pub fn pool_to_manage(db: State, _staff: Staff, id: Str) -> Pool {
+  pool = find(db, id)
+  if pool.is_called_off { fail calls.invalid("This pool has been called off.") }
+  pool
+}
 
-pub fn may_manage(user: User) -> Bool { user.role >= Role.technician.rank() }
+pub fn pool_to_call_off(db: State, staff: Staff, id: Str) -> Pool {
+  if staff.role < Role.admin.rank() { fail calls.forbidden("Only an admin can call off a pool.") }
+  pool_to_manage(db, staff, id)
+}
+
+pub fn may_manage(user: User, pool: Contest) -> Bool {
+  user.role >= Role.technician.rank() and pool.phase is not :called_off
+}
 
 // Everyone who is signed in may see every pool.
 pub fn contest(db: State, _user: User, id: Str, now: Moment) -> Contest {
@@ -37,6 +48,7 @@ pub fn pick_refusal(pool: Contest, player_id: Str) -> Text? {
 
 table pick_rules(phase: Phase, is_too_late_to_join: Bool) -> Text? {
   :decided    | _     => "The target has been reached, so nobody can claim or move."
+  :called_off | _     => "This pool has been called off."
   :fell_short | _     => "The season is over."
   :open       | true  => "The last day to join this pool has passed."
   :open       | false => none

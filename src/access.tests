@@ -56,6 +56,7 @@ fn set_up_users(name: Str) -> Customer {
     refused: [
       (signed_out, needs_an_account),
       (leaver, needs_an_account),
+      (copy technician, "/_calls/pools/call_off"),
       (technician, only_for_admins),
     ],
   }

@@ -7,7 +7,7 @@ import ./board { Board, Pick, count_in_time }
 import ./scoring
 import ./state { Pool, State }
 
-pub type Phase = open | decided | fell_short
+pub type Phase = open | decided | fell_short | called_off
 
 // What a player's next pick would mean: the day they'd give up, and the points they'd play for.
 pub data Offer { held_day: Date?, points: Int, target: Int }
@@ -32,14 +32,19 @@ pub fn Contest.new(db: State, id: Str, pool: Pool, now: Moment) -> Contest {
   target_day = run.target_day(counts, terms.target)
   picks_in_time = count_in_time(picks, target_day)
   board = Board.after(picks[..picks_in_time])
-  phase = phase_of(is_reached: target_day is not none, has_ended: today > terms.last_day)
+  phase = phase_of(
+    pool.is_called_off,
+    is_reached: target_day is not none,
+    has_ended: today > terms.last_day,
+  )
   Contest { id, terms, today, phase, counts, target_day, picks, picks_in_time, board }
 }
 
-table phase_of(is_reached: Bool, has_ended: Bool) -> Phase {
-  true | _    => :decided
-  _    | true => :fell_short
-  _    | _    => :open
+table phase_of(is_called_off: Bool, is_reached: Bool, has_ended: Bool) -> Phase {
+  true | _    | _    => :called_off
+  _    | true | _    => :decided
+  _    | _    | true => :fell_short
+  _    | _    | _    => :open
 }
 
 pub fn Contest.offer_to(self, player_id: Str) -> Offer {

@@ -1,9 +1,11 @@
-// Opening a pool.
-import calls
+// Opening a pool, changing its terms, and calling it off.
+import calls { Edit }
 import tzdata
 import unicode
 import server/backend { Staff, Tx }
+import ../share/run
 import ../share/terms { Species, Terms }
+import ./access
 import ./state { Pool, State }
 
 const longest_season = 366
@@ -15,6 +17,33 @@ export mutation open(_: Staff, edit db: State, edit tx: Tx, terms: Terms) -> Tex
   id = tx.new_id()
   db.pools.insert(id, Pool { terms: checked(terms) })
   id
+}
+
+export mutation update(staff: Staff, edit db: State, id: Text, change: Edit<Terms>) -> Terms {
+  saved = access.pool_to_manage(db, staff, id).terms
+  terms = checked(change.over(saved))
+  if db.has_picks(id) and terms.stakes() != saved.stakes() {
+    fail calls.invalid(
+      "Someone has claimed a day, so the target, the prize and the time zone are fixed."
+    )
+  }
+
+  if (db.has_picks(id) or db.has_counts(id)) and not terms.covers_season_of(saved) {
+    fail calls.invalid("This pool has guesses or counts, so its season can only get longer.")
+  }
+
+  db.pools.put(id, Pool { terms })
+  terms
+}
+
+// For a pool that was opened by mistake, or whose weir has washed out.
+export mutation call_off(staff: Staff, edit db: State, id: Text) {
+  pool = access.pool_to_call_off(db, staff, id)
+  if run.total(db.daily_counts(id)) >= pool.terms.target {
+    fail calls.invalid("The target has been reached, so the result stands.")
+  }
+
+  db.pools.put(id, Pool { ..pool, is_called_off: true })
 }
 
 // Returns the terms as they should be saved, or refuses them at the field that's wrong.

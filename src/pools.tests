@@ -4,6 +4,8 @@ import server/scenarios { anonymous }
 import ./account { joined, signed_in }
 import ./main { play }
 import ./people { invited }
+import ./picks { moving, open_pool }
+import ./reports { mid_run }
 
 // Scenes start on March 1, 2027, at 09:00 UTC.
 pub fn march(day: Int) -> Date { Date.of(2027, 3, day) else panic("March has 31 days") }
@@ -59,5 +61,56 @@ test "a technician opens a pool by its form, which explains a mistake" with scen
     expect tab.is_visible("Sockeye 2027")
       and tab.is_visible("The day of the 1,000th fish · Jun 1 – Aug 31")
     expect not joined("ann").open_tab("/").is_visible("Open a pool")
+  })
+}
+
+test "once someone has claimed a day, the stakes are fixed and the season can only grow"
+    with scenarios {
+  play(() => {
+    (scene, (_, unplayed)) = (mid_run(), open_pool())
+    richer = Edit.of(steelhead(), Terms { ..steelhead(), prize: 500, last_day: march(9) })
+    shorter = Edit.of(steelhead(), Terms { ..steelhead(), last_day: march(9) })
+    expect scene.ann.send(Server.pools.update(unplayed, richer)) fails e and e.kind is :forbidden
+    expect scene.admin.send(Server.pools.update(unplayed, richer)).prize == 500
+    expect scene.admin.send(Server.pools.update(scene.id, richer)) fails e
+      and e.message.contains("are fixed")
+    expect scene.admin.send(Server.pools.update(scene.id, shorter)) fails e
+      and e.message.contains("can only get longer")
+  })
+}
+
+test "a technician lengthens a season, but can't call the pool off" with scenarios, test_tabs {
+  play(() => {
+    (scene, (tess, _)) = (mid_run(), invited("tess", :technician))
+    tab = tess.open_tab(scene.address())
+    tab.click("Edit pool")
+    expect tab.is_disabled("Prize, in points") and not tab.is_visible("Call off this pool")
+    tab.type("Counting ends", "2027-04-10")
+    tab.click("Save")
+    expect tab.is_enabled("Apr 10") and tab.is_disabled("Apr 11")
+    expect tess.send(Server.pools.call_off(scene.id)) fails e
+      and e.message == "Only an admin can call off a pool."
+  })
+}
+
+test "an admin calls off a pool, which stops its moves and counts" with scenarios, test_tabs {
+  play(() => {
+    scene = mid_run()
+    tab = scene.admin.open_tab("{scene.address()}/edit")
+    tab.click("Call off this pool")
+    tab.click("Call it off")
+    expect tab.is_visible("This pool was called off") and not tab.is_visible("Enter a count")
+    expect scene.ann.send(moving(scene.id, 6, 8)) fails e
+      and e.message == "This pool has been called off."
+    expect scene.count(5, 400) fails e and e.message == "This pool has been called off."
+  })
+}
+
+test "a pool that has been won can't be called off" with scenarios {
+  play(() => {
+    scene = mid_run()
+    scene.count(5, 400)
+    expect scene.admin.send(Server.pools.call_off(scene.id)) fails e
+      and e.message == "The target has been reached, so the result stands."
   })
 }

@@ -69,7 +69,7 @@ fn report(db: State, contest: Contest, user: User) -> PoolReport {
     players,
     offer: contest.offer_to(user.id),
     refusal: access.pick_refusal(contest, user.id),
-    may_manage: access.may_manage(user),
+    may_manage: access.may_manage(user, contest),
   }
 }
 

@@ -13,6 +13,7 @@ pub State is saved_state.Stored {
 
     name_rules(before, after, edit tx)
     pool_rules(before, after, edit tx)
+    call_off_rules(before, after, edit tx)
     count_rules(before, after, edit tx)
     pick_rules(before, after, edit tx)
   }
@@ -28,6 +29,46 @@ fn name_rules(before: State, after: State, edit tx: saved_state.Tx) {
 fn pool_rules(before: State, after: State, edit tx: saved_state.Tx) {
   by_technician = after.pools.all_changes(before.pools, (_, _, _) => is_technician(tx))
   tx.guard_rule("only a technician opens or edits a pool", by_technician)
+
+  keeps_stakes = after.pools.all_changes(before.pools, (id, old_pool, new_pool) => {
+    was = old_pool else return true
+    new_pool is some(pool)
+      and (not before.has_picks(id) or pool.terms.stakes() == was.terms.stakes())
+  })
+
+  tx.guard_rule("a pool is never removed, and its first claim fixes its stakes", keeps_stakes)
+
+  only_grows = after.pools.all_changes(before.pools, (id, old_pool, new_pool) => {
+    (some(was), some(pool)) = (old_pool, new_pool) else return true
+    pool.terms.covers_season_of(was.terms) or not (before.has_picks(id) or before.has_counts(id))
+  })
+
+  tx.guard_rule("a season that has a guess or a count can only grow", only_grows)
+}
+
+fn call_off_rules(before: State, after: State, edit tx: saved_state.Tx) {
+  by_admin_in_time = after.pools.all_changes(before.pools, (id, old_pool, new_pool) => {
+    if new_pool?.is_called_off != true { return true }
+    tx.role >= Role.admin.rank()
+      and old_pool is some(was)
+      and run.total(before.daily_counts(id)) < was.terms.target
+  })
+
+  tx.guard_rule(
+    "only an admin calls off a pool, and only before its target is reached",
+    by_admin_in_time,
+  )
+
+  is_final = after.pools.all_old_rows(before.pools, pool => not pool.is_called_off)
+    and after.counts.all_changes(
+      before.counts,
+      ((id, _), _, _) => before.pools.get(id)?.is_called_off == false,
+    )
+    and after.picks.all_changes(
+      before.picks,
+      ((id, _), _, _) => before.pools.get(id)?.is_called_off == false,
+    )
+  tx.guard_rule("nothing changes in a pool that has been called off", is_final)
 }
 
 fn count_rules(before: State, after: State, edit tx: saved_state.Tx) {

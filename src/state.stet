@@ -17,7 +17,7 @@ import ./roles { Role }
 pub type UserName = Text
   where not it.is_blank() and it.char_count() <= 100, "Enter a name of up to 100 characters."
 
-pub data Pool { terms: Terms }
+pub data Pool { terms: Terms, is_called_off: Bool = false }
 
 // The date at the pool's station.
 pub fn Pool.today(self, now: Moment) -> Date {
@@ -54,6 +54,10 @@ pub fn State.daily_counts(self, pool_id: Str) -> List<DailyCount> {
 
 // A pool's claims and moves, oldest first.
 pub fn State.picks_in(self, pool_id: Str) -> List<Pick> { @picks.all().under(pool_id).values() }
+
+pub fn State.has_picks(self, pool_id: Str) -> Bool { @picks.count_under(pool_id) > 0 }
+
+pub fn State.has_counts(self, pool_id: Str) -> Bool { @counts.count_under(pool_id) > 0 }
 
 pub const database = saved_state.Database<State>.new()
 

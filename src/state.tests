@@ -43,6 +43,51 @@ test "only a technician opens or edits a pool" {
   expect not is_allowed("ann", db => db.pools.put(id, pool))
 }
 
+fn set_terms(edit db: State, terms: Terms) { db.pools.put("pool", Pool { terms }) }
+
+test "a pool is never removed, and its first claim fixes its stakes" {
+  terms = each(
+    Terms { ..steelhead(), target: 500 },
+    Terms { ..steelhead(), prize: 5 },
+    Terms { ..steelhead(), zone: "Asia/Tokyo" },
+  )
+  expect not is_allowed("tess", technician, db => set_terms(edit db, terms))
+  expect not is_allowed("tess", technician, db => db.pools.remove("pool"))
+
+  var unplayed = sample()
+  unplayed.picks.remove(("pool", 0))
+  expect is_allowed("tess", technician, unplayed, db => set_terms(edit db, terms))
+}
+
+test "a season that has a guess or a count can only grow" {
+  terms =
+    each(Terms { ..steelhead(), first_day: march(2) }, Terms { ..steelhead(), last_day: march(30) })
+  expect not is_allowed("tess", technician, db => set_terms(edit db, terms))
+}
+
+fn call_off(edit db: State) {
+  db.pools.put("pool", Pool { terms: steelhead(), is_called_off: true })
+}
+
+test "only an admin calls off a pool, and only before its target is reached" {
+  expect is_allowed("admin", Role.admin.rank(), db => call_off(edit db))
+  expect not is_allowed("tess", technician, db => call_off(edit db))
+
+  var decided = sample()
+  decided.counts.insert(("pool", march(2)), Count { latest: entry(600) })
+  expect not is_allowed("admin", Role.admin.rank(), decided, db => call_off(edit db))
+}
+
+test "nothing changes in a pool that has been called off" {
+  var off = sample()
+  call_off(edit off)
+  expect not is_allowed("tess", technician, off, db => set_terms(edit db, steelhead()))
+  expect not is_allowed("tess", technician, off, db => force_pick(edit db, "tess", 11))
+  expect not is_allowed("tess", technician, off, db => db.counts.put(("pool", march(2)), Count {
+    latest: entry(7),
+  }))
+}
+
 test "only a technician enters a count, in their own name" {
   key = ("pool", march(2))
   count = Count { latest: entry(7) }

@@ -17,6 +17,10 @@ pub view Banner(pool: PoolReport) {
 }
 
 fn news_of(pool: PoolReport) -> News {
+  if pool.phase is :called_off {
+    return News { headline: "This pool was called off", detail: "Nobody scores from it." }
+  }
+
   if pool.target_day is some(day) { return result_news(pool, day) }
   if pool.phase is :fell_short {
     return News {

@@ -30,10 +30,15 @@ view PoolScreen(id: Text, edit show: Detail = :calendar) at "/pools/{id}" in She
   <title>{@pool.terms.title()}</title>
   <header>
     <Heading pool={@pool}/>
-    if @pool.may_manage and next_to_count(@pool) is some(day) {
-      <button class="primary" on.click={@entering = day}>
-        <Icon name={icons.plus}/>"Enter a count"
-      </button>
+    if @pool.may_manage {
+      <div class="row">
+        <a class="button" href="/pools/{id}/edit">"Edit pool"</a>
+        if next_to_count(@pool) is some(day) {
+          <button class="primary" on.click={@entering = day}>
+            <Icon name={icons.plus}/>"Enter a count"
+          </button>
+        }
+      </div>
     }
   </header>
   <Banner pool={@pool}/>

@@ -1,9 +1,12 @@
-// The form in which a technician opens a pool.
+// The forms in which a technician opens a pool, or changes its terms.
 import editing { Draft }
 import locale
 import router
+import widgets/dialog
 import ../../share/terms { Terms }
+import ../../src/account
 import ../../src/pools
+import ../../src/reports
 import ./layout { Field, Shell }
 
 view NewPoolScreen() at "/pools/new" in Shell {
@@ -35,7 +38,61 @@ fn suggest(edit terms: Draft<Terms>) {
   terms.zone.set(locale.zone_name() else "UTC")
 }
 
-view TermsFields(edit terms: Draft<Terms>, zones: List<Text>) {
+view EditPoolScreen(id: Text) at "/pools/{id}/edit" in Shell {
+  live zones = await Server.pools.zones()
+  live pool = await Server.reports.pool(id)
+  live is_admin = await Server.account.is_admin()
+  var draft = Draft.of(@pool.terms)
+
+  <title>"Edit {@pool.terms.title()}"</title>
+  <h1>"Edit {@pool.terms.title()}"</h1>
+  <form
+    class="card"
+    edits={edit @draft}
+    key={id}
+    on.submit={
+      await Server.pools.update(id, form)
+      router.push("/pools/{id}")
+    }
+  >
+    <TermsFields
+      terms={edit @draft}
+      zones={@zones}
+      has_fixed_stakes={not @pool.players.is_empty()}
+    />
+    <footer>
+      <button type="button" on.click={router.push("/pools/{id}")}>"Cancel"</button>
+      <button class="primary">"Save"</button>
+    </footer>
+  </form>
+  if @is_admin and @pool.phase is :open | :fell_short {
+    <CallOff id={id} title={@pool.terms.title()}/>
+  }
+}
+
+view CallOff(id: Text, title: Text) {
+  <div class="row">
+    <p class="muted">"Opened by mistake, or has the weir washed out?"</p>
+    <button
+      on.click={
+        detail = "Nobody will score from it. This can't be undone."
+        if await dialog.confirm(
+          "Call off {title}?",
+          detail,
+          accept: "Call it off",
+          is_destructive: true,
+        ) {
+          await Server.pools.call_off(id)
+          router.push("/pools/{id}")
+        }
+      }
+    >
+      "Call off this pool"
+    </button>
+  </div>
+}
+
+view TermsFields(edit terms: Draft<Terms>, zones: List<Text>, has_fixed_stakes: Bool = false) {
   <Field label="Species" value={edit @terms.species} placeholder="Sockeye" required autofocus/>
   <div class="three">
     <Field label="Counting starts" type="date" value={edit @terms.first_day} required/>
@@ -54,21 +111,33 @@ view TermsFields(edit terms: Draft<Terms>, zones: List<Text>) {
     />
   </div>
   <div class="three">
-    <Field label="Target, in fish" inputmode="numeric" value={edit @terms.target} required/>
+    <Field
+      label="Target, in fish"
+      inputmode="numeric"
+      value={edit @terms.target}
+      disabled={has_fixed_stakes}
+      required
+    />
     <Field
       label="Prize, in points"
       inputmode="numeric"
       value={edit @terms.prize}
+      disabled={has_fixed_stakes}
       required
       hint="Halved at each move, and rounded down."
     />
     <div>
       <label>
         "Station's time zone"
-        <select value={edit @terms.zone}>
+        <select value={edit @terms.zone} disabled={has_fixed_stakes}>
           for zone in zones { <option value={zone}>{zone.replace("_", " ")}</option> }
         </select>
       </label>
     </div>
   </div>
+  if has_fixed_stakes {
+    <p class="alert">
+      "Someone has claimed a day, so the target, the prize and the time zone are fixed."
+    </p>
+  }
 }
