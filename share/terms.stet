@@ -1,9 +1,13 @@
 // What a pool is about, and what's at stake in it. A form shows the message after each `where`.
 import time
 import time { Date }
+import unicode
 
 pub type Species = Text
   where not it.is_blank() and it.char_count() <= 40, "Name a species, in up to 40 characters."
+
+// Two pools are for the same species if their keys are equal.
+pub fn species_key(name: Str) -> Text { unicode.name_key(name).replace(" ", "") }
 
 pub type Target = Int where 1 <= it <= 100_000_000, "Enter a target from 1 to 100,000,000 fish."
 pub type Prize = Int where 1 <= it <= 1_000_000, "Enter a prize from 1 to 1,000,000 points."

@@ -8,6 +8,7 @@ import ./people_screen
 import ./pool_screen
 import ./pools_screen
 import ./reset_screens
+import ./standings_screen
 import ./terms_screens
 import ./welcome { Welcome }
 

@@ -33,6 +33,9 @@ pub view Shell(children: view()) in Layout {
       <a class="brand" href="/"><Icon name={icons.fish}/>"Thousandth Salmon"</a>
       <nav>
         <NavLink section="pools" href="/"><Icon name={icons.waves}/>"Pools"</NavLink>
+        <NavLink section="standings" href="/standings">
+          <Icon name={icons.trophy}/>"Standings"
+        </NavLink>
         if @is_technician {
           <NavLink section="people" href="/people"><Icon name={icons.users}/>"People"</NavLink>
         }

@@ -1,0 +1,82 @@
+import calls { Edit }
+import test_tabs { css }
+import time { Date }
+import server/scenarios { becomes_true, kill, start }
+import ../share/terms { Terms }
+import ./account { joined }
+import ./counts
+import ./main { play }
+import ./picks { claiming, moving, open_pool }
+import ./pools { march, steelhead }
+import ./reports { Scene, mid_run, table_rows }
+
+// Three pools reach their targets on March 5, and a fourth is still open. Ann wins this season's
+// steelhead for 100. Bo moves once in each of the other two, and wins them for 50.
+fn three_results() -> Scene {
+  scene = mid_run()
+  scene.count(5, 400)
+  last_season = Terms {
+    ..steelhead(),
+    species: "steelhead",
+    first_day: Date { year: 2026, month: 12, day: 1 },
+  }
+
+  for terms in [last_season, Terms { ..steelhead(), species: "Coho" }] {
+    (admin, id) = open_pool(terms)
+    scene.ann.send(claiming(id, 10))
+    scene.bo.send(claiming(id, 20))
+    scene.bo.send(moving(id, 20, 8))
+    admin.send(Server.counts.enter(id, march(5), 1000))
+  }
+
+  scene.cy.send(claiming(open_pool(Terms { ..steelhead(), species: "Pink" }).1, 6))
+  scene
+}
+
+test "points add up across seasons and species, and last through a restart"
+    with scenarios, test_tabs {
+  play(() => {
+    scene = three_results()
+    kill()
+    start([])
+    tab = scene.cy.open_tab("/")
+    tab.click("Standings")
+    expect table_rows(tab) == [
+      "1 a ann | 100 | 1 | 3 | 0 | 3.7 days",
+      "1 b bo | 100 | 2 | 3 | 3 | 4.3 days",
+      "3 c cy | 0 | 0 | 1 | 0 | 3.0 days",
+    ]
+    expect tab.texts(css(".leaders div > *"))
+      == ["ann", "1st · 100 points", "bo", "1st · 100 points"]
+    expect tab.texts(css(".is-me")) == ["c cy"]
+  })
+}
+
+test "the standings can be narrowed to a season, a species or both" with scenarios, test_tabs {
+  play(() => {
+    scene = three_results()
+    choices = scene.cy.send(Server.standings.of(none, none))
+    expect choices.seasons == [2027, 2026] and choices.species == ["Coho", "steelhead"]
+
+    tab = scene.cy.open_tab("/standings")
+    tab.type("Species", "steelhead")
+    expect tab.texts(css(".leaders div > *"))
+      == ["ann", "1st · 100 points", "bo", "2nd · 50 points"]
+    tab.type("Season", "2026")
+    expect table_rows(tab)
+      == ["1 b bo | 50 | 1 | 1 | 1 | 3.0 days", "2 a ann | 0 | 0 | 1 | 0 | 5.0 days"]
+    tab.type("Species", "Coho")
+    expect tab.is_visible("No pool has been won yet.")
+  })
+}
+
+test "a correction that undoes a win takes back its points" with scenarios, test_tabs {
+  play(() => {
+    scene = mid_run()
+    scene.count(5, 400)
+    tab = joined("di").open_tab("/standings")
+    expect tab.is_visible("1st · 100 points")
+    _ = scene.admin.send(Server.counts.correct(scene.id, march(5), Edit.of(400, 40)))
+    expect becomes_true(5s, () => tab.is_visible("No pool has been won yet."))
+  })
+}
