@@ -38,3 +38,5 @@ The brief leaves these open. Each says what the app does today.
 - Players with equal points share a rank.
 - Species are the same if their names differ only in case or spacing. A season is the year in which its counting starts.
 - A disabled player's guesses and points stay.
+- The forecast carries on the pace of the seven days up to the latest count. It never affects a result.
+- The chart also shows the species' latest earlier season, and stops a little above one and a half times the target.

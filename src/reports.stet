@@ -2,8 +2,9 @@
 import fields
 import time { Date }
 import server/backend { Now, User }
+import ../share/run
 import ../share/run { DailyCount }
-import ../share/terms { Terms }
+import ../share/terms { Terms, species_key }
 import ./access
 import ./account
 import ./contest { Contest, Offer, Phase }
@@ -53,6 +54,31 @@ export query pool(user: User, db: State, now: Now, id: Text) -> PoolReport {
 // Gives the pool that starts latest first.
 export query all_pools(user: User, db: State, now: Now) -> List<PoolReport> {
   access.contests(db, user, now).reversed().map(contest => report(db, contest, user))
+}
+
+// The same species' run in an earlier season. Its counts are moved to the same dates of this one,
+// and `target_day` is when it reached this pool's target.
+pub data EarlierRun { season: Int, counts: List<DailyCount>, target_day: Date? }
+
+// Gives the latest such run that has any counts.
+export query earlier_run(user: User, db: State, now: Now, id: Text) -> EarlierRun? {
+  terms = access.contest(db, user, id, now).terms
+  earlier = try access.contests(db, user, now).last_where(other => {
+    species_key(other.terms.species) == species_key(terms.species)
+      and other.terms.season() < terms.season()
+      and other.phase is not :called_off
+      and not other.counts.is_empty()
+  })
+
+  months = 12 * (terms.season() - earlier.terms.season())
+  EarlierRun {
+    season: earlier.terms.season(),
+    counts: earlier.counts.filter_map(count => DailyCount {
+      ..count,
+      day: try count.day.plus_months(months),
+    }),
+    target_day: run.target_day(earlier.counts, terms.target),
+  }
 }
 
 fn report(db: State, contest: Contest, user: User) -> PoolReport {

@@ -174,3 +174,26 @@ test "the chart marks the target's day and the winner" with scenarios, test_tabs
     expect tab.texts(css(".won .name")) == ["bo"] and tab.texts(css(".out .name")) == ["cy", "ann"]
   })
 }
+
+test "the forecast and last season's run are in the figures and on the chart"
+    with scenarios, test_tabs {
+  play(() => {
+    scene = mid_run()
+    for (species, year) in [("STEELHEAD", 2026), ("Steelhead", 2025), ("Coho", 2026)] {
+      (first_day, last_day) = (Date { ..march(1), year }, Date { ..march(4), year })
+      (admin, id) = open_pool(Terms { ..steelhead(), species, target: 100, first_day, last_day })
+      admin.send(Server.counts.enter(id, first_day, 250))
+      if species == "STEELHEAD" { admin.send(Server.counts.enter(id, last_day, 1000)) }
+    }
+
+    tab = scene.ann.open_tab(scene.address())
+    expect tab.texts(css(".stats div > *")).chunks(3).map(stat => stat.join(" | ")) == [
+      "Fish so far | 600 | 400 to go",
+      "Latest count | 300 | On Mar 4",
+      "Target, at this pace | Mar 7 | 600 fish in 4 days",
+      "Target, in 2026 | Mar 4 | 1,250 fish that season",
+    ]
+    expect tab.attribute(css(".forecast"), "points") == "11.29,52.00 20.97,20.00"
+    expect tab.attribute(css(".earlier"), "points") == "1.61,80.00 11.29,0.00"
+  })
+}

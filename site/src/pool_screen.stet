@@ -13,6 +13,7 @@ import ./layout { Shell }
 import ./phase_badge { PhaseBadge }
 import ./player_table { PlayerTable }
 import ./run_chart { RunChart }
+import ./run_stats { RunStats }
 import ./wording
 
 table Detail | label: Str {
@@ -24,6 +25,7 @@ table Detail | label: Str {
 
 view PoolScreen(id: Text, edit show: Detail = :calendar) at "/pools/{id}" in Shell {
   live pool = await Server.reports.pool(id)
+  live earlier = await Server.reports.earlier_run(id)
   var entering: Date? = none
   var correcting: Date? = none
 
@@ -42,7 +44,8 @@ view PoolScreen(id: Text, edit show: Detail = :calendar) at "/pools/{id}" in She
     }
   </header>
   <Banner pool={@pool}/>
-  <RunChart pool={@pool}/>
+  <RunStats pool={@pool} earlier={@earlier}/>
+  <RunChart pool={@pool} earlier={@earlier}/>
   <tabs.Tabs
     id="detail"
     aria-label="Detail"

@@ -6,6 +6,9 @@ figcaption p { font-size: .8125rem }
 .legend { display: flex; flex-wrap: wrap; gap: 0 1rem; color: var(--muted-foreground) }
 .legend span::before { content: ""; display: inline-block; width: 1rem; margin-inline-end: .375rem; vertical-align: middle }
 .key-total::before { border-top: 3px solid var(--river) }
+.key-forecast::before { border-top: 2px dotted var(--river) }
+.key-earlier::before { border-top: 2px solid; opacity: .5 }
+.key-stretch::before { height: .75rem; border-radius: 3px; background: radial-gradient(circle, var(--card) 2px, var(--river) 2.5px) }
 .legend .key-daily::before { width: .5rem; height: .75rem; background: var(--river); opacity: .4 }
 
 /* Everything in the frame is placed by percentages of its width. The labels hang in the gutter. */
@@ -23,6 +26,8 @@ polyline { fill: none; stroke-linecap: round; stroke-linejoin: round; vector-eff
 rect { fill: var(--river); opacity: .4 }
 .water { fill: var(--river-wash) }
 .total { stroke: var(--river); stroke-width: 3 }
+.forecast { stroke: var(--river); stroke-width: 2; stroke-dasharray: 1 5 }
+.earlier { stroke: var(--muted-foreground); stroke-width: 1.5; opacity: .5 }
 
 .dates { position: relative; height: 2rem; color: var(--muted-foreground) }
 .dates span { position: absolute; top: .375rem; translate: -50%; white-space: nowrap }

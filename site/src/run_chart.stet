@@ -2,21 +2,29 @@
 // one axis, so the winner is whoever lies under the point where the total meets the target.
 import time { Date }
 import ../../share/run
-import ../../src/reports { Player, PoolReport }
+import ../../src/reports { EarlierRun, Player, PoolReport }
+import ./pace
 import ./plot { Plot }
 import ./wording
 
-pub view RunChart(pool: PoolReport) {
+pub view RunChart(pool: PoolReport, earlier: EarlierRun?) {
   live plot = Plot(pool.terms, run.total(pool.counts))
   var pointed: Date? = none
 
   <figure class="card">
     <figcaption>
       <h2>"The run"</h2>
-      if @pointed is some(day) { <p class="readout">{readout(pool, day)}</p> } else { <Legend/> }
+      if @pointed is some(day) {
+        <p class="readout">{readout(pool, day)}</p>
+      } else {
+        <Legend
+          has_forecast={forecast_line(pool, @plot) is not none}
+          earlier_season={earlier?.season}
+        />
+      }
     </figcaption>
     <div class="frame" dir="ltr" on.mouseleave={@pointed = none}>
-      <Totals pool={pool} plot={@plot}/>
+      <Totals pool={pool} earlier={earlier} plot={@plot}/>
       <div class="dates" aria-hidden="true">
         for day in @plot.labeled_days() key "{day}" {
           <span style.left="{@plot.middle(day)}%">{wording.day(day)}</span>
@@ -55,10 +63,13 @@ fn readout(pool: PoolReport, day: Date) -> Text {
   parts.join(" · ")
 }
 
-view Legend() {
+view Legend(has_forecast: Bool, earlier_season: Int?) {
   <p class="legend">
     <span class="key-total">"Running total"</span>
     <span class="key-daily">"Daily count"</span>
+    if has_forecast { <span class="key-forecast">"At this pace"</span> }
+    if earlier_season is some(season) { <span class="key-earlier">"{season}"</span> }
+    <span class="key-stretch">"Days when nearest"</span>
   </p>
 }
 
@@ -67,7 +78,7 @@ view Marker(left: F64, label: Str, ...div) {
 }
 
 // The SVG is stretched to fit its box, so the words are HTML, which keeps its size on a phone.
-view Totals(pool: PoolReport, plot: Plot) {
+view Totals(pool: PoolReport, earlier: EarlierRun?, plot: Plot) {
   live totals = run.running_totals(pool.counts)
 
   <div class="totals">
@@ -99,12 +110,22 @@ view Totals(pool: PoolReport, plot: Plot) {
           height={height}
         />
       }
+      if earlier is some(then) {
+        <polyline class="earlier" points={plot.line(run.running_totals(then.counts))}/>
+      }
+      if forecast_line(pool, plot) is some(points) { <polyline class="forecast" points={points}/> }
       <polyline class="total" points={plot.line(@totals)}/>
     </svg>
     <div class="target" style.bottom="{plot.height(pool.terms.target).round_to(2)}%">
       <span>"Target: {pool.terms.target.with_commas()}"</span>
     </div>
   </div>
+}
+
+fn forecast_line(pool: PoolReport, plot: Plot) -> Text? {
+  if pool.phase is not :open { return none }
+  (latest, day) = (try pool.counts.last(), try pace.forecast(pool.counts, pool.terms.target))
+  "{plot.point(latest.day, run.total(pool.counts))} {plot.point(day, pool.terms.target)}"
 }
 
 view Lane(pool: PoolReport, player: Player, plot: Plot) {
