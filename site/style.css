@@ -18,6 +18,7 @@
 .player { display: inline-flex; align-items: center; gap: .625rem; font-weight: 500; vertical-align: middle }
 tr:has(.is-me) { --row-background: color-mix(in srgb, var(--salmon) 10%, var(--background)) }
 
+.short-form { max-width: 26rem }
 .sign-in { width: 100%; max-width: 24rem; margin-inline: auto }
 .signed-out { visibility: hidden }
 .sign-in-again { width: 26rem; border: 0; background: none; box-shadow: none }
