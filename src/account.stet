@@ -1,6 +1,6 @@
 // Joining, signing in, and a user's own account.
-import calls
-import server/backend { Password, Session, User }
+import calls { Edit }
+import server/backend { Password, Session, Tx, User }
 import ../share/joining { anyone_may_join }
 import ./account_mail
 import ./roles { Role }
@@ -39,6 +39,14 @@ export mutation sign_in(edit session: Session, email: Text, password: Password) 
   safe to repeat
 
   backend.sign_in(edit session, email, password, database)
+}
+
+export mutation rename(_: User, edit db: State, edit tx: Tx, change: Edit<Text>) -> Text {
+  name = UserName.of(change.over(name_of(db, tx.user_id)))
+    else fail calls.invalid("Enter a name of up to 100 characters.")
+
+  db.names.put(tx.user_id, name)
+  name
 }
 
 export mutation change_password(
