@@ -6,14 +6,21 @@ pub type Fish = Int where 0 <= it <= 10_000_000, "Enter a count from 0 to 10,000
 
 pub data DailyCount { day: Date, fish: Fish }
 
-pub fn total(counts: [DailyCount]) -> Int { counts.sum(count => count.fish) }
+pub fn total(counts: [DailyCount]) -> Int {
+  claim result == fish_in(counts)
+
+  counts.sum(count => count.fish)
+}
+
+spec fn fish_in(counts: [DailyCount]) -> Int { counts.sum(count => count.fish) }
 
 // Returns the day on which the running total first reaches the target.
 pub fn target_day(counts: [DailyCount], target: Target) -> Date? {
-  claim (result is none) == (total(counts) < target)
+  claim (result is none) == (fish_in(counts) < target)
   claim if result is some(day) {
     any i in 0..counts.size {
-      counts[i].day == day and total(counts[..i]) < target <= total(counts[..i]) + counts[i].fish
+      counts[i].day == day
+        and fish_in(counts[..i]) < target <= fish_in(counts[..i]) + counts[i].fish
     }
   }
 

@@ -1,5 +1,6 @@
 // The rules about saved data. They run after every change, whichever mutation made it, and if one
-// is broken, nothing is saved. state.tests breaks each of them on purpose.
+// is broken, nothing is saved. `stet prove` also shows that no mutation breaks those that have a
+// `proved require`, and state.tests breaks each of them on purpose.
 part of state
 
 pub State is saved_state.Stored {
@@ -9,123 +10,171 @@ pub State is saved_state.Stored {
 
   fn rules(before: State, after: State, edit tx: saved_state.Tx) {
     // A new table won't compile until it's listed here. Give it rules of its own.
-    State { names: _, pools: _, counts: _, picks: _ } = after
+    State { names, pools, counts, picks } = after
+    is_technician = tx.role >= Role.technician.rank()
 
-    name_rules(before, after, edit tx)
-    pool_rules(before, after, edit tx)
-    call_off_rules(before, after, edit tx)
-    count_rules(before, after, edit tx)
-    pick_rules(before, after, edit tx)
+    tx.guard_rule(
+      "only a technician can set someone else's name",
+      is_technician or names.all_changes(before.names, (id, _, _) => id == tx.user_id),
+    )
+
+    kept_managers = tx.keeps_rule(
+      "only a technician opens or edits a pool",
+      pools.all_changes(before.pools, (_, _, _) => is_technician),
+    )
+    proved require kept_managers
+
+    kept_stakes = tx.keeps_rule(
+      "a pool is never removed, and its first claim fixes its stakes",
+      stakes_are_kept(before, after),
+    )
+    proved require kept_stakes
+
+    kept_seasons = tx.keeps_rule(
+      "a season that has a guess or a count can only grow",
+      seasons_only_grow(before, after),
+    )
+    proved require kept_seasons
+
+    kept_results = tx.keeps_rule(
+      "only an admin calls off a pool, and only before its target is reached",
+      call_offs_are_allowed(before, after, tx.role),
+    )
+    proved require kept_results
+
+    kept_call_offs = tx.keeps_rule(
+      "nothing changes in a pool that has been called off",
+      call_offs_are_final(before, after),
+    )
+    proved require kept_call_offs
+
+    kept_counters = tx.keeps_rule(
+      "only a technician enters a count, in their own name",
+      counts.all_changes(before.counts, (_, _, count) => {
+        is_technician and count?.latest.technician_id == tx.user_id
+      }),
+    )
+    proved require kept_counters
+
+    kept_count_days = tx.keeps_rule(
+      "a count is for a day of the season that has begun",
+      counted_days_have_begun(before, after, tx.now),
+    )
+    proved require kept_count_days
+
+    kept_figures = tx.keeps_rule(
+      "a correction keeps the figure that it replaces",
+      old_figures_are_kept(before, after),
+    )
+    proved require kept_figures
+
+    kept_picks = tx.keeps_rule(
+      "picks are added one at a time, and never changed",
+      picks_are_appended(before, after),
+    )
+    proved require kept_picks
+
+    kept_players = tx.keeps_rule(
+      "nobody claims or moves for someone else",
+      picks.all_new_values(before.picks, pick => pick.player_id, id => id == tx.user_id),
+    )
+    proved require kept_players
+
+    kept_owners = tx.keeps_rule("a day has only one owner", picked_days_were_free(before, after))
+    proved require kept_owners
+
+    kept_pick_days = tx.keeps_rule(
+      "a pick is for a day of the season that's still to come",
+      picked_days_are_to_come(before, after, tx.now),
+    )
+    proved require kept_pick_days
+
+    kept_closing = tx.keeps_rule(
+      "nobody claims or moves once the target is reached",
+      picks_precede_the_target(before, after),
+    )
+    proved require kept_closing
   }
 }
 
-fn is_technician(tx: saved_state.Tx) -> Bool { tx.role >= Role.technician.rank() }
+// ## Pools
 
-fn name_rules(before: State, after: State, edit tx: saved_state.Tx) {
-  is_own = after.names.all_changes(before.names, (id, _, _) => id == tx.user_id)
-  tx.guard_rule("only a technician can set someone else's name", is_own or is_technician(tx))
-}
-
-fn pool_rules(before: State, after: State, edit tx: saved_state.Tx) {
-  by_technician = after.pools.all_changes(before.pools, (_, _, _) => is_technician(tx))
-  tx.guard_rule("only a technician opens or edits a pool", by_technician)
-
-  keeps_stakes = after.pools.all_changes(before.pools, (id, old_pool, new_pool) => {
+fn stakes_are_kept(before: State, after: State) -> Bool {
+  after.pools.all_changes(before.pools, (id, old_pool, new_pool) => {
     was = old_pool else return true
     new_pool is some(pool)
       and (not before.has_picks(id) or pool.terms.stakes() == was.terms.stakes())
   })
+}
 
-  tx.guard_rule("a pool is never removed, and its first claim fixes its stakes", keeps_stakes)
-
-  only_grows = after.pools.all_changes(before.pools, (id, old_pool, new_pool) => {
+fn seasons_only_grow(before: State, after: State) -> Bool {
+  after.pools.all_changes(before.pools, (id, old_pool, new_pool) => {
     (some(was), some(pool)) = (old_pool, new_pool) else return true
     pool.terms.covers_season_of(was.terms) or not (before.has_picks(id) or before.has_counts(id))
   })
-
-  tx.guard_rule("a season that has a guess or a count can only grow", only_grows)
 }
 
-fn call_off_rules(before: State, after: State, edit tx: saved_state.Tx) {
-  by_admin_in_time = after.pools.all_changes(before.pools, (id, old_pool, new_pool) => {
+fn call_offs_are_allowed(before: State, after: State, role: Int) -> Bool {
+  after.pools.all_changes(before.pools, (id, old_pool, new_pool) => {
     if new_pool?.is_called_off != true { return true }
-    tx.role >= Role.admin.rank()
+    role >= Role.admin.rank()
       and old_pool is some(was)
       and run.total(before.daily_counts(id)) < was.terms.target
   })
-
-  tx.guard_rule(
-    "only an admin calls off a pool, and only before its target is reached",
-    by_admin_in_time,
-  )
-
-  is_final = after.pools.all_old_rows(before.pools, pool => not pool.is_called_off)
-    and after.counts.all_changes(
-      before.counts,
-      ((id, _), _, _) => before.pools.get(id)?.is_called_off == false,
-    )
-    and after.picks.all_changes(
-      before.picks,
-      ((id, _), _, _) => before.pools.get(id)?.is_called_off == false,
-    )
-  tx.guard_rule("nothing changes in a pool that has been called off", is_final)
 }
 
-fn count_rules(before: State, after: State, edit tx: saved_state.Tx) {
-  by_technician = after.counts.all_changes(before.counts, (_, _, count) => {
-    is_technician(tx) and count?.latest.technician_id == tx.user_id
-  })
-
-  tx.guard_rule("only a technician enters a count, in their own name", by_technician)
-
-  has_begun = after.counts.all_changes(before.counts, ((pool_id, day), old_count, _) => {
-    old_count is not none
-      or (after.pools.get(pool_id) is some(pool)
-        and pool.terms.covers(day)
-        and day <= pool.today(tx.now))
-  })
-
-  tx.guard_rule("a count is for a day of the season that has begun", has_begun)
-
-  keeps_figures = after.counts.all_changes(before.counts, (_, old_count, new_count) => {
-    previous = old_count else return true
-    new_count?.replaced == previous.replaced + [previous.latest]
-  })
-
-  tx.guard_rule("a correction keeps the figure that it replaces", keeps_figures)
+fn call_offs_are_final(before: State, after: State) -> Bool {
+  after.pools.all_old_rows(before.pools, pool => not pool.is_called_off)
+    and after.counts.all_changes(before.counts, ((id, _), _, _) => before.is_still_on(id))
+    and after.picks.all_changes(before.picks, ((id, _), _, _) => before.is_still_on(id))
 }
 
-fn pick_rules(before: State, after: State, edit tx: saved_state.Tx) {
-  // A change can add only one pick to a pool, so the rules below needn't compare new ones.
-  is_appended = after.picks.all_changes(before.picks, ((pool_id, number), old_pick, _) => {
+fn State.is_still_on(self, pool_id: Str) -> Bool { @pools.get(pool_id)?.is_called_off == false }
+
+// ## Counts
+
+fn counted_days_have_begun(before: State, after: State, now: Moment) -> Bool {
+  after.counts.all_changes(before.counts, ((pool_id, day), old_count, _) => {
+    if old_count is not none { return true }
+    after.pools.get(pool_id) is some(pool) and pool.terms.covers(day) and day <= pool.today(now)
+  })
+}
+
+fn old_figures_are_kept(before: State, after: State) -> Bool {
+  after.counts.all_changes(before.counts, (_, old_count, new_count) => {
+    was = old_count else return true
+    new_count?.replaced == was.replaced + [was.latest]
+  })
+}
+
+// ## Picks
+
+// Since a change can add only one pick to a pool, the other rules needn't compare new ones.
+fn picks_are_appended(before: State, after: State) -> Bool {
+  after.picks.all_changes(before.picks, ((pool_id, number), old_pick, _) => {
     old_pick is none and number == before.picks.count_under(pool_id)
   })
+}
 
-  tx.guard_rule("picks are added one at a time, and never changed", is_appended)
-
-  is_own = after.picks.all_new_values(before.picks, pick => pick.player_id, id => id == tx.user_id)
-  tx.guard_rule("nobody claims or moves for someone else", is_own)
-
-  was_free = after.picks.all_changes(before.picks, ((pool_id, _), _, new_pick) => {
+fn picked_days_were_free(before: State, after: State) -> Bool {
+  after.picks.all_changes(before.picks, ((pool_id, _), _, new_pick) => {
     new_pick is some(pick) and Board.after(before.picks_in(pool_id)).owner_of(pick.day) is none
   })
+}
 
-  tx.guard_rule("a day has only one owner", was_free)
-
-  is_to_come = after.picks.all_changes(before.picks, ((pool_id, _), _, new_pick) => {
+fn picked_days_are_to_come(before: State, after: State, now: Moment) -> Bool {
+  after.picks.all_changes(before.picks, ((pool_id, _), _, new_pick) => {
     new_pick is some(pick)
       and before.pools.get(pool_id) is some(pool)
-      and pick.made_on == pool.today(tx.now)
+      and pick.made_on == pool.today(now)
       and pick.day > pick.made_on
       and pool.terms.covers(pick.day)
   })
+}
 
-  tx.guard_rule("a pick is for a day of the season that's still to come", is_to_come)
-
-  was_open = after.picks.all_changes(before.picks, ((pool_id, _), _, _) => {
+fn picks_precede_the_target(before: State, after: State) -> Bool {
+  after.picks.all_changes(before.picks, ((pool_id, _), _, _) => {
     before.pools.get(pool_id) is some(pool)
       and run.total(before.daily_counts(pool_id)) < pool.terms.target
   })
-
-  tx.guard_rule("nobody claims or moves once the target is reached", was_open)
 }

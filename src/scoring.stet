@@ -20,18 +20,27 @@ pub proof fn every_move_halves_the_points(prize: Prize, moves: Size) {
 
 spec fn distance(a: Date, b: Date) -> Int { (time.epoch_day(a) - time.epoch_day(b)).abs() }
 
+// Whether `guess` is nearer to `day` than `other` is, or is as near and no later.
+spec fn is_as_good(guess: Date, other: Date, day: Date) -> Bool {
+  distance(guess, day) < distance(other, day)
+    or (distance(guess, day) == distance(other, day) and guess <= other)
+}
+
 // Returns the player who wins if the target is reached on `day`.
 pub fn nearest(board: Board, day: Date) -> Text? {
   claim (result is none) == (board.guesses.size == 0)
   claim if result is some(id) {
-    board.guesses.get(id) is some(won) and every _, other in board.guesses {
-      distance(won.day, day) < distance(other.day, day)
-        or (distance(won.day, day) == distance(other.day, day) and won.day <= other.day)
-    }
+    board.guesses.get(id) is some(won)
+      and every _, other in board.guesses { is_as_good(won.day, other.day, day) }
   }
 
   var best: (Text, Date)? = none
   for id, guess in board.guesses {
+    invariant if best is some((leader, lead)) { board.guesses.get(leader)?.day == lead }
+    invariant every other_id, other in board.guesses {
+      _rest.has(other_id) or (best is some((_, lead)) and is_as_good(lead, other.day, day))
+    }
+
     if best is some((_, best_day)) and not beats(guess.day, best_day, day) { continue }
     best = (id, guess.day)
   }
