@@ -14,10 +14,13 @@
   --deep-water: linear-gradient(135deg, #0a3340, #0d5f70);
 }
 
-.brand svg { color: var(--salmon) }
-.player { display: inline-flex; align-items: center; gap: .625rem; font-weight: 500; vertical-align: middle }
+.brand svg { width: 2.5rem; padding: 0; background: none; color: var(--salmon) }
+.player { font-weight: 500 }
+.player > :first-child { margin-inline-end: .375rem }
+.player > * { vertical-align: middle }
 tr:has(.is-me) { --row-background: color-mix(in srgb, var(--salmon) 10%, var(--background)) }
 
+.detail-counts { max-width: 42rem }
 .short-form { max-width: 26rem }
 .sign-in { width: 100%; max-width: 24rem; margin-inline: auto }
 .signed-out { visibility: hidden }

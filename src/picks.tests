@@ -137,6 +137,8 @@ test "a player claims a day, and is told the cost of each move" with scenarios, 
     tab = joined("ann").open_tab("/")
     tab.click("Steelhead 2027")
     expect tab.is_visible("Claim one to play for 100 points.")
+    tab.click("Choose a day")
+    expect tab.is_focused(css("#calendar"))
     tab.click("Mar 10")
     tab.click("Claim this day")
     expect tab.is_visible("Your day is Mar 10")

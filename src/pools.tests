@@ -5,6 +5,7 @@ import ./account { joined, signed_in }
 import ./main { play }
 import ./people { invited }
 import ./picks { moving, open_pool }
+import ./reports
 import ./reports { mid_run }
 
 // Scenes start on March 1, 2027, at 09:00 UTC.
@@ -57,9 +58,13 @@ test "a technician opens a pool by its form, which explains a mistake" with scen
     tab.click("Open the pool")
     expect tab.is_visible("The season can't end before it starts.")
     tab.type("Counting ends", "2027-08-31")
+    tab.type("Station's time zone", "los ang")
+    tab.click("America/Los_Angeles")
     tab.click("Open the pool")
     expect tab.is_visible("Sockeye 2027")
       and tab.is_visible("The day of the 1,000th fish · Jun 1 – Aug 31")
+    expect signed_in("admin").send(Server.reports.all_pools())[0].terms.zone
+      == "America/Los_Angeles"
     expect not joined("ann").open_tab("/").is_visible("Open a pool")
   })
 }

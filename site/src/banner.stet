@@ -3,16 +3,26 @@ import icons { Icon }
 import time { Date }
 import ../../share/run
 import ../../src/reports { Player, PoolReport }
+import ./salmon { Salmon }
 import ./wording
 
 data News { headline: Text, detail: Text }
 
-pub view Banner(pool: PoolReport) {
+pub view Banner(pool: PoolReport, on.choose) {
   live news = news_of(pool)
 
   <div class="banner">
-    <Icon name={if pool.winner is none { icons.fish } else { icons.trophy }} class="emblem"/>
+    if pool.winner is none {
+      <Salmon class="emblem"/>
+    } else {
+      <Icon name={icons.trophy} class="emblem"/>
+    }
     <div class="news" role="status"><h2>{@news.headline}</h2><p>{@news.detail}</p></div>
+    if pool.refusal is none {
+      <button on.click={on.choose()}>
+        if pool.me is none { "Choose a day" } else { "Choose another day" }
+      </button>
+    }
   </div>
 }
 

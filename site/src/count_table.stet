@@ -1,5 +1,6 @@
 // Each day of the season so far, latest first, including the days that have no count.
 import fields
+import icons { Icon }
 import locale
 import time { Date }
 import extra/data_table
@@ -48,7 +49,7 @@ pub view CountTable(pool: PoolReport, on.enter: Date, on.correct: Date) {
           </button>
         } else {
           <button class="small ghost" aria-label="Correct {day}" on.click={on.correct(line.day)}>
-            "Correct"
+            <Icon name={icons.pencil}/>"Correct"
           </button>
         }
       }

@@ -1,4 +1,4 @@
-.months { display: grid; grid-template-columns: repeat(auto-fill, minmax(min(20rem, 100%), 1fr)); gap: 1.5rem }
+.months { display: grid; grid-template-columns: repeat(auto-fill, minmax(min(20rem, 100%), 1fr)); gap: 1.5rem; outline: none }
 .weeks { display: grid; grid-template-columns: repeat(7, minmax(0, 1fr)); gap: 3px; margin-top: .5rem }
 .weekday { font-size: .75rem; text-align: center; color: var(--muted-foreground) }
 

@@ -14,7 +14,7 @@ pub view DayPicker(pool: PoolReport) {
   live months = pool.terms.first_day.year_month().through(pool.terms.last_day.year_month())
 
   <p class="muted">{advice(pool)}</p>
-  <div class="months">
+  <div id="calendar" class="months" tabindex="-1">
     for month in @months key "{month}" {
       <Month
         pool={pool}

@@ -5,6 +5,7 @@ import router
 import widgets/dialog
 import widgets/toasts
 import ../../src/account
+import ./salmon { Salmon }
 import ./sign_in { SignInAgain }
 
 // Goes around every screen, including the sign-in form.
@@ -30,7 +31,7 @@ pub view Shell(children: view()) in Layout {
 
   <div class="shell">
     <header>
-      <a class="brand" href="/"><Icon name={icons.fish}/>"Thousandth Salmon"</a>
+      <a class="brand" href="/"><Salmon/>"Thousandth Salmon"</a>
       <nav>
         <NavLink section="pools" href="/"><Icon name={icons.waves}/>"Pools"</NavLink>
         <NavLink section="standings" href="/standings">

@@ -6,7 +6,7 @@ import ./wording
 
 pub view PlayerTable(players: List<Player>) {
   live columns = [
-    data_table.column("name", "Player"),
+    data_table.column("name", "Player", width: 300),
     data_table.column("day", "Guess"),
     data_table.column("nearest", "Nearest on", has_data: false),
     data_table.column("moves", "Moves"),
@@ -32,7 +32,7 @@ pub view PlayerTable(players: List<Player>) {
 
 pub view PlayerName(name: Str, is_me: Bool) {
   <span class="player" class.is-me={is_me}>
-    <Avatar name={name} class="wide-only"/><span>{name}</span>
+    <Avatar name={name} class="wide-only"/><span>" {name}"</span>
   </span>
 }
 

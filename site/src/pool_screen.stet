@@ -43,7 +43,13 @@ view PoolScreen(id: Text, edit show: Detail = :calendar) at "/pools/{id}" in She
       </div>
     }
   </header>
-  <Banner pool={@pool}/>
+  <Banner
+    pool={@pool}
+    on.choose={
+      @show = :calendar
+      Window.focus("calendar")
+    }
+  />
   <RunStats pool={@pool} earlier={@earlier}/>
   <RunChart pool={@pool} earlier={@earlier}/>
   <tabs.Tabs
@@ -55,7 +61,7 @@ view PoolScreen(id: Text, edit show: Detail = :calendar) at "/pools/{id}" in She
   >
     view label(detail) { {detail.label} }
   </tabs.Tabs>
-  <tabs.Panel id="detail" class="stack">
+  <tabs.Panel id="detail" class="stack detail-{@show.name}">
     match @show {
       :calendar => <DayPicker pool={@pool}/>
       :players => <PlayerTable players={@pool.players}/>

@@ -10,6 +10,7 @@ import ../../src/contest { Phase }
 import ../../src/reports { PoolReport }
 import ./layout { Shell }
 import ./phase_badge { PhaseBadge }
+import ./salmon { Salmon }
 import ./wording
 
 view PoolsScreen() at "/" in Shell {
@@ -54,7 +55,7 @@ view PoolCard(pool: PoolReport) {
     </p>
     <div class="river">
       <div style.width="{@total * 100 / pool.terms.target}%">
-        <Icon name={icons.fish} class="swimmer"/>
+        <Salmon class="swimmer"/>
       </div>
     </div>
     if pool.me is some(me) {
@@ -93,10 +94,10 @@ fn PastPool.new(pool: PoolReport) -> PastPool {
 
 view PastPools(pools: List<PoolReport>) {
   live columns = [
-    data_table.column("title", "Pool"),
+    data_table.column("title", "Pool", width: 240),
     data_table.column("phase", "Result"),
     data_table.column("target_day", "Reached on"),
-    data_table.column("winner", "Winner"),
+    data_table.column("winner", "Winner", width: 240),
     data_table.column("points", "Points"),
     data_table.column("total", "Fish counted"),
   ]

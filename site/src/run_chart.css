@@ -12,8 +12,8 @@ figcaption p { font-size: .8125rem }
 .legend .key-daily::before { width: .5rem; height: .75rem; background: var(--river); opacity: .4 }
 
 /* Everything in the frame is placed by percentages of its width. The labels hang in the gutter. */
-.frame { position: relative; margin: 2rem .5rem 0 var(--gutter); font-size: .75rem }
-.gridline span, .name { position: absolute; right: 100%; width: var(--gutter); padding-right: .625rem; text-align: right }
+.frame { position: relative; isolation: isolate; margin: 2rem .5rem 0 var(--gutter); font-size: .75rem }
+.gridline span, .name, .short-name { position: absolute; right: 100%; width: var(--gutter); padding-right: .625rem; text-align: right }
 
 .totals { position: relative; height: clamp(12rem, 24vw, 16rem) }
 .gridline, .target { position: absolute; inset-inline: 0; border-top: 1px solid var(--border) }
@@ -30,13 +30,13 @@ rect { fill: var(--river); opacity: .4 }
 .earlier { stroke: var(--muted-foreground); stroke-width: 1.5; opacity: .5 }
 
 .dates { position: relative; height: 2rem; color: var(--muted-foreground) }
-.dates span { position: absolute; top: .375rem; translate: -50%; white-space: nowrap }
+.dates span { pointer-events: none; position: absolute; top: .375rem; z-index: 1; background: var(--card); translate: -50%; white-space: nowrap }
 
 ol { display: grid; gap: 3px; margin: 0; padding: 0; list-style: none }
 li { --lane: var(--river); position: relative; height: 1.25rem; margin: 0; border-radius: 4px; background: var(--muted); line-height: 1.25rem }
 li.mine { --lane: var(--salmon); color: var(--salmon-text) }
 li.mine, li.won { font-weight: 700 }
-.name { overflow: hidden; text-overflow: ellipsis; white-space: nowrap }
+.name, .short-name { overflow: hidden; text-overflow: ellipsis; white-space: nowrap }
 .stretch { position: absolute; inset-block: 0; border-radius: 4px; background: var(--lane) }
 .out .stretch { opacity: .3 }
 .guess { position: absolute; top: 50%; width: .625rem; height: .625rem; translate: -50% -50%; border: 2px solid var(--lane); border-radius: 50%; background: var(--card) }

@@ -136,7 +136,8 @@ view Lane(pool: PoolReport, player: Player, plot: Plot) {
     class.out={player.outlook is :passed | :lost}
     class.won={player.outlook is :won}
   >
-    <span class="name">{player.name}</span>
+    <span class="name wide-only">{player.name}</span>
+    <span class="short-name narrow-only">{wording.short_name(player)}</span>
     <span
       class="stretch"
       role="img"

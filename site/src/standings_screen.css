@@ -3,6 +3,6 @@ select { width: auto }
 .leaders li { display: flex; align-items: center; gap: 1rem; margin: 0; overflow-wrap: anywhere }
 .leaders strong { font-size: 1.25rem }
 .leaders p { margin: 0 }
-.first { border-color: transparent; background: var(--deep-water); color: white }
+.first { border: 0; background: var(--deep-water); color: white }
 .medal { flex: none; width: 2.25rem; height: 2.25rem; color: var(--salmon) }
 .rank { display: inline-block; width: 2rem; color: var(--muted-foreground); vertical-align: middle }

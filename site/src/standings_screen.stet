@@ -50,11 +50,11 @@ view Leader(leader: Standing) {
 
 view StandingsTable(rows: List<Standing>) {
   live columns = [
-    data_table.column("name", "Player"),
+    data_table.column("name", "Player", width: 340),
     data_table.column("points", "Points", cell_class: "card-top"),
     data_table.column("wins", "Wins"),
-    data_table.column("played", "Pools"),
-    data_table.column("moves", "Moves"),
+    data_table.column("played", "Pools", cell_class: "wide-only"),
+    data_table.column("moves", "Moves", cell_class: "wide-only"),
     data_table.column("average_miss", "Average miss"),
   ]
   live table = data_table.table(rows, row => row.id, @columns, is_paged: false)
@@ -64,6 +64,7 @@ view StandingsTable(rows: List<Standing>) {
       match field {
         "name" => {
           <span class="rank">"{row.rank}"</span>
+          " "
           <PlayerName name={row.name} is_me={row.is_me}/>
         }
         "points" => <b>{row.points.with_commas()}</b>

@@ -1,3 +1,2 @@
 form { max-width: 48rem }
 .three { display: grid; grid-template-columns: repeat(auto-fit, minmax(12rem, 1fr)); gap: 1rem }
-select { width: 100%; min-width: 0 }

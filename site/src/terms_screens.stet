@@ -2,6 +2,8 @@
 import editing { Draft }
 import locale
 import router
+import text_search
+import widgets/combobox
 import widgets/dialog
 import ../../share/terms { Terms }
 import ../../src/account
@@ -126,18 +128,35 @@ view TermsFields(edit terms: Draft<Terms>, zones: List<Text>, has_fixed_stakes: 
       required
       hint="Halved at each move, and rounded down."
     />
-    <div>
-      <label>
-        "Station's time zone"
-        <select value={edit @terms.zone} disabled={has_fixed_stakes}>
-          for zone in zones { <option value={zone}>{zone.replace("_", " ")}</option> }
-        </select>
-      </label>
-    </div>
+    if has_fixed_stakes {
+      <Field label="Station's time zone" value={edit @terms.zone} disabled/>
+    } else {
+      <ZoneField zone={edit @terms.zone} zones={zones}/>
+    }
   </div>
   if has_fixed_stakes {
     <p class="alert">
       "Someone has claimed a day, so the target, the prize and the time zone are fixed."
     </p>
   }
+}
+
+view ZoneField(edit zone: Draft<Text>, zones: List<Text>) {
+  live matches = zones.filter(name => text_search.contains(name, @zone.text().replace(" ", "_")))
+
+  <div>
+    <label>
+      "Station's time zone"
+      <combobox.Combobox
+        text={@zone.text()}
+        options={@matches}
+        mode={:auto_highlight}
+        no_options="Try the nearest large city."
+        on.input={@zone.set(value)}
+        on.pick={@zone.set(value)}
+      >
+        view row(name) { {name} }
+      </combobox.Combobox>
+    </label>
+  </div>
 }

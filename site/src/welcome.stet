@@ -1,11 +1,11 @@
 // What a visitor sees: how the game works, beside the sign-in form.
-import icons { Icon }
+import ./salmon { Salmon }
 import ./sign_in { SignInForm }
 
 pub view Welcome() {
   <main>
     <section>
-      <Icon name={icons.fish} class="emblem"/>
+      <Salmon class="emblem"/>
       <h1>"When will the thousandth salmon pass?"</h1>
       <ol>
         <li><strong>"Claim a day."</strong>"Each day has only one owner."</li>
