@@ -39,4 +39,4 @@ The brief leaves these open. Each says what the app does today.
 - Species are the same if their names differ only in case or spacing. A season is the year in which its counting starts.
 - A disabled player's guesses and points stay.
 - The forecast carries on the pace of the seven days up to the latest count. It never affects a result.
-- The chart also shows the species' latest earlier season, and stops a little above one and a half times the target.
+- The chart also shows the species' latest earlier season, and its scale ends at about twice the target, however large the run.

@@ -43,13 +43,15 @@ pub fn pick_refusal(pool: Contest, player_id: Str) -> Text? {
     and pool.terms.last_day_to_join is some(last_day)
     and pool.today > last_day
 
-  pick_rules(pool.phase, is_too_late_to_join)
+  is_last_day = pool.today == pool.terms.last_day
+  pick_rules(pool.phase, is_last_day, is_too_late_to_join)
 }
 
-table pick_rules(phase: Phase, is_too_late_to_join: Bool) -> Text? {
-  :decided    | _     => "The target has been reached, so nobody can claim or move."
-  :called_off | _     => "This pool has been called off."
-  :fell_short | _     => "The season is over."
-  :open       | true  => "The last day to join this pool has passed."
-  :open       | false => none
+table pick_rules(phase: Phase, is_last_day: Bool, is_too_late_to_join: Bool) -> Text? {
+  :decided    | _    | _    => "The target has been reached, so nobody can claim or move."
+  :called_off | _    | _    => "This pool has been called off."
+  :fell_short | _    | _    => "The season is over."
+  :open       | true | _    => "The season ends today, so there's no day left to choose."
+  :open       | _    | true => "The last day to join this pool has passed."
+  :open       | _    | _    => none
 }

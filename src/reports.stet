@@ -40,6 +40,7 @@ pub data PoolReport {
   players: List<Player>,  // in the order of their days
   winner: Player?,
   me: Player?,
+  picks_set_aside: Int,
 
   // What the user's next pick would mean, and why they can't make one, if they can't.
   offer: Offer,
@@ -93,6 +94,7 @@ fn report(db: State, contest: Contest, user: User) -> PoolReport {
     winner: players.first_where(player => player.outlook is :won),
     me: players.first_where(player => player.is_me),
     players,
+    picks_set_aside: contest.picks.size - contest.picks_in_time,
     offer: contest.offer_to(user.id),
     refusal: access.pick_refusal(contest, user.id),
     may_manage: access.may_manage(user, contest),

@@ -80,7 +80,8 @@ test "a tie goes to the earlier date, and later counts don't change that"
   })
 }
 
-test "a move after the fish has passed can't win, even before it's counted" with scenarios {
+test "a move after the fish has passed can't win, even before it's counted"
+    with scenarios, test_tabs {
   play(() => {
     scene = mid_run()
     wait(360h)
@@ -91,6 +92,10 @@ test "a move after the fish has passed can't win, even before it's counted" with
     shown = scene.cy.send(Server.reports.pool(scene.id))
     expect shown.winner?.name == "bo"
     expect shown.me?.day == march(2) and shown.me?.moves == 0
+    expect scene.cy.open_tab(scene.address()).texts(css(".alert")) == [
+      "1 claim or move was made after the fish had passed, so the guesses count as they stood on Mar 19.",
+      "15 earlier days have no count. A late count could change this result.",
+    ]
   })
 }
 
@@ -105,6 +110,9 @@ test "correcting a mistyped count reopens the pool" with scenarios, test_tabs {
     ]
     _ = scene.admin.send(Server.counts.correct(scene.id, march(5), Edit.of(440, 44)))
     expect becomes_true(5s, () => tab.is_visible("Your day is Mar 2"))
+    expect tab.is_visible(
+      "The counts have gone past the days when you'd be nearest, Mar 1 – Mar 4."
+    )
     scene.cy.send(moving(scene.id, 2, 8))
   })
 }
@@ -112,7 +120,9 @@ test "correcting a mistyped count reopens the pool" with scenarios, test_tabs {
 test "nobody wins a pool that falls short, or that nobody played" with scenarios, test_tabs {
   play(() => {
     (admin, id) = open_pool(Terms { ..steelhead(), last_day: march(2) })
-    wait(48h)
+    wait(24h)
+    expect admin.send(claiming(id, 2)) fails e and e.message.starts_with("The season ends today")
+    wait(24h)
     admin.send(Server.counts.enter(id, march(1), 999))
     tab = admin.open_tab("/pools/{id}")
     expect tab.is_visible("The season ended with 999 fish counted, so nobody has won.")

@@ -24,6 +24,28 @@ pub view Banner(pool: PoolReport, on.choose) {
       </button>
     }
   </div>
+  for caveat in caveats(pool) { <p class="alert warning">{caveat}</p> }
+}
+
+// What might make a result surprising, or change it.
+fn caveats(pool: PoolReport) -> List<Text> {
+  target_day = pool.target_day else return []
+  var found = List<Text>()
+  if pool.picks_set_aside > 0 {
+    picks = pool.picks_set_aside.with_noun("claim or move was", "claims or moves were")
+    found.push(
+      "{picks} made after the fish had passed, so the guesses count as they stood on {wording.day(target_day)}."
+    )
+  }
+
+  missed = pool.terms.days_begun(target_day).size - pool.counts.count(it => it.day <= target_day)
+  if missed > 0 {
+    found.push(
+      "{missed.with_noun("earlier day has", "earlier days have")} no count. A late count could change this result."
+    )
+  }
+
+  found
 }
 
 fn news_of(pool: PoolReport) -> News {
@@ -52,6 +74,13 @@ fn news_of(pool: PoolReport) -> News {
 }
 
 fn guess_news(me: Player) -> News {
+  if me.outlook is :passed {
+    return News {
+      headline: "Your day is {wording.day(me.day)}",
+      detail: "The counts have gone past the days when you'd be nearest, {wording.stretch(me.stretch)}.",
+    }
+  }
+
   News {
     headline: "Your day is {wording.day(me.day)}",
     detail: "As the guesses stand, you win {wording.points(me.points)} if the target is reached on {wording.stretch(me.stretch)}.",

@@ -10,6 +10,16 @@ import ../../src/reports { PoolReport }
 import ./layout { Field }
 import ./wording
 
+fn uncounted_days(pool: PoolReport) -> List<Date> {
+  pool.terms.days_begun(pool.today).filter(day => pool.counts.all(it => it.day != day))
+}
+
+// This is the day after the latest count, or else the latest day that was missed.
+pub fn next_to_count(pool: PoolReport) -> Date? {
+  days = uncounted_days(pool)
+  days.first_where(day => pool.counts.all(it => it.day < day)) else days.last()
+}
+
 pub view EnterCount(pool: PoolReport, day: Date, on.close) {
   var draft = Draft<DailyCount>.blank().preset((edit count) => count.day.set(day))
 
@@ -33,7 +43,9 @@ pub view EnterCount(pool: PoolReport, day: Date, on.close) {
       <h2>"New count"</h2>
       <Field label="Day" type="date" value={edit @draft.day} required/>
       <Field label="Fish that day" inputmode="numeric" value={edit @draft.fish} required autofocus/>
-      if @draft.value() is some(count) { <Consequence pool={pool} count={count}/> }
+      if @draft.value() is some(count) and uncounted_days(pool).has(count.day) {
+        <Consequence pool={pool} count={count}/>
+      }
       <Buttons on.close={on.close()}/>
     </form>
   </dialog.Dialog>

@@ -5,7 +5,7 @@ import widgets/tabs
 import ../../src/reports
 import ../../src/reports { PoolReport }
 import ./banner { Banner }
-import ./count_dialogs { CorrectCount, EnterCount }
+import ./count_dialogs { CorrectCount, EnterCount, next_to_count }
 import ./count_table { CountTable }
 import ./day_picker { DayPicker }
 import ./history_table { HistoryTable }
@@ -90,10 +90,4 @@ view Heading(pool: PoolReport) {
       "The day of the {wording.ordinal(@terms.target)} fish · {wording.days(@terms.first_day, @terms.last_day)}"
     </p>
   </hgroup>
-}
-
-// This is the day after the latest count, or else the latest day that was missed.
-fn next_to_count(pool: PoolReport) -> Date? {
-  uncounted = pool.terms.days_begun(pool.today).filter(day => pool.counts.all(it => it.day != day))
-  uncounted.first_where(day => pool.counts.all(it => it.day < day)) else uncounted.last()
 }

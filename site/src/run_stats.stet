@@ -45,11 +45,8 @@ pub view RunStats(pool: PoolReport, earlier: EarlierRun?) {
 }
 
 fn forecast_text(pool: PoolReport) -> Text {
-  if pace.forecast(pool.counts, pool.terms.target) is some(day) and pool.terms.covers(day) {
-    wording.day(day)
-  } else {
-    "Out of reach"
-  }
+  day = pace.forecast(pool.counts, pool.terms.target) else return "Not in sight"
+  if pool.terms.covers(day) { wording.day(day) } else { "After {wording.day(pool.terms.last_day)}" }
 }
 
 view Stat(label: Str, figure: Str, note: Str) {

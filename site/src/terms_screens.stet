@@ -60,7 +60,7 @@ view EditPoolScreen(id: Text) at "/pools/{id}/edit" in Shell {
     <TermsFields
       terms={edit @draft}
       zones={@zones}
-      has_fixed_stakes={not @pool.players.is_empty()}
+      has_fixed_stakes={not @pool.players.is_empty() or @pool.picks_set_aside > 0}
     />
     <footer>
       <button type="button" on.click={router.push("/pools/{id}")}>"Cancel"</button>
