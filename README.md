@@ -22,6 +22,7 @@ Anyone can join, with a code that's mailed to them, which `stet run` prints. Not
 
 These are only tested, by `stet test --thorough --scripts`:
 - What feeds those proofs: reading a pool's counts and moves in order, replaying them, setting late ones aside, and finding the station's date. Generated seasons are compared with a plain model.
+- The small helpers that the rules share with the mutations, which say what's in a season, what its stakes are, and whether it has a claim.
 - That a valid move is accepted, and that it's charged once despite a race, a stale screen, a lost reply or a crash.
 - The last day to join, the stretches, the standings, the forecast, and everything that the page shows.
 - That visitors see no pools, and players no email addresses. No table is private, since every player may see all of the app's own rows.
