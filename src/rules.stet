@@ -1,6 +1,9 @@
 // The rules about saved data. They run after every change, whichever mutation made it, and if one
 // is broken, nothing is saved. `stet prove` also shows that no mutation breaks those that have a
 // `proved require`, and state.tests breaks each of them on purpose.
+//
+// The rules spell out what the mutations get from helpers such as `Terms.covers`. If they shared
+// those, a slip in one would change both sides, and the proof would still pass.
 part of state
 
 pub State is saved_state.Stored {
@@ -97,20 +100,26 @@ pub State is saved_state.Stored {
   }
 }
 
+fn date_in(zone: Str, now: Moment) -> Date? { tzdata.load(zone)?.to_local(now).date }
+
 // ## Pools
 
 fn stakes_are_kept(before: State, after: State) -> Bool {
   after.pools.all_changes(before.pools, (id, old_pool, new_pool) => {
     was = old_pool else return true
-    new_pool is some(pool)
-      and (not before.has_picks(id) or pool.terms.stakes() == was.terms.stakes())
+    pool = new_pool else return false
+    if before.picks.count_under(id) == 0 { return true }
+    pool.terms.target == was.terms.target
+      and pool.terms.prize == was.terms.prize
+      and pool.terms.zone == was.terms.zone
   })
 }
 
 fn seasons_only_grow(before: State, after: State) -> Bool {
   after.pools.all_changes(before.pools, (id, old_pool, new_pool) => {
     (some(was), some(pool)) = (old_pool, new_pool) else return true
-    pool.terms.covers_season_of(was.terms) or not (before.has_picks(id) or before.has_counts(id))
+    if before.picks.count_under(id) == 0 and before.counts.count_under(id) == 0 { return true }
+    pool.terms.first_day <= was.terms.first_day and was.terms.last_day <= pool.terms.last_day
   })
 }
 
@@ -136,7 +145,10 @@ fn State.is_still_on(self, pool_id: Str) -> Bool { @pools.get(pool_id)?.is_calle
 fn counted_days_have_begun(before: State, after: State, now: Moment) -> Bool {
   after.counts.all_changes(before.counts, ((pool_id, day), old_count, _) => {
     if old_count is not none { return true }
-    after.pools.get(pool_id) is some(pool) and pool.terms.covers(day) and day <= pool.today(now)
+    after.pools.get(pool_id) is some(pool)
+      and pool.terms.first_day <= day <= pool.terms.last_day
+      and date_in(pool.terms.zone, now) is some(today)
+      and day <= today
   })
 }
 
@@ -166,9 +178,9 @@ fn picked_days_are_to_come(before: State, after: State, now: Moment) -> Bool {
   after.picks.all_changes(before.picks, ((pool_id, _), _, new_pick) => {
     new_pick is some(pick)
       and before.pools.get(pool_id) is some(pool)
-      and pick.made_on == pool.today(now)
+      and pick.made_on == date_in(pool.terms.zone, now)
       and pick.day > pick.made_on
-      and pool.terms.covers(pick.day)
+      and pool.terms.first_day <= pick.day <= pool.terms.last_day
   })
 }
 

@@ -63,6 +63,13 @@ test "a season that has a guess or a count can only grow" {
   terms =
     each(Terms { ..steelhead(), first_day: march(2) }, Terms { ..steelhead(), last_day: march(30) })
   expect not is_allowed("tess", technician, db => set_terms(edit db, terms))
+
+  (has_guess, has_count) = (each(true, false), each(true, false))
+  var before = sample()
+  if not has_guess { before.picks.remove(("pool", 0)) }
+  if not has_count { before.counts.remove(("pool", march(1))) }
+  expect is_allowed("tess", technician, before, db => set_terms(edit db, terms))
+    == not (has_guess or has_count)
 }
 
 fn call_off(edit db: State) {
@@ -141,6 +148,22 @@ test "a pick is for a day of the season that's still to come" {
 
   in_april = Pick { ..pick("bo", 6, made_on: 5), day: Date { year: 2027, month: 4, day: 1 } }
   expect not is_allowed("bo", db => db.picks.put(("pool", 1), in_april))
+}
+
+test "it's the station's date that says whether a day has begun" {
+  // It's still March 4 in Honolulu.
+  var before = sample()
+  set_terms(edit before, Terms { ..steelhead(), zone: "Pacific/Honolulu" })
+  expect is_allowed(
+    "bo",
+    before: before,
+    db => db.picks.put(("pool", 1), pick("bo", 5, made_on: 4)),
+  )
+  expect not is_allowed("bo", before: before, db => force_pick(edit db, "bo", 6))
+
+  (day, count) = (each(4, 5), Count { latest: entry(7) })
+  expect is_allowed("tess", technician, before, db => db.counts.put(("pool", march(day)), count))
+    == (day == 4)
 }
 
 test "nobody claims or moves once the target is reached" {
