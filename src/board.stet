@@ -14,6 +14,14 @@ pub type Board { pub readonly guesses: Map<Text, Guess> }  // by player
 
 // Plays the picks, oldest first.
 pub fn Board.after(picks: [Pick]) -> Board {
+  // Each player holds the last day that they picked, and nobody else holds any.
+  claim every id: Text {
+    result.guesses.get(id)?.day == picks.last_where(pick => pick.player_id == id)?.day
+  }
+
+  // Each of their picks after the first is one move.
+  claim every id, guess in result.guesses { guess.moves == picks.count(pick => pick.player_id == id) - 1 }
+
   var board = Board { guesses: Map() }
   for pick in picks { board.play(pick.player_id, pick.day) }
   board

@@ -92,6 +92,12 @@ pub State is saved_state.Stored {
     )
     proved require kept_pick_days
 
+    kept_deadline = tx.keeps_rule(
+      "nobody makes a first claim after the last day to join",
+      first_claims_are_on_time(before, after),
+    )
+    proved require kept_deadline
+
     kept_closing = tx.keeps_rule(
       "nobody claims or moves once the target is reached",
       picks_precede_the_target(before, after),
@@ -181,6 +187,14 @@ fn picked_days_are_to_come(before: State, after: State, now: Moment) -> Bool {
       and pick.made_on == date_in(pool.terms.zone, now)
       and pick.day > pick.made_on
       and pool.terms.first_day <= pick.day <= pool.terms.last_day
+  })
+}
+
+fn first_claims_are_on_time(before: State, after: State) -> Bool {
+  after.picks.all_changes(before.picks, ((pool_id, _), _, new_pick) => {
+    pick = new_pick else return true
+    deadline = before.pools.get(pool_id)?.terms.last_day_to_join else return true
+    pick.made_on <= deadline or before.picks_in(pool_id).any(it => it.player_id == pick.player_id)
   })
 }
 

@@ -121,7 +121,7 @@ test "a correction keeps the figure that it replaces" {
 
 // Adds a pick that's made on March 5, with none of the mutation's checks.
 fn force_pick(edit db: State, player_id: Str, day: Int) {
-  db.picks.insert(("pool", db.picks.size()), pick(player_id, day, made_on: 5))
+  db.picks.insert(("pool", db.picks.count_under("pool")), pick(player_id, day, made_on: 5))
 }
 
 test "picks are added one at a time, and never changed" {
@@ -148,6 +148,17 @@ test "a pick is for a day of the season that's still to come" {
 
   in_april = Pick { ..pick("bo", 6, made_on: 5), day: Date { year: 2027, month: 4, day: 1 } }
   expect not is_allowed("bo", db => db.picks.put(("pool", 1), in_april))
+}
+
+test "nobody makes a first claim after the last day to join" {
+  last_day = each(4, 5)
+  var before = sample()
+  set_terms(edit before, Terms { ..steelhead(), last_day_to_join: march(last_day) })
+
+  // A day in another pool doesn't count as having joined this one.
+  before.picks.insert(("other", 0), pick("bo", 10))
+  expect is_allowed("bo", before: before, db => force_pick(edit db, "bo", 11)) == (last_day == 5)
+  expect is_allowed("ann", before: before, db => force_pick(edit db, "ann", 11))
 }
 
 test "it's the station's date that says whether a day has begun" {
