@@ -20,7 +20,9 @@ pub fn Board.after(picks: [Pick]) -> Board {
   }
 
   // Each of their picks after the first is one move.
-  claim every id, guess in result.guesses { guess.moves == picks.count(pick => pick.player_id == id) - 1 }
+  claim every id, guess in result.guesses {
+    guess.moves == picks.count(pick => pick.player_id == id) - 1
+  }
 
   var board = Board { guesses: Map() }
   for pick in picks { board.play(pick.player_id, pick.day) }

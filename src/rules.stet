@@ -16,16 +16,23 @@ pub State is saved_state.Stored {
     State { names, pools, counts, picks } = after
     is_technician = tx.role >= Role.technician.rank()
 
-    tx.guard_rule(
+    kept_names = tx.keeps_rule(
       "only a technician can set someone else's name",
       is_technician or names.all_changes(before.names, (id, _, _) => id == tx.user_id),
     )
+    proved require kept_names
 
     kept_managers = tx.keeps_rule(
       "only a technician opens or edits a pool",
       pools.all_changes(before.pools, (_, _, _) => is_technician),
     )
     proved require kept_managers
+
+    kept_terms = tx.keeps_rule(
+      "a season lasts from 1 to 366 days, in a time zone that exists",
+      pools.all_new_values(before.pools, pool => pool.terms, terms => is_playable(terms)),
+    )
+    proved require kept_terms
 
     kept_stakes = tx.keeps_rule(
       "a pool is never removed, and its first claim fixes its stakes",
@@ -104,11 +111,28 @@ pub State is saved_state.Stored {
     )
     proved require kept_closing
   }
+
+  // These are true of all the rows, so they're also tested on those that another release saved.
+  // Without them, a pool couldn't be replayed, or a player could be nearest on no day.
+  fn invariants(before: State, after: State, edit checks: saved_state.Checks) {
+    kept_numbers =
+      checks.keeps_rule("a pool's picks are numbered from 0", picks_have_no_gaps(before, after))
+    proved require kept_numbers
+
+    kept_guesses =
+      checks.keeps_rule("every pick is in its pool's season", picks_are_in_season(before, after))
+    proved require kept_guesses
+  }
 }
 
 fn date_in(zone: Str, now: Moment) -> Date? { tzdata.load(zone)?.to_local(now).date }
 
 // ## Pools
+
+fn is_playable(terms: Terms) -> Bool {
+  0 <= time.days_between(terms.first_day, terms.last_day) < 366
+    and tzdata.load(terms.zone) is not none
+}
 
 fn stakes_are_kept(before: State, after: State) -> Bool {
   after.pools.all_changes(before.pools, (id, old_pool, new_pool) => {
@@ -160,7 +184,7 @@ fn counted_days_have_begun(before: State, after: State, now: Moment) -> Bool {
 
 fn old_figures_are_kept(before: State, after: State) -> Bool {
   after.counts.all_changes(before.counts, (_, old_count, new_count) => {
-    was = old_count else return true
+    was = old_count else return new_count?.replaced.size == 0
     new_count?.replaced == was.replaced + [was.latest]
   })
 }
@@ -202,5 +226,20 @@ fn picks_precede_the_target(before: State, after: State) -> Bool {
   after.picks.all_changes(before.picks, ((pool_id, _), _, _) => {
     before.pools.get(pool_id) is some(pool)
       and run.total(before.daily_counts(pool_id)) < pool.terms.target
+  })
+}
+
+fn picks_have_no_gaps(before: State, after: State) -> Bool {
+  after.picks.all_changes(before.picks, ((pool_id, number), _, new_pick) => {
+    new_pick is not none and 0 <= number < after.picks.count_under(pool_id)
+  })
+}
+
+// `seasons_only_grow` keeps this true when the terms change.
+fn picks_are_in_season(before: State, after: State) -> Bool {
+  after.picks.all_changes(before.picks, ((pool_id, _), _, new_pick) => {
+    pick = new_pick else return true
+    after.pools.get(pool_id) is some(pool)
+      and pool.terms.first_day <= pick.day <= pool.terms.last_day
   })
 }

@@ -45,6 +45,17 @@ test "only a technician opens or edits a pool" {
 
 fn set_terms(edit db: State, terms: Terms) { db.pools.put("pool", Pool { terms }) }
 
+test "a season lasts from 1 to 366 days, in a time zone that exists" {
+  (terms, is_fair) = each(
+    (Terms { ..steelhead(), last_day: march(1) }, true),
+    (Terms { ..steelhead(), last_day: Date { year: 2028, month: 2, day: 29 } }, true),
+    (Terms { ..steelhead(), last_day: Date { year: 2028, month: 3, day: 1 } }, false),
+    (Terms { ..steelhead(), first_day: march(2), last_day: march(1) }, false),
+    (Terms { ..steelhead(), zone: "Alaska" }, false),
+  )
+  expect is_allowed("tess", technician, db => db.pools.put("new", Pool { terms })) == is_fair
+}
+
 test "a pool is never removed, and its first claim fixes its stakes" {
   terms = each(
     Terms { ..steelhead(), target: 500 },
@@ -117,6 +128,9 @@ test "a correction keeps the figure that it replaces" {
   expect is_allowed("tess", technician, db => db.counts.put(key, corrected))
   expect not is_allowed("tess", technician, db => db.counts.put(key, Count { latest: entry(40) }))
   expect not is_allowed("tess", technician, db => db.counts.remove(key))
+
+  // A new count can't come with corrections that nobody made.
+  expect not is_allowed("tess", technician, db => db.counts.put(("pool", march(2)), corrected))
 }
 
 // Adds a pick that's made on March 5, with none of the mutation's checks.
@@ -182,4 +196,26 @@ test "nobody claims or moves once the target is reached" {
   var before = sample()
   before.counts.insert(("pool", march(2)), Count { latest: entry(fish) })
   expect is_allowed("ann", before: before, db => force_pick(edit db, "ann", 11)) == (fish == 599)
+}
+
+test "every pick is in its pool's season, even if one change makes the pick and cuts the season" {
+  var unplayed = State {}
+  set_terms(edit unplayed, steelhead())
+  day = each(20, 21)
+  is_saved = is_allowed("tess", technician, unplayed, db => {
+    force_pick(edit db, "tess", day)
+    set_terms(edit db, Terms { ..steelhead(), last_day: march(20) })
+  })
+
+  expect is_saved == (day == 20)
+}
+
+test "a start refuses a pool whose picks aren't numbered from 0" {
+  number = each(-1, 1, 2)
+  before = State {}
+  var stored = copy before
+  set_terms(edit stored, steelhead())
+  stored.picks.insert(("pool", 0), pick("ann", 10))
+  stored.picks.insert(("pool", number), pick("bo", 11))
+  expect picks_have_no_gaps(before, stored) == (number == 1)
 }
