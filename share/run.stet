@@ -6,6 +6,13 @@ pub type Fish = Int where 0 <= it <= 10_000_000, "Enter a count from 0 to 10,000
 
 pub data DailyCount { day: Date, fish: Fish }
 
+// No day comes twice, or after a later one.
+pub spec fn is_in_order(counts: [DailyCount]) -> Bool {
+  every later in 0..counts.size {
+    every earlier in 0..later { counts[earlier].day < counts[later].day }
+  }
+}
+
 pub fn total(counts: [DailyCount]) -> Int {
   claim result == fish_in(counts)
 

@@ -46,6 +46,14 @@ pub State is store.Tables
 
 // A pool's counts, in order of date.
 pub fn State.daily_counts(self, pool_id: Str) -> List<DailyCount> {
+  // It has the latest figure for each of this pool's counted days, and nothing else.
+  claim every count in result { @counts.row((pool_id, count.day))?.latest.fish == count.fish }
+  claim every day: Date {
+    @counts.row((pool_id, day)) is none or any count in result { count.day == day }
+  }
+
+  claim run.is_in_order(result)
+
   @counts.all()
     .under(pool_id)
     .to_list()
@@ -53,7 +61,15 @@ pub fn State.daily_counts(self, pool_id: Str) -> List<DailyCount> {
 }
 
 // A pool's claims and moves, oldest first.
-pub fn State.picks_in(self, pool_id: Str) -> List<Pick> { @picks.all().under(pool_id).values() }
+pub fn State.picks_in(self, pool_id: Str) -> List<Pick> {
+  claim result.size == @picks.count_under(pool_id)
+  claim every number, pick in result { @picks.row((pool_id, number)) == pick }
+
+  List.filled_by(
+    @picks.count_under(pool_id),
+    number => @picks.get((pool_id, number)) else panic("picks are numbered from 0"),
+  )
+}
 
 pub fn State.has_picks(self, pool_id: Str) -> Bool { @picks.count_under(pool_id) > 0 }
 
