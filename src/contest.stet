@@ -2,34 +2,57 @@
 import time { Date }
 import ../share/run
 import ../share/run { DailyCount }
-import ../share/terms { Terms }
+import ../share/terms { Target, Terms }
 import ./board { Board, Pick, count_in_time }
 import ./scoring
 import ./state { Pool, State }
+import ./verdict
+import ./verdict { Ledger }
 
 pub type Phase = open | decided | fell_short | called_off
 
 // What a player's next pick would mean: the day they'd give up, and the points they'd play for.
 pub data Offer { held_day: Date?, points: Int, target: Int }
 
-pub data Contest {
-  id: Text,
-  terms: Terms,
-  today: Date,
-  phase: Phase,
-  counts: List<DailyCount>,
-  target_day: Date?,
-  picks: List<Pick>,
+pub type Contest {
+  pub readonly id: Text,
+  pub readonly terms: Terms,
+  pub readonly today: Date,
+  pub readonly phase: Phase,
+  pub readonly counts: List<DailyCount>,
+  pub readonly target_day: Date?,
+  pub readonly picks: List<Pick>,
 
   // The board has this many of the picks. The rest were made after the target's day.
-  picks_in_time: Size,
-  board: Board,
+  pub readonly picks_in_time: Size,
+  pub readonly board: Board,
+}
+  claim @target_day == @ledger().target_day()
+  claim (@phase is :decided) == (@phase is not :called_off and @target_day is not none)
+  claim @picks_in_time == @ledger().picks_in_time().size
+  claim every id: Text { @board.guesses.get(id)?.day == @ledger().day_of(id) }
+  claim every id, guess in @board.guesses { guess.moves == @ledger().moves_of(id) }
+
+// What this contest was worked out from.
+pub spec fn Contest.ledger(self) -> Ledger {
+  Ledger { terms: @terms, is_called_off: @phase is :called_off, counts: @counts, picks: @picks }
+}
+
+// Whether this is what's saved about the pool that has this id.
+pub spec fn is_saved(ledger: Ledger, db: State, id: Str) -> Bool {
+  db.pools.row(id) == Pool { terms: ledger.terms, is_called_off: ledger.is_called_off }
+    and ledger.counts == db.daily_counts(id)
+    and ledger.picks == db.picks_in(id)
 }
 
 pub fn Contest.new(db: State, id: Str, pool: Pool, now: Moment) -> Contest {
+  claim result.id == id
+  claim if db.pools.row(id) == pool { is_saved(result.ledger(), db, id) }
+
   (terms, today) = (pool.terms, pool.today(now))
   (counts, picks) = (db.daily_counts(id), db.picks_in(id))
   target_day = run.target_day(counts, terms.target)
+  proof target_days_agree(counts, terms.target)
   picks_in_time = count_in_time(picks, target_day)
   board = Board.after(picks[..picks_in_time])
   phase = phase_of(
@@ -40,6 +63,16 @@ pub fn Contest.new(db: State, id: Str, pool: Pool, now: Moment) -> Contest {
   Contest { id, terms, today, phase, counts, target_day, picks, picks_in_time, board }
 }
 
+// The code adds up the counts as they're listed, and the verdict goes by their dates.
+proof fn target_days_agree(counts: [DailyCount], target: Target) {
+  require run.is_in_order(counts)
+  claim run.target_day(counts, target) == verdict.target_day(counts, target)
+
+  prove every i in 0..counts.size {
+    verdict.fish_by(counts, counts[i].day) == counts[..i + 1].sum(count => count.fish)
+  }
+}
+
 table phase_of(is_called_off: Bool, is_reached: Bool, has_ended: Bool) -> Phase {
   true | _    | _    => :called_off
   _    | true | _    => :decided
@@ -48,9 +81,18 @@ table phase_of(is_called_off: Bool, is_reached: Bool, has_ended: Bool) -> Phase 
 }
 
 pub fn Contest.offer_to(self, player_id: Str) -> Offer {
+  claim result.held_day == @ledger().day_of(player_id) and result.target == @terms.target
+  claim result.points
+    == if result.held_day is none { @terms.prize } else { @ledger().playing_for(player_id) / 2 }
+
   held = @board.guesses.get(player_id)
   moves = if held is some(guess) { guess.moves + 1 } else { 0 }
   Offer { held_day: held?.day, points: scoring.points(@terms.prize, moves), target: @terms.target }
 }
 
-pub fn Contest.winner_id(self) -> Text? { scoring.nearest(@board, try @target_day) }
+pub fn Contest.winner_id(self) -> Text? {
+  claim every id: Text { (result == id) == @ledger().has_won(id) }
+
+  if @phase is not :decided { return none }
+  scoring.nearest(@board, try @target_day)
+}

@@ -3,12 +3,14 @@ import time
 import time { Date }
 import ../share/terms { Prize }
 import ./board { Board }
+import ./verdict { halved, is_as_good }
 
 // The largest prize is gone after this many halvings.
 const halvings_to_nothing = 20
 
 // What a guess would win after this many moves.
 pub fn points(prize: Prize, moves: Size) -> Int {
+  claim result == halved(prize, moves)
   claim 0 <= result <= prize
 
   if moves < halvings_to_nothing { prize >> moves } else { 0 }
@@ -16,14 +18,6 @@ pub fn points(prize: Prize, moves: Size) -> Int {
 
 pub proof fn every_move_halves_the_points(prize: Prize, moves: Size) {
   claim points(prize, moves) == if moves == 0 { prize } else { points(prize, moves - 1) / 2 }
-}
-
-spec fn distance(a: Date, b: Date) -> Int { (time.epoch_day(a) - time.epoch_day(b)).abs() }
-
-// Whether `guess` is nearer to `day` than `other` is, or is as near and no later.
-spec fn is_as_good(guess: Date, other: Date, day: Date) -> Bool {
-  distance(guess, day) < distance(other, day)
-    or (distance(guess, day) == distance(other, day) and guess <= other)
 }
 
 // Returns the player who wins if the target is reached on `day`.

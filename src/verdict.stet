@@ -1,0 +1,75 @@
+// How a pool should come out, in the brief's own terms. Only claims use this. It's slow and plain,
+// and calls none of the code that it judges, so that one slip can't change both.
+import time
+import time { Date }
+import ../share/run { DailyCount }
+import ../share/terms { Terms }
+import ./board { Pick }
+
+// All that's saved about one pool. Its counts are in order of date, and its picks oldest first.
+pub spec data Ledger {
+  terms: Terms,
+  is_called_off: Bool,
+  counts: List<DailyCount>,
+  picks: List<Pick>,
+}
+
+// The first day by the end of which the target's number of fish had been counted.
+pub spec fn target_day(counts: [DailyCount], target: Int) -> Date? {
+  counts.first_where(count => fish_by(counts, count.day) >= target)?.day
+}
+
+pub spec fn fish_by(counts: [DailyCount], day: Date) -> Int {
+  counts.sum(count => if count.day <= day { count.fish } else { 0 })
+}
+
+pub spec fn Ledger.target_day(self) -> Date? { target_day(@counts, @terms.target) }
+
+// The first pick that was made after the target's day is set aside, and so are all that follow it.
+pub spec fn Ledger.picks_in_time(self) -> [Pick] {
+  day = @target_day() else return @picks
+  @picks[..@picks.find_where(pick => pick.made_on > day) else @picks.size]
+}
+
+// This is none for someone who isn't playing.
+pub spec fn Ledger.day_of(self, player_id: Str) -> Date? {
+  @picks_in_time().last_where(pick => pick.player_id == player_id)?.day
+}
+
+// The first claim is free.
+pub spec fn Ledger.moves_of(self, player_id: Str) -> Int {
+  @picks_in_time().count(pick => pick.player_id == player_id) - 1
+}
+
+pub spec fn halved(points: Int, times: Int) -> Int {
+  claim if points >= 0 and times >= 0 { result == points / (1 << times) }
+
+  if times <= 0 { points } else { halved(points, times - 1) / 2 }
+}
+
+pub spec fn Ledger.playing_for(self, player_id: Str) -> Int {
+  halved(@terms.prize, @moves_of(player_id))
+}
+
+pub spec fn distance(a: Date, b: Date) -> Int { (time.epoch_day(a) - time.epoch_day(b)).abs() }
+
+// Whether `guess` is nearer to `day` than `other` is, or is as near and no later.
+pub spec fn is_as_good(guess: Date, other: Date, day: Date) -> Bool {
+  distance(guess, day) < distance(other, day)
+    or (distance(guess, day) == distance(other, day) and guess <= other)
+}
+
+// Whether this player would win if the target were reached on `day`.
+pub spec fn Ledger.is_nearest(self, player_id: Str, day: Date) -> Bool {
+  @day_of(player_id) is some(own) and every rival: Text {
+    if @day_of(rival) is some(other) { is_as_good(own, other, day) }
+  }
+}
+
+pub spec fn Ledger.has_won(self, player_id: Str) -> Bool {
+  not @is_called_off and @target_day() is some(day) and @is_nearest(player_id, day)
+}
+
+pub spec fn Ledger.points_won(self, player_id: Str) -> Int {
+  if @has_won(player_id) { @playing_for(player_id) } else { 0 }
+}
