@@ -104,8 +104,9 @@ fn report(db: State, contest: Contest, user: User) -> PoolReport {
 fn players_in(db: State, contest: Contest, user_id: Str) -> List<Player> {
   winner_id = contest.winner_id()
   season = Stretch { first: contest.terms.first_day, last: contest.terms.last_day }
-  scoring.stretches(contest.board, season).map((id, stretch) => {
-    guess = contest.board.guesses.get(id) else panic("each stretch comes from a guess")
+  stretches = scoring.stretches(contest.board, season)
+  players = contest.board.guesses.map((id, guess) => {
+    stretch = stretches.get(id) else panic("only a guess that's in the season can be saved")
     Player {
       id,
       name: account.name_of(db, id),
@@ -117,6 +118,8 @@ fn players_in(db: State, contest: Contest, user_id: Str) -> List<Player> {
       outlook: if id == winner_id { :won } else { outlook_for(contest, stretch) },
     }
   })
+
+  players.sorted_by(player => player.day)
 }
 
 // This is for a player who hasn't won.

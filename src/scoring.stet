@@ -1,6 +1,6 @@
 // Who wins, and how much.
 import time
-import time { Date }
+import time { Date, epoch_day }
 import ../share/terms { Prize }
 import ./board { Board }
 import ./verdict { halved, is_as_good }
@@ -20,13 +20,15 @@ pub proof fn every_move_halves_the_points(prize: Prize, moves: Size) {
   claim points(prize, moves) == if moves == 0 { prize } else { points(prize, moves - 1) / 2 }
 }
 
+pub spec fn would_win(board: Board, player_id: Str, day: Date) -> Bool {
+  board.guesses.get(player_id) is some(own)
+    and every _, other in board.guesses { is_as_good(own.day, other.day, day) }
+}
+
 // Returns the player who wins if the target is reached on `day`.
 pub fn nearest(board: Board, day: Date) -> Text? {
   claim (result is none) == (board.guesses.size == 0)
-  claim if result is some(id) {
-    board.guesses.get(id) is some(won)
-      and every _, other in board.guesses { is_as_good(won.day, other.day, day) }
-  }
+  claim every id: Text { (result == id) == would_win(board, id, day) }
 
   var best: (Text, Date)? = none
   for id, guess in board.guesses {
@@ -55,14 +57,61 @@ pub proof fn an_exact_guess_wins(board: Board, player_id: Text) {
 // Days in a row, including both ends.
 pub data Stretch { first: Date, last: Date }
 
+pub spec fn Stretch.has(self, day: Date) -> Bool {
+  epoch_day(@first) <= epoch_day(day) <= epoch_day(@last)
+}
+
 // Returns the days of the season on which each player would win. It asks `nearest` about each day,
 // so that the chart can't disagree with the result.
 pub fn stretches(board: Board, season: Stretch) -> Map<Text, Stretch> {
+  // A stretch has just the days of the season on which its player would win.
+  claim every id, stretch in result {
+    every day: Date {
+      stretch.has(day) == (season.has(day) and would_win(board, id, day))
+    }
+  }
+
+  // Nobody whose guess is in the season goes without one.
+  claim every id, guess in board.guesses {
+    if season.has(guess.day) { result.get(id) is some(stretch) and stretch.has(guess.day) }
+  }
+
   var found = Map<Text, Stretch>()
-  for day in season.first.through(season.last) {
+  for done, day in season.first.through(season.last) {
+    spec next = epoch_day(season.first) + done
+
+    invariant every id, stretch in found {
+      epoch_day(season.first) <= epoch_day(stretch.first) <= epoch_day(stretch.last) < next
+        and would_win(board, id, stretch.first)
+        and would_win(board, id, stretch.last)
+    }
+
+    invariant every id: Text {
+      every past: Date {
+        if epoch_day(season.first) <= epoch_day(past) < next and would_win(board, id, past) {
+          found.get(id) is some(stretch) and stretch.has(past)
+        }
+      }
+    }
+
     winner = nearest(board, day) else break
     found.get_or_insert(winner, Stretch { first: day, last: day }).last = day
   }
 
+  prove every id, stretch in found {
+    every day: Date {
+      if stretch.has(day) { would_win(board, id, day) }
+    }
+  } by {
+    a_stretch_has_no_gaps(board, id, stretch)
+  }
+
   found
+}
+
+proof fn a_stretch_has_no_gaps(board: Board, id: Str, stretch: Stretch) {
+  require would_win(board, id, stretch.first) and would_win(board, id, stretch.last)
+  claim every day: Date {
+    if stretch.has(day) { would_win(board, id, day) }
+  }
 }

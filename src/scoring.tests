@@ -21,3 +21,10 @@ test "the stretches divide the season between the players" {
   expect found.keys() == ["ann", "bo", "cy", "di"]
   expect found.values() == [days(1, 12), days(13, 14), days(15, 17), days(18, 31)]
 }
+
+test "a guess has a stretch even between its neighbors, and at either end of the season" {
+  board =
+    Board.after([pick("bo", 2), pick("cy", 3), pick("ann", 1), pick("di", 31), pick("ed", 30)])
+  expect stretches(board, days(1, 31)).values()
+    == [days(1, 1), days(2, 2), days(3, 16), days(17, 30), days(31, 31)]
+}
