@@ -2,7 +2,7 @@
 // takes `Staff` is only for technicians and admins.
 import calls
 import server/backend { Staff, User }
-import ./contest { Contest, Phase }
+import ./contest { Contest, Phase, is_saved }
 import ./roles { Role }
 import ./state { Pool, State }
 
@@ -32,7 +32,16 @@ pub fn contest(db: State, _user: User, id: Str, now: Moment) -> Contest {
 
 // Returns every pool, in the order in which their seasons start.
 pub fn contests(db: State, _user: User, now: Moment) -> List<Contest> {
-  all = db.pools.all().map(row => Contest(db, row.key(), row.value(), now))
+  // Each saved pool comes just once.
+  claim every pool in result { is_saved(pool.ledger(), db, pool.id) }
+  claim every id: Text {
+    db.pools.row(id) is none or any pool in result { pool.id == id }
+  }
+
+  claim result.all_distinct(pool => pool.id)
+
+  all = db.pools.all().to_list().map(((id, pool)) => Contest(db, id, pool, now))
+  prove all.all_distinct(pool => pool.id)
   all.sorted_by(pool => pool.terms.first_day)
 }
 

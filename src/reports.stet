@@ -11,6 +11,7 @@ import ./contest { Contest, Offer, Phase }
 import ./scoring
 import ./scoring { Stretch }
 import ./state { State }
+import ./verdict { Ledger }
 
 // A player has been `passed` if the counts have gone by their stretch, and they could still move.
 pub type Outlook = won | in_the_running | passed | lost
@@ -49,11 +50,19 @@ pub data PoolReport {
 }
 
 export query pool(user: User, db: State, now: Now, id: Text) -> PoolReport {
+  claim succeeds == (db.pools.row(id) is not none)
+  claim if succeeds { result.id == id and result.follows_from_saved(db, user.id) }
+
   report(db, access.contest(db, user, id, now), user)
 }
 
 // Gives the pool that starts latest first.
 export query all_pools(user: User, db: State, now: Now) -> List<PoolReport> {
+  claim succeeds and every shown in result { shown.follows_from_saved(db, user.id) }
+  claim succeeds and every id: Text {
+    db.pools.row(id) is none or any shown in result { shown.id == id }
+  }
+
   access.contests(db, user, now).reversed().map(contest => report(db, contest, user))
 }
 
@@ -83,6 +92,8 @@ export query earlier_run(user: User, db: State, now: Now, id: Text) -> EarlierRu
 }
 
 fn report(db: State, contest: Contest, user: User) -> PoolReport {
+  claim result.id == contest.id and result.agrees_with(contest.ledger(), user.id)
+
   players = players_in(db, contest, user.id)
   PoolReport {
     id: contest.id,
@@ -102,9 +113,18 @@ fn report(db: State, contest: Contest, user: User) -> PoolReport {
 }
 
 fn players_in(db: State, contest: Contest, user_id: Str) -> List<Player> {
+  claim lists_everyone(result, contest.ledger(), user_id)
+
   winner_id = contest.winner_id()
   season = Stretch { first: contest.terms.first_day, last: contest.terms.last_day }
   stretches = scoring.stretches(contest.board, season)
+  prove every id: Text {
+    every day: Date {
+      scoring.would_win(contest.board, id, day) == contest.ledger().is_nearest(id, day)
+    }
+  }
+
+  prove every day: Date { season.has(day) == (season.first <= day <= season.last) }
   players = contest.board.guesses.map((id, guess) => {
     stretch = stretches.get(id) else panic("only a guess that's in the season can be saved")
     Player {
@@ -119,6 +139,7 @@ fn players_in(db: State, contest: Contest, user_id: Str) -> List<Player> {
     }
   })
 
+  prove every player in players { player.agrees_with(contest.ledger(), user_id) }
   players.sorted_by(player => player.day)
 }
 
@@ -130,4 +151,53 @@ fn outlook_for(contest: Contest, stretch: Stretch) -> Outlook {
   } else {
     :in_the_running
   }
+}
+
+// ## What a report has to say
+
+spec fn PoolReport.follows_from_saved(self, db: State, user_id: Str) -> Bool {
+  db.pools.row(@id) is some(pool)
+    and @agrees_with(
+      Ledger {
+        terms: pool.terms,
+        is_called_off: pool.is_called_off,
+        counts: db.daily_counts(@id),
+        picks: db.picks_in(@id),
+      },
+      user_id,
+    )
+}
+
+spec fn PoolReport.agrees_with(self, ledger: Ledger, user_id: Str) -> Bool {
+  @terms == ledger.terms
+    and @counts == ledger.counts
+    and @target_day == ledger.target_day()
+    and @picks_set_aside == ledger.picks.size - ledger.picks_in_time().size
+    and lists_everyone(@players, ledger, user_id)
+    and (every id: Text { (@winner?.id == id) == ledger.has_won(id) })
+    and (@winner is not some(winner) or winner.agrees_with(ledger, user_id))
+    and @me?.day == ledger.day_of(user_id)
+    and (@me is not some(me) or (me.id == user_id and me.agrees_with(ledger, user_id)))
+    and @offer.agrees_with(ledger, user_id)
+}
+
+// Each player comes once, in the order of their days.
+spec fn lists_everyone(players: [Player], ledger: Ledger, user_id: Str) -> Bool {
+  (every id: Text {
+    ledger.day_of(id) is none or any player in players { player.id == id }
+  })
+    and (every player in players { player.agrees_with(ledger, user_id) })
+    and every i in 1..players.size { players[i - 1].day < players[i].day }
+}
+
+spec fn Player.agrees_with(self, ledger: Ledger, user_id: Str) -> Bool {
+  @is_me == (@id == user_id)
+    and @day == ledger.day_of(@id)
+    and @moves == ledger.moves_of(@id)
+    and @points == ledger.playing_for(@id)
+    and (@outlook is :won) == ledger.has_won(@id)
+    and every day: Date {
+      @stretch.has(day)
+        == (ledger.terms.first_day <= day <= ledger.terms.last_day and ledger.is_nearest(@id, day))
+    }
 }
