@@ -102,3 +102,13 @@ pub fn Contest.winner_id(self) -> Text? {
   if @phase is not :decided { return none }
   scoring.nearest(@board, try @target_day)
 }
+
+// No pool pays two people or more than its prize, and one that was played and decided has a winner.
+pub proof fn one_prize_is_paid(pool: Contest, one: Text, other: Text) {
+  spec ledger = pool.ledger()
+  claim one == other or ledger.points_won(one) == 0 or ledger.points_won(other) == 0
+  claim 0 <= ledger.points_won(one) <= pool.terms.prize
+  claim if pool.phase is :decided and ledger.day_of(one) is not none {
+    pool.winner_id() is not none
+  }
+}

@@ -73,3 +73,11 @@ pub spec fn Ledger.has_won(self, player_id: Str) -> Bool {
 pub spec fn Ledger.points_won(self, player_id: Str) -> Int {
   if @has_won(player_id) { @playing_for(player_id) } else { 0 }
 }
+
+// Someone who hears that the fish has passed can't change what anyone wins, by claiming or moving
+// on a later day.
+pub proof fn hindsight_is_no_help(ledger: Ledger, late: Pick, player_id: Text) {
+  require ledger.target_day() is some(day) and late.made_on > day
+  claim Ledger { ..ledger, picks: ledger.picks + [late] }.points_won(player_id)
+    == ledger.points_won(player_id)
+}
