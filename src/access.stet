@@ -2,9 +2,10 @@
 // takes `Staff` is only for technicians and admins.
 import calls
 import server/backend { Staff, User }
-import ./contest { Contest, Phase, is_saved }
+import ./contest { Contest, Phase }
 import ./roles { Role }
 import ./state { Pool, State }
+import ./verdict { saved_ledger }
 
 fn find(db: State, id: Str) -> Pool {
   db.pools.get(id) else fail calls.not_found("There's no such pool.")
@@ -33,7 +34,7 @@ pub fn contest(db: State, _user: User, id: Str, now: Moment) -> Contest {
 // Returns every pool, in the order in which their seasons start.
 pub fn contests(db: State, _user: User, now: Moment) -> List<Contest> {
   // Each saved pool comes just once.
-  claim every pool in result { is_saved(pool.ledger(), db, pool.id) }
+  claim every pool in result { pool.ledger() == saved_ledger(db, pool.id) }
   claim every id: Text {
     db.pools.row(id) is none or any pool in result { pool.id == id }
   }

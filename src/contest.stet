@@ -7,7 +7,7 @@ import ./board { Board, Pick, count_in_time }
 import ./scoring
 import ./state { Pool, State }
 import ./verdict
-import ./verdict { Ledger }
+import ./verdict { Ledger, saved_ledger }
 
 pub type Phase = open | decided | fell_short | called_off
 
@@ -46,16 +46,9 @@ pub spec fn Contest.ledger(self) -> Ledger {
   Ledger { terms: @terms, is_called_off: @phase is :called_off, counts: @counts, picks: @picks }
 }
 
-// Whether this is what's saved about the pool that has this id.
-pub spec fn is_saved(ledger: Ledger, db: State, id: Str) -> Bool {
-  db.pools.row(id) == Pool { terms: ledger.terms, is_called_off: ledger.is_called_off }
-    and ledger.counts == db.daily_counts(id)
-    and ledger.picks == db.picks_in(id)
-}
-
 pub fn Contest.new(db: State, id: Str, pool: Pool, now: Moment) -> Contest {
   claim result.id == id
-  claim if db.pools.row(id) == pool { is_saved(result.ledger(), db, id) }
+  claim if db.pools.row(id) == pool { result.ledger() == saved_ledger(db, id) }
 
   (terms, today) = (pool.terms, pool.today(now))
   (counts, picks) = (db.daily_counts(id), db.picks_in(id))

@@ -7,6 +7,7 @@ import ./account
 import ./board { Pick }
 import ./contest { Contest, Offer }
 import ./state { State }
+import ./verdict { Ledger, saved_ledger }
 
 // `seen` is what the player agreed to. So a screen that's out of date can't turn a free claim into
 // a move, or charge more for a move than it showed.
@@ -18,6 +19,18 @@ export mutation take_day(
   day: Date,
   seen: Seen<Offer>,
 ) {
+  // The rules would all hold if every pick were refused, so this says just when one is accepted.
+  claim succeeds
+    == (saved_ledger(old db, pool_id) is some(ledger)
+      and (old db).pools.row(pool_id) is some(pool)
+      and may_take(ledger, tx.user_id, day, pool.today(tx.now), seen.value))
+
+  // It saves the one pick that was asked for.
+  spec key = (pool_id, (old db).picks.count_under(pool_id))
+  claim if succeeds {
+    db.picks.row(key)?.day == day and db.picks.differs_only_at((old db).picks, key)
+  }
+
   contest = access.contest(db, user, pool_id, tx.now)
   if access.pick_refusal(contest, tx.user_id) is some(reason) { fail calls.invalid(reason) }
   seen.check_unchanged(
@@ -31,7 +44,6 @@ export mutation take_day(
 }
 
 fn check_day(db: State, contest: Contest, day: Date) {
-  // The rules would all hold if every day were refused, so this says just when one is accepted.
   claim succeeds
     == (contest.terms.first_day <= day <= contest.terms.last_day
       and day > contest.today
@@ -45,4 +57,15 @@ fn check_day(db: State, contest: Contest, day: Date) {
   if contest.board.owner_of(day) is some(owner_id) {
     fail calls.invalid("{account.name_of(db, owner_id)} already has that day. Choose another.")
   }
+}
+
+spec fn may_take(ledger: Ledger, player_id: Str, day: Date, today: Date, agreed: Offer) -> Bool {
+  has_joined = ledger.day_of(player_id) is not none
+  not ledger.is_called_off
+    and ledger.target_day() is none
+    and (has_joined or ledger.terms.last_day_to_join is not some(deadline) or today <= deadline)
+    and ledger.terms.first_day <= day <= ledger.terms.last_day
+    and day > today
+    and (every anyone: Text { ledger.day_of(anyone) != day })
+    and agreed.agrees_with(ledger, player_id)
 }

@@ -11,7 +11,7 @@ import ./contest { Contest, Offer, Phase }
 import ./scoring
 import ./scoring { Stretch }
 import ./state { State }
-import ./verdict { Ledger }
+import ./verdict { Ledger, saved_ledger }
 
 // A player has been `passed` if the counts have gone by their stretch, and they could still move.
 pub type Outlook = won | in_the_running | passed | lost
@@ -156,16 +156,7 @@ fn outlook_for(contest: Contest, stretch: Stretch) -> Outlook {
 // ## What a report has to say
 
 spec fn PoolReport.follows_from_saved(self, db: State, user_id: Str) -> Bool {
-  db.pools.row(@id) is some(pool)
-    and @agrees_with(
-      Ledger {
-        terms: pool.terms,
-        is_called_off: pool.is_called_off,
-        counts: db.daily_counts(@id),
-        picks: db.picks_in(@id),
-      },
-      user_id,
-    )
+  saved_ledger(db, @id) is some(ledger) and @agrees_with(ledger, user_id)
 }
 
 spec fn PoolReport.agrees_with(self, ledger: Ledger, user_id: Str) -> Bool {

@@ -1,10 +1,11 @@
 // How a pool should come out, in the brief's own terms. Only claims use this. It's slow and plain,
-// and calls none of the code that it judges, so that one slip can't change both.
+// and shares none of the program's arithmetic, so that one slip can't change both.
 import time
 import time { Date }
 import ../share/run { DailyCount }
 import ../share/terms { Terms }
 import ./board { Pick }
+import ./state { State }
 
 // All that's saved about one pool. Its counts are in order of date, and its picks oldest first.
 pub spec data Ledger {
@@ -12,6 +13,17 @@ pub spec data Ledger {
   is_called_off: Bool,
   counts: List<DailyCount>,
   picks: List<Pick>,
+}
+
+// The two readers that this calls have claims of their own, about the tables' rows.
+pub spec fn saved_ledger(db: State, pool_id: Str) -> Ledger? {
+  pool = db.pools.row(pool_id) else return none
+  Ledger {
+    terms: pool.terms,
+    is_called_off: pool.is_called_off,
+    counts: db.daily_counts(pool_id),
+    picks: db.picks_in(pool_id),
+  }
 }
 
 // The first day by the end of which the target's number of fish had been counted.
