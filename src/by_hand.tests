@@ -1,0 +1,106 @@
+// A pool as a station would keep it on a wall calendar, written from SPEC.md and NOTES.md. It calls
+// none of the program's code. Its days are numbered so that 1 is March 1, 2027.
+import time { Date }
+import ../share/terms { Terms }
+import ./pools { march }
+
+pub fn date(day: Int) -> Date { march(1).plus_days(day - 1) else panic("it's near March") }
+
+data Slip { player: Text, day: Int, made_on: Int }
+
+// `points` are what the player would win.
+pub data Holding { player: Text, day: Int, moves: Int, points: Int }
+
+pub data HandPool {
+  terms: Terms,
+  is_called_off: Bool = false,
+  fish: Map<Int, Int> = Map(),  // by day
+  slips: List<Slip> = [],
+}
+
+pub fn HandPool.target_day(self) -> Int? {
+  var total = 0
+  for day in @fish.keys().sorted() {
+    total += @fish[day]
+    if total >= @terms.target { return day }
+  }
+
+  none
+}
+
+fn HandPool.is_late(self, slip: Slip) -> Bool { @target_day() is some(day) and slip.made_on > day }
+
+pub fn HandPool.set_aside(self) -> Int { @slips.count(slip => @is_late(slip)) }
+
+// Who holds each day, earliest first.
+pub fn HandPool.calendar(self) -> List<Holding> {
+  var held = Map<Text, Holding>()
+  for slip in @slips {
+    if @is_late(slip) { continue }
+    (moves, points) = if held.get(slip.player) is some(was) {
+      (was.moves + 1, was.points / 2)
+    } else {
+      (0, Int(@terms.prize))
+    }
+
+    held[slip.player] = Holding { player: slip.player, day: slip.day, moves, points }
+  }
+
+  held.values().sorted_by(it => it.day)
+}
+
+pub fn HandPool.holding(self, player: Str) -> Holding? {
+  @calendar().first_where(it => it.player == player)
+}
+
+// Looks outward from the target's day, at the earlier side first.
+pub fn HandPool.winner(self) -> Holding? {
+  (day, calendar) = (try @target_day(), @calendar())
+  for gap in 0..100 {
+    for looked_at in [day - gap, day + gap] {
+      if calendar.first_where(it => it.day == looked_at) is some(found) { return found }
+    }
+  }
+
+  none
+}
+
+fn HandPool.is_in_season(self, day: Int) -> Bool {
+  @terms.first_day <= date(day) <= @terms.last_day
+}
+
+// Each of these returns false, and changes nothing, if it's against the rules.
+
+pub fn HandPool.take_day(edit self, player: Str, day: Int, today: Int) -> Bool {
+  if @is_called_off or @target_day() is not none { return false }
+  if day <= today or not @is_in_season(day) or @calendar().any(it => it.day == day) { return false }
+  if @holding(player) is none and @terms.last_day_to_join is some(last) and date(today) > last {
+    return false
+  }
+
+  @slips.push(Slip { player, day, made_on: today })
+  true
+}
+
+pub fn HandPool.count(edit self, day: Int, fish: Int, today: Int) -> Bool {
+  if @is_called_off or day > today or not @is_in_season(day) { return false }
+  @fish[day] = fish
+  true
+}
+
+pub fn HandPool.set_terms(edit self, terms: Terms) -> Bool {
+  has_new_stakes =
+    terms.target != @terms.target or terms.prize != @terms.prize or terms.zone != @terms.zone
+  is_cut = terms.first_day > @terms.first_day or terms.last_day < @terms.last_day
+  if @is_called_off or terms.last_day < terms.first_day { return false }
+  if not @slips.is_empty() and (has_new_stakes or is_cut) { return false }
+  if not @fish.is_empty() and is_cut { return false }
+  @terms = terms
+  true
+}
+
+pub fn HandPool.call_off(edit self) -> Bool {
+  if @is_called_off or @target_day() is not none { return false }
+  @is_called_off = true
+  true
+}
