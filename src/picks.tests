@@ -116,6 +116,34 @@ test "when four people move to one day at once, one gets it and the rest pay not
   })
 }
 
+test "two moves to one day race the count that decides the pool" with scenarios {
+  play(() => {
+    ((admin, id), ann) = (open_pool(), joined("ann"))
+    admin.send(claiming(id, 10))
+    ann.send(claiming(id, 11))
+    (admin_status, ann_status, _) = simulate(
+      only: [],
+      () => tasks.all(
+        () => admin.post_call(moving(id, 10, 2)).status(),
+        () => ann.post_call(moving(id, 11, 2)).status(),
+        () => admin.send(Server.counts.enter(id, march(1), 1000)),
+      ),
+    )
+
+    // Whoever is refused keeps their day and their points. The first player is the winner.
+    shown = ann.send(Server.reports.pool(id))
+    expect shown.players.map(it => (it.name, it.day.day, it.points))
+      == match (admin_status, ann_status) {
+        (200, 400) => [("Admin", 2, 50), ("ann", 11, 100)]
+        (400, 200) => [("ann", 2, 50), ("Admin", 10, 100)]
+        (400, 400) => [("Admin", 10, 100), ("ann", 11, 100)]
+        else => panic("at most one move is accepted, and any other is refused")
+      }
+
+    expect shown.winner?.id == shown.players[0].id
+  })
+}
+
 test "a move is charged once, even if the server crashes and it's sent again" with scenarios {
   play(() => {
     ((_, id), ann) = (open_pool(), joined("ann"))

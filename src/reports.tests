@@ -1,7 +1,8 @@
 import calls { Edit }
 import test_tabs { BrowserTab, css }
-import server/scenarios { TestClient, becomes_true, wait }
+import server/scenarios { TestClient, becomes_true, checkpoint, wait }
 import ../share/run { Fish }
+import ./account
 import ./account { joined }
 import ./counts
 import ./main { play }
@@ -143,6 +144,33 @@ test "the table of players has each one's day, stretch, moves and points"
       "a ann | Mar 6 | Mar 5 – Mar 9 | 0 | 100 points | In the running",
       "b bo | Mar 12 | Mar 10 – Mar 31 | 1 | 50 points | In the running",
     ]
+  })
+}
+
+// ## A page that's left open
+
+test "pages that are left open for days keep up, and don't strain the server"
+    with scenarios, test_tabs {
+  set_time_limit(2m)
+  play(() => {
+    scene = mid_run()
+    (pool, account) = (scene.ann.open_tab(scene.address()), scene.ann.open_tab("/account"))
+    wait(62h + 55m)
+
+    // A longer wait moves the clock in jumps, which the server takes for being paused, and may log
+    // as reaching Config.max_running. These ten minutes pass in full, and include midnight.
+    expect pool.is_enabled("Mar 8")
+    since = checkpoint()
+    wait(10m)
+    expect since.log_lines() == []
+    expect pool.is_disabled("Mar 8") and pool.is_enabled("Mar 9")
+
+    scene.count(8, 400)
+    _ = scene.ann.send(Server.account.rename(Edit.of("ann", "Annie")))
+    expect becomes_true(
+      5s,
+      () => pool.is_visible("You win 100 points") and account.is_visible("Annie"),
+    )
   })
 }
 
