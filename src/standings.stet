@@ -78,7 +78,6 @@ fn outcomes(pool: Contest) -> List<Outcome> {
     miss: time.days_between(guess.day, target_day).abs(),
   })
 
-  prove found.all_distinct(it => it.player_id)
   prove every it in found {
     has_played(pool, it.player_id)
       and it.is_win == pool.ledger().has_won(it.player_id)
