@@ -36,3 +36,17 @@ test "the history has each claim, move, count and correction, newest first"
     ]
   })
 }
+
+test "each correction shows the figure just before it" with scenarios {
+  play(() => {
+    scene = mid_run()
+    for (from, to) in [(300, 30), (30, 33)] {
+      wait(1m)
+      _ = scene.admin.send(Server.counts.correct(scene.id, march(4), Edit.of(from, to)))
+    }
+
+    events = scene.ann.send(Server.history.of_pool(scene.id))
+    expect events[..2].map(event => event.deed)
+      == [:corrected(march(4), 30, 33), :corrected(march(4), 300, 30)]
+  })
+}

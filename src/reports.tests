@@ -7,6 +7,7 @@ import ./account { joined }
 import ./counts
 import ./main { play }
 import ./picks { claiming, moving, open_pool }
+import ./pools
 import ./pools { march, steelhead }
 
 pub data Scene { id: Text, admin: TestClient, ann: TestClient, bo: TestClient, cy: TestClient }
@@ -233,5 +234,19 @@ test "the forecast and last season's run are in the figures and on the chart"
     ]
     expect tab.attribute(css(".forecast"), "points") == "11.29,52.00 20.97,20.00"
     expect tab.attribute(css(".earlier"), "points") == "1.61,80.00 11.29,0.00"
+  })
+}
+
+test "an earlier season isn't shown if it was called off, or has no counts" with scenarios {
+  play(() => {
+    (admin, id) = open_pool()
+    for year in [2024, 2025, 2026] {
+      (first_day, last_day) = (Date { ..march(1), year }, Date { ..march(4), year })
+      (_, earlier) = open_pool(Terms { ..steelhead(), first_day, last_day })
+      if year != 2026 { admin.send(Server.counts.enter(earlier, first_day, 250)) }
+      if year == 2025 { admin.send(Server.pools.call_off(earlier)) }
+    }
+
+    expect admin.send(Server.reports.earlier_run(id))?.season == 2024
   })
 }

@@ -6,6 +6,8 @@ import ../share/terms { Terms }
 import ./account { joined }
 import ./counts
 import ./main { play }
+import ./people
+import ./people { invited }
 import ./picks { claiming, moving, open_pool }
 import ./pools { march, steelhead }
 import ./reports { Scene, mid_run, table_rows }
@@ -78,5 +80,19 @@ test "a correction that undoes a win takes back its points" with scenarios, test
     expect tab.is_visible("1st · 100 points")
     _ = scene.admin.send(Server.counts.correct(scene.id, march(5), Edit.of(400, 40)))
     expect becomes_true(5s, () => tab.is_visible("No pool has been won yet."))
+  })
+}
+
+test "a disabled player keeps their day, and can still win" with scenarios {
+  play(() => {
+    ((admin, id), (ann, ann_id)) = (open_pool(), invited("ann"))
+    ann.send(claiming(id, 2))
+    admin.send(Server.people.set_disabled(ann_id, true))
+    expect admin.send(claiming(id, 2)) fails e
+      and e.message.starts_with("ann already has that day.")
+    admin.send(claiming(id, 3))
+    admin.send(Server.counts.enter(id, march(1), 1000))
+    expect admin.send(Server.standings.of(none, none)).rows.map(row => (row.name, row.points))
+      == [("ann", 100), ("Admin", 0)]
   })
 }
