@@ -12,24 +12,36 @@ Open http://127.0.0.1:8081, sign in, and open a pool. The server starts without 
 Anyone can join, with a code that's mailed to them, which `stet run` prints. Nothing stops one person from joining under two addresses, so to go by invitation only, change share/joining.stet. An admin makes someone a technician under People. Admins can demote or disable each other.
 
 ## What's proved, and what's tested
-`stet prove --thorough` proves these, taking Stet's store on trust. Those about what's saved are also checked at every write.
-- No mutation saves a claim or a move that's for a day someone holds, for a day that has begun or is outside the season, for another player, or after the entered counts have reached the target.
-- No mutation erases a claim, a move or a counted figure, or changes the target, the prize or the time zone after the first claim.
-- Only a technician or an admin changes pools and counts, and only an admin calls a pool off.
-- Given the counts in order, the target's day is the first on which their total reaches the target.
-- Given the guesses and that day, the nearest wins, and a tie goes to the earlier date. An exact guess never loses.
-- Given the number of moves, the points are the prize halved that many times, rounded down.
+`stet prove --thorough` proves the following, taking Stet's store and its time zones on trust.
+
+**What can be saved.** These hold for every mutation, and are also checked at every write.
+- No claim or move is for a day that someone holds, for a day that has begun or is outside the season, for another player, or after the entered counts have reached the target. No first claim comes after the last day to join.
+- No claim, move or counted figure is erased. After the first claim, the target, the prize and the time zone don't change, and the season can only grow.
+- A season lasts up to 366 days. A count is for a day of it that has begun.
+- Only a technician or an admin changes pools, counts or someone else's name. Only an admin calls a pool off, before its target is reached, and nothing in it changes after that.
+
+**What follows from it.** These compare the server's answers with src/verdict.stet, which works a pool out from its saved rows.
+- A claim or a move is accepted just when those rules allow it and the player agreed to its true price. It saves one pick, for the day that they asked for.
+- The target's day is the first on which the total reaches the target. Picks that were made on later days are set aside, and change nobody's winnings.
+- Each player is listed once, on the last day that they picked in time. They have one move for each such pick after their first, and the prize halved that many times, rounded down.
+- A player's stretch is just the days of the season on which they'd win.
+- The winner is the nearest guess, and a tie goes to the earlier date. A pool pays one player at most, and never more than its prize. One that's called off has no winner.
+- In the standings, each player's points and wins are the sum over the pools that were asked for, and equal points share a rank.
+
+**Where the proofs stop.** They begin once Stet has said who's calling, and end at what a query returns. They don't cover a call that panics, as a query would if a pool's picks had a gap, clashed or lay outside its season. The rules keep such picks from being saved, and a start checks stored picks for gaps and for their season.
 
 These are only tested, by `stet test --thorough --scripts`:
-- What feeds those proofs: reading a pool's counts and moves in order, replaying them, setting late ones aside, and finding the station's date. Generated seasons are compared with a plain model.
-- The small helpers that the rules share with the mutations, which say what's in a season, what its stakes are, and whether it has a claim.
-- That a valid move is accepted, and that it's charged once despite a race, a stale screen, a lost reply or a crash.
-- The last day to join, the stretches, the standings, the forecast, and everything that the page shows.
+- That valid counts, corrections, edits and call-offs are accepted and saved as they were sent, and whether a pool is open or has fallen short. Generated seasons of two pools are played through the server, and compared at each step with pools that are kept by hand.
+- That a move is charged once, despite a race, a lost reply or a crash. Each race is tried in about ten orders.
+- Two things that the claims share with the code: each role's rank, and which names are the same species.
+- Players' names, who has been passed by, the standings' moves and average miss, the history, the forecast and the previous season.
+- Everything that the page does with the server's answers, including keeping up when it's left open for days.
 - That visitors see no pools, and players no email addresses. No table is private, since every player may see all of the app's own rows.
 
 ## Reading the code
 - src/state.stet is what's saved, src/rules.stet is how it may change, and src/access.stet says who may do what. After changing a saved type, run `stet accept`.
 - src/contest.stet works out how a pool stands, with src/board.stet, src/scoring.stet and share/run.stet.
+- src/verdict.stet says how it should stand, for the proofs, and src/by_hand.tests does that for the tests. Keep both apart from the code that they check.
 - site/src/app.stet starts the page.
 
 The page uses Stet's look, tables, tabs, dialogs, menus, toasts and combobox. There's no part for a chart or a calendar, so those are drawn here. The chart leaves out extra/zoomable, since a season fits its width and zooming would push the names out of view. It leaves out tooltips too, since a line above the chart can follow the pointer without covering anything.

@@ -210,7 +210,7 @@ test "every pick is in its pool's season, even if one change makes the pick and 
   expect is_saved == (day == 20)
 }
 
-test "a start refuses a pool whose picks aren't numbered from 0" {
+test "a pool's picks are numbered from 0, even in rows that another release saved" {
   number = each(-1, 1, 2)
   before = State {}
   var stored = copy before
