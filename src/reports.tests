@@ -1,9 +1,9 @@
 import calls { Edit }
 import test_tabs { BrowserTab, css }
-import server/scenarios { TestClient, becomes_true, checkpoint, wait }
+import server/scenarios { TestClient, becomes_true, checkpoint, move_clock, wait }
 import ../share/run { Fish }
 import ./account
-import ./account { joined }
+import ./account { joined, sign_in_by_form }
 import ./counts
 import ./main { play }
 import ./picks { claiming, moving, open_pool }
@@ -149,6 +149,10 @@ test "the table of players has each one's day, stretch, moves and points"
 }
 
 // ## A page that's left open
+// A wait of over ten minutes moves the clock in jumps, which upsets any page that follows changes,
+// even in Stet's starter. Jumps of 36 seconds make the server think that it was paused, and log
+// that it reached Config.max_running. A hundred jumps over some numbers of days, such as 20, stop
+// the scene with "more than 1000 requests with no time passing". So these tests take few jumps.
 
 test "pages that are left open for days keep up, and don't strain the server"
     with scenarios, test_tabs {
@@ -156,10 +160,9 @@ test "pages that are left open for days keep up, and don't strain the server"
   play(() => {
     scene = mid_run()
     (pool, account) = (scene.ann.open_tab(scene.address()), scene.ann.open_tab("/account"))
-    wait(62h + 55m)
+    wait(62h + 55m, jumps: 10)
 
-    // A longer wait moves the clock in jumps, which the server takes for being paused, and may log
-    // as reaching Config.max_running. These ten minutes pass in full, and include midnight.
+    // These ten minutes pass in full, and include midnight.
     expect pool.is_enabled("Mar 8")
     since = checkpoint()
     wait(10m)
@@ -172,6 +175,19 @@ test "pages that are left open for days keep up, and don't strain the server"
       5s,
       () => pool.is_visible("You win 100 points") and account.is_visible("Annie"),
     )
+  })
+}
+
+test "a page that outlasts its session asks for a sign-in, and then catches up"
+    with scenarios, test_tabs {
+  play(() => {
+    _ = open_pool()
+    tab = joined("ann").open_tab("/")
+    move_clock(24h * 31)
+    expect becomes_true(1m, () => tab.is_visible("Your session has ended."))
+    wait(1m)
+    sign_in_by_form(tab, "ann", "a-password")
+    expect becomes_true(5s, () => tab.is_visible("Fell short"))
   })
 }
 
