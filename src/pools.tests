@@ -1,10 +1,10 @@
 import test_tabs
 import time { Date }
-import server/scenarios { anonymous }
+import server/scenarios { anonymous, wait }
 import ./account { joined, signed_in }
 import ./main { play }
 import ./people { invited }
-import ./picks { moving, open_pool }
+import ./picks { claiming, moving, open_pool }
 import ./reports
 import ./reports { mid_run }
 
@@ -81,6 +81,22 @@ test "once someone has claimed a day, the stakes are fixed and the season can on
       and e.message.contains("are fixed")
     expect scene.admin.send(Server.pools.update(scene.id, shorter)) fails e
       and e.message.contains("can only get longer")
+  })
+}
+
+test "a technician can't reopen a pool that's closed to newcomers, or close one in the past"
+    with scenarios {
+  (was, wanted): (Date?, Date?) =
+    each((march(4), none), (march(4), march(5)), (march(4), march(3)), (none, march(4)))
+  play(() => {
+    terms = Terms { ..steelhead(), last_day_to_join: was }
+    ((_, id), (tess, _)) = (open_pool(terms), invited("tess", :technician))
+    joined("ann").send(claiming(id, 10))
+    wait(96h)
+
+    change = Edit.of(terms, Terms { ..terms, last_day_to_join: wanted })
+    expect tess.send(Server.pools.update(id, change)) fails e and e.kind is :invalid
+    expect tess.post_call(claiming(id, 6)).status() == if was is none { 200 } else { 400 }
   })
 }
 
