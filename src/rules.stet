@@ -46,6 +46,12 @@ pub State is saved_state.Stored {
     )
     proved require kept_seasons
 
+    kept_deadlines = tx.keeps_rule(
+      "after the first claim, no edit changes whether a day that has begun was in time to join",
+      past_joining_stands(before, after, tx.now),
+    )
+    proved require kept_deadlines
+
     kept_results = tx.keeps_rule(
       "only an admin calls off a pool, and only before its target is reached",
       call_offs_are_allowed(before, after, tx.role),
@@ -151,6 +157,22 @@ fn seasons_only_grow(before: State, after: State) -> Bool {
     if before.picks.count_under(id) == 0 and before.counts.count_under(id) == 0 { return true }
     pool.terms.first_day <= was.terms.first_day and was.terms.last_day <= pool.terms.last_day
   })
+}
+
+// Without this, `first_claims_are_on_time` could be met by lifting the deadline for a moment.
+fn past_joining_stands(before: State, after: State, now: Moment) -> Bool {
+  after.pools.all_changes(before.pools, (id, old_pool, new_pool) => {
+    (some(was), some(pool)) = (old_pool, new_pool) else return true
+    if before.picks.count_under(id) == 0 { return true }
+    if pool.terms.last_day_to_join == was.terms.last_day_to_join { return true }
+    date_in(was.terms.zone, now) is some(today)
+      and last_chance_so_far(pool.terms, today) == last_chance_so_far(was.terms, today)
+  })
+}
+
+// The latest day, up to today, on which someone could have joined.
+fn last_chance_so_far(terms: Terms, today: Date) -> Date {
+  min(terms.last_day_to_join else today, today)
 }
 
 fn call_offs_are_allowed(before: State, after: State, role: Int) -> Bool {

@@ -83,6 +83,21 @@ test "a season that has a guess or a count can only grow" {
     == not (has_guess or has_count)
 }
 
+test "after the first claim, no edit changes whether a day that has begun was in time to join" {
+  deadlines: List<Date?> = [none, march(3), march(4), march(5), march(6)]
+  (was, wanted) = (deadlines[each(0..5)], deadlines[each(0..5)])
+  has_guess = each(true, false)
+  var before = sample()
+  set_terms(edit before, Terms { ..steelhead(), last_day_to_join: was })
+  if not has_guess { before.picks.remove(("pool", 0)) }
+
+  is_past_the_same =
+    march(1).through(march(5)).all(day => (day <= (was else day)) == (day <= (wanted else day)))
+  terms = Terms { ..steelhead(), last_day_to_join: wanted }
+  expect is_allowed("tess", technician, before, db => set_terms(edit db, terms))
+    == (is_past_the_same or not has_guess)
+}
+
 fn call_off(edit db: State) {
   db.pools.put("pool", Pool { terms: steelhead(), is_called_off: true })
 }
