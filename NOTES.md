@@ -5,7 +5,7 @@ The brief leaves these open. Each says what the app does today.
 
 - **Is the target "reached" when the fish passes, or when its count is entered?** Both. Claims and moves are refused as soon as the entered counts reach the target. If the counts come in late, any claim or move that was made after the target's day is set aside, and the guesses count as they stood at the end of that day. One made on the day itself stands, since a daily count can't say which came first.
 - **May someone wait, and claim late for full points?** Yes, unless the pool has a last day to join. Set one to stop that.
-- **May the last day to join change once people have claimed?** Yes. A technician can move or remove it, and the history doesn't show that. So one who plays could reopen it for themselves.
+- **May the last day to join change once people have claimed?** Only until it has passed, and only to today, a later day or none. So nobody can be let in after it, even by agreement.
 - **What is half of an odd number of points?** It's rounded down, so 25 becomes 12, and 1 becomes 0. A player with no points left can still move and still win.
 - **What if the run never reaches the target?** Nobody wins. A technician can lengthen the season.
 - **May a technician play?** Yes. Everyone can see who entered and corrected each count.
@@ -20,7 +20,7 @@ The brief leaves these open. Each says what the app does today.
 - A day has only one owner, even when two people move at once.
 - I hold one day in a pool, and nobody else can claim or move for me.
 - I can only take a free day of the season that's after today, by the station's clock.
-- If a pool has a last day to join, nobody makes a first claim after it.
+- If a pool has a last day to join, nobody makes a first claim after it. Once someone has claimed, no edit reopens it or moves it into the past.
 - My first claim is free, and every move halves the points that I could win.
 - I never pay for a move that I didn't agree to, or pay twice for one.
 - Nobody can claim or move once the target is reached.

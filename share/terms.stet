@@ -36,6 +36,10 @@ pub fn Terms.covers_season_of(self, other: Terms) -> Bool {
   @first_day <= other.first_day and other.last_day <= @last_day
 }
 
+pub fn Terms.is_closed_to_newcomers(self, today: Date) -> Bool {
+  @last_day_to_join is some(last_day) and today > last_day
+}
+
 // What players rely on when they claim a day.
 pub fn Terms.stakes(self) -> (Target, Prize, Text) { (@target, @prize, @zone) }
 

@@ -49,9 +49,8 @@ pub fn contests(db: State, _user: User, now: Moment) -> List<Contest> {
 // Returns why this player may not claim or move, or none if they may. The page is sent the answer,
 // so it offers only what the server would allow.
 pub fn pick_refusal(pool: Contest, player_id: Str) -> Text? {
-  is_too_late_to_join = not pool.board.guesses.has(player_id)
-    and pool.terms.last_day_to_join is some(last_day)
-    and pool.today > last_day
+  is_too_late_to_join =
+    not pool.board.guesses.has(player_id) and pool.terms.is_closed_to_newcomers(pool.today)
 
   is_last_day = pool.today == pool.terms.last_day
   pick_rules(pool.phase, is_last_day, is_too_late_to_join)

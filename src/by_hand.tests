@@ -88,12 +88,15 @@ pub fn HandPool.count(edit self, day: Int, fish: Int, today: Int) -> Bool {
   true
 }
 
-pub fn HandPool.set_terms(edit self, terms: Terms) -> Bool {
+pub fn HandPool.set_terms(edit self, terms: Terms, today: Int) -> Bool {
   has_new_stakes =
     terms.target != @terms.target or terms.prize != @terms.prize or terms.zone != @terms.zone
   is_cut = terms.first_day > @terms.first_day or terms.last_day < @terms.last_day
+  deadlines = [@terms.last_day_to_join, terms.last_day_to_join]
+  changes_the_past =
+    deadlines[0] != deadlines[1] and deadlines.any(it => it is some(day) and day < date(today))
   if @is_called_off or terms.last_day < terms.first_day { return false }
-  if not @slips.is_empty() and (has_new_stakes or is_cut) { return false }
+  if not @slips.is_empty() and (has_new_stakes or is_cut or changes_the_past) { return false }
   if not @fish.is_empty() and is_cut { return false }
   @terms = terms
   true

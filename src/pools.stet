@@ -1,5 +1,6 @@
 // Opening a pool, changing its terms, and calling it off.
 import calls { Edit }
+import time { Date }
 import tzdata
 import unicode
 import server/backend { Staff, Tx }
@@ -19,8 +20,15 @@ export mutation open(_: Staff, edit db: State, edit tx: Tx, terms: Terms) -> Tex
   id
 }
 
-export mutation update(staff: Staff, edit db: State, id: Text, change: Edit<Terms>) -> Terms {
-  saved = access.pool_to_manage(db, staff, id).terms
+export mutation update(
+  staff: Staff,
+  edit db: State,
+  edit tx: Tx,
+  id: Text,
+  change: Edit<Terms>,
+) -> Terms {
+  pool = access.pool_to_manage(db, staff, id)
+  saved = pool.terms
   terms = checked(change.over(saved))
   if db.has_picks(id) and terms.stakes() != saved.stakes() {
     fail calls.invalid(
@@ -32,8 +40,29 @@ export mutation update(staff: Staff, edit db: State, id: Text, change: Edit<Term
     fail calls.invalid("This pool has guesses or counts, so its season can only get longer.")
   }
 
+  if db.has_picks(id) and terms.last_day_to_join != saved.last_day_to_join {
+    check_new_deadline(saved, terms, pool.today(tx.now))
+  }
+
   db.pools.put(id, Pool { terms })
   terms
+}
+
+// Technicians can play too, so they can't let themselves in late, or backdate a closing.
+fn check_new_deadline(saved: Terms, terms: Terms, today: Date) {
+  if saved.is_closed_to_newcomers(today) {
+    fail calls.invalid(
+      "The last day to join has passed, so it can't change.",
+      field: "last_day_to_join",
+    )
+  }
+
+  if terms.is_closed_to_newcomers(today) {
+    fail calls.invalid(
+      "Someone has claimed a day, so choose today or later.",
+      field: "last_day_to_join",
+    )
+  }
 }
 
 // For a pool that was opened by mistake, or whose weir has washed out.

@@ -100,6 +100,32 @@ test "a technician can't reopen a pool that's closed to newcomers, or close one 
   })
 }
 
+test "the last day to join can move until it has passed, and the form says why it then can't"
+    with scenarios, test_tabs {
+  play(() => {
+    scene = mid_run()
+    tab = scene.admin.open_tab("{scene.address()}/edit")
+    tab.type("Last day to join", "2027-03-04")
+    tab.click("Save")
+    expect tab.is_visible("Someone has claimed a day, so choose today or later.")
+    tab.type("Last day to join", "2027-03-05")
+    tab.click("Save")
+    expect tab.is_visible("Claim one by Mar 5 to play for 100 points.")
+
+    wait(24h, jumps: 4)
+    tab.click("Edit pool")
+    tab.type("Last day to join", "2027-03-06")
+    tab.click("Save")
+    expect tab.is_visible("The last day to join has passed, so it can't change.")
+
+    // The other terms can still be edited.
+    tab.type("Last day to join", "2027-03-05")
+    tab.type("Counting ends", "2027-04-10")
+    tab.click("Save")
+    expect tab.is_visible("The day of the 1,000th fish · Mar 1 – Apr 10")
+  })
+}
+
 test "a technician lengthens a season, but can't call the pool off" with scenarios, test_tabs {
   play(() => {
     (scene, (tess, _)) = (mid_run(), invited("tess", :technician))

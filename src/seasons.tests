@@ -16,7 +16,16 @@ import ./standings
 
 type Run = steelhead | coho
 type Who = ann | bo | cy
-type Change = longer | shorter | richer | easier | last_day_to_join | renamed
+
+type Change =
+  | longer
+  | shorter
+  | richer
+  | easier
+  | last_day_to_join
+  | backdated
+  | open_to_all
+  | renamed
 
 // How many days after the station's today, or before it.
 type Days = Int where -1 <= it <= 4
@@ -85,6 +94,8 @@ fn changed(terms: Terms, change: Change, today: Int) -> Terms {
     :richer => Terms { ..terms, prize: 333 }
     :easier => Terms { ..terms, target: 500 }
     :last_day_to_join => Terms { ..terms, last_day_to_join: date(today) }
+    :backdated => Terms { ..terms, last_day_to_join: date(today - 1) }
+    :open_to_all => Terms { ..terms, last_day_to_join: none }
     :renamed => Terms { ..terms, species: "STEEL HEAD" }
   }
 }
@@ -125,7 +136,7 @@ fn Station.take_step(edit self, step: Step) {
     :change(run, change) => {
       terms = changed(@by_hand[Int(run)].terms, change, @today(run))
       call = Server.pools.update(@ids[Int(run)], Edit.of(@by_hand[Int(run)].terms, terms))
-      expect is_accepted(@admin, call) == @by_hand[Int(run)].set_terms(terms)
+      expect is_accepted(@admin, call) == @by_hand[Int(run)].set_terms(terms, @today(run))
     }
     :call_off(run) => expect is_accepted(@admin, Server.pools.call_off(@ids[Int(run)]))
       == @by_hand[Int(run)].call_off()
