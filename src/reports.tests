@@ -101,6 +101,23 @@ test "a move after the fish has passed can't win, even before it's counted"
   })
 }
 
+test "a claim that's made while the server's clock is fast doesn't void the claims after it"
+    with scenarios {
+  play(() => {
+    ((admin, id), ann, bo) = (open_pool(), joined("ann"), joined("bo"))
+    move_clock(24h * 9)
+    ann.send(claiming(id, 20))
+    move_clock(24h * -9)
+    bo.send(claiming(id, 5))
+    wait(96h)
+    admin.send(Server.counts.enter(id, march(5), 1000))
+
+    shown = bo.send(Server.reports.pool(id))
+    expect shown.winner?.name == "bo"
+    expect shown.players.map(it => it.name) == ["bo", "ann"] and shown.picks_set_aside == 0
+  })
+}
+
 test "correcting a mistyped count reopens the pool" with scenarios, test_tabs {
   play(() => {
     scene = mid_run()
