@@ -93,3 +93,13 @@ pub proof fn hindsight_is_no_help(ledger: Ledger, late: Pick, player_id: Text) {
   claim Ledger { ..ledger, picks: ledger.picks + [late] }.points_won(player_id)
     == ledger.points_won(player_id)
 }
+
+// Someone who picked by the end of the target's day never loses that pick, whatever dates the
+// others have.
+pub proof fn a_pick_in_time_counts(ledger: Ledger) {
+  claim every number, pick in ledger.picks {
+    if ledger.target_day() is not some(day) or pick.made_on <= day {
+      number < ledger.picks_in_time().size
+    }
+  }
+}
