@@ -33,6 +33,7 @@ The brief leaves these open. Each says what the app does today.
 
 ## Other rules
 - The result always follows the counts. A correction can change the winner and the standings, and one that takes the total back under the target reopens the pool, with any moves that had been set aside.
+- If the server's clock is put back, a claim or a move that was saved before one that's in time is in time too, whatever its date.
 - A day with no count adds nothing to the total. Counting can go on after the target.
 - A day that someone leaves is free at once. Going back to it is another move.
 - A season lasts up to 366 days. Once it has a guess or a count, it can only grow.

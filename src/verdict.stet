@@ -37,10 +37,10 @@ pub spec fn fish_by(counts: [DailyCount], day: Date) -> Int {
 
 pub spec fn Ledger.target_day(self) -> Date? { target_day(@counts, @terms.target) }
 
-// The first pick that was made after the target's day is set aside, and so are all that follow it.
+// The picks count up to the last that's dated by the target's day, and the rest are set aside.
 pub spec fn Ledger.picks_in_time(self) -> [Pick] {
   day = @target_day() else return @picks
-  @picks[..@picks.find_where(pick => pick.made_on > day) else @picks.size]
+  @picks[..(@picks.find_last_where(pick => pick.made_on <= day) else -1) + 1]
 }
 
 // This is none for someone who isn't playing.
@@ -101,5 +101,16 @@ pub proof fn a_pick_in_time_counts(ledger: Ledger) {
     if ledger.target_day() is not some(day) or pick.made_on <= day {
       number < ledger.picks_in_time().size
     }
+  }
+}
+
+// Unless the clock has gone back to an earlier date, no pick from after the target's day counts.
+pub proof fn a_late_pick_is_set_aside(ledger: Ledger) {
+  require every later in 0..ledger.picks.size {
+    every earlier in 0..later { ledger.picks[earlier].made_on <= ledger.picks[later].made_on }
+  }
+
+  claim if ledger.target_day() is some(day) {
+    every pick in ledger.picks_in_time() { pick.made_on <= day }
   }
 }
