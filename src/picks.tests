@@ -98,6 +98,30 @@ test "after the last day to join, only those who have a day can choose one" with
   })
 }
 
+test "a player has a move for each day of the longest season, and no more" with scenarios {
+  set_time_limit(2m)
+  play(() => {
+    ((_, id), (_, other_id), ann, bo) = (open_pool(), open_pool(), joined("ann"), joined("bo"))
+    ann.send(claiming(id, 10))
+    var points = 100
+    for made in 0..366 {
+      points /= 2
+      ann.send(moving(id, 10 + made % 2, 11 - made % 2, points))
+    }
+
+    expect ann.send(moving(id, 10, 11, points: 0)) fails e
+      and e.message == "You've made all the moves that one pool allows."
+    shown = ann.send(Server.reports.pool(id))
+    expect shown.me?.day == march(10) and shown.me?.moves == 366 and shown.refusal is not none
+
+    // That uses up nobody else's moves, and none of hers in another pool.
+    bo.send(claiming(id, 20))
+    bo.send(moving(id, 20, 21))
+    ann.send(claiming(other_id, 10))
+    ann.send(moving(other_id, 10, 11))
+  })
+}
+
 test "when four people move to one day at once, one gets it and the rest pay nothing"
     with scenarios {
   play(() => {
