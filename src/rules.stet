@@ -111,6 +111,13 @@ pub State is saved_state.Stored {
     )
     proved require kept_deadline
 
+    // Picks are the only rows that a player can add, and every view of a pool replays them.
+    kept_sizes = tx.keeps_rule(
+      "nobody makes more than a claim and 366 moves in a pool",
+      picks_are_bounded(before, after),
+    )
+    proved require kept_sizes
+
     kept_closing = tx.keeps_rule(
       "nobody claims or moves once the target is reached",
       picks_precede_the_target(before, after),
@@ -241,6 +248,13 @@ fn first_claims_are_on_time(before: State, after: State) -> Bool {
     pick = new_pick else return true
     deadline = before.pools.get(pool_id)?.terms.last_day_to_join else return true
     pick.made_on <= deadline or before.picks_in(pool_id).any(it => it.player_id == pick.player_id)
+  })
+}
+
+fn picks_are_bounded(before: State, after: State) -> Bool {
+  after.picks.all_changes(before.picks, ((pool_id, _), _, new_pick) => {
+    pick = new_pick else return true
+    before.picks_in(pool_id).count(it => it.player_id == pick.player_id) <= 366
   })
 }
 

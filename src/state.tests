@@ -190,6 +190,14 @@ test "nobody makes a first claim after the last day to join" {
   expect is_allowed("ann", before: before, db => force_pick(edit db, "ann", 11))
 }
 
+test "nobody makes more than a claim and 366 moves in a pool" {
+  moves = each(365, 366)
+  var before = sample()
+  for made in 0..moves { force_pick(edit before, "ann", 11 - made % 2) }
+  expect is_allowed("ann", before: before, db => force_pick(edit db, "ann", 12)) == (moves == 365)
+  expect is_allowed("bo", before: before, db => force_pick(edit db, "bo", 12))
+}
+
 test "it's the station's date that says whether a day has begun" {
   // It's still March 4 in Honolulu.
   var before = sample()
