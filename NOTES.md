@@ -35,6 +35,7 @@ The brief leaves these open. Each says what the app does today.
 - The result always follows the counts. A correction can change the winner and the standings, and one that takes the total back under the target reopens the pool, with any moves that had been set aside.
 - If the server's clock is put back, a claim or a move that was saved before one that's in time is in time too, whatever its date.
 - A day with no count adds nothing to the total. Counting can go on after the target.
+- A player can move up to 366 times in a pool, so that nobody can fill the server with moves that cost nothing.
 - A day that someone leaves is free at once. Going back to it is another move.
 - A season lasts up to 366 days. Once it has a guess or a count, it can only grow.
 - After the last day to join, those who have a day can still move.

@@ -15,7 +15,7 @@ Anyone can join, with a code that's mailed to them, which `stet run` prints. Not
 `stet prove --thorough` proves the following, taking Stet's store and its time zones on trust.
 
 **What can be saved.** These hold for every mutation, and are also checked at every write.
-- No claim or move is for a day that someone holds, for a day that has begun or is outside the season, for another player, or after the entered counts have reached the target. No first claim comes after the last day to join.
+- No claim or move is for a day that someone holds, for a day that has begun or is outside the season, for another player, or after the entered counts have reached the target. No first claim comes after the last day to join, and nobody moves more than 366 times in a pool.
 - No claim, move or counted figure is erased. After the first claim, the target, the prize and the time zone don't change, the season can only grow, and the last day to join isn't moved from or to a day that has passed.
 - A season lasts up to 366 days. A count is for a day of it that has begun.
 - Only a technician or an admin changes pools, counts or someone else's name. Only an admin calls a pool off, before its target is reached, and nothing in it changes after that.

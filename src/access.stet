@@ -46,21 +46,32 @@ pub fn contests(db: State, _user: User, now: Moment) -> List<Contest> {
   all.sorted_by(pool => pool.terms.first_day)
 }
 
+// Moves cost nothing once a player's points are gone, but each is kept for good. This is one for
+// each day of the longest season.
+const most_moves = 366
+
 // Returns why this player may not claim or move, or none if they may. The page is sent the answer,
 // so it offers only what the server would allow.
 pub fn pick_refusal(pool: Contest, player_id: Str) -> Text? {
   is_too_late_to_join =
     not pool.board.guesses.has(player_id) and pool.terms.is_closed_to_newcomers(pool.today)
 
+  is_out_of_moves = pool.board.guesses.get(player_id) is some(guess) and guess.moves >= most_moves
   is_last_day = pool.today == pool.terms.last_day
-  pick_rules(pool.phase, is_last_day, is_too_late_to_join)
+  pick_rules(pool.phase, is_last_day, is_too_late_to_join, is_out_of_moves)
 }
 
-table pick_rules(phase: Phase, is_last_day: Bool, is_too_late_to_join: Bool) -> Text? {
-  :decided    | _    | _    => "The target has been reached, so nobody can claim or move."
-  :called_off | _    | _    => "This pool has been called off."
-  :fell_short | _    | _    => "The season is over."
-  :open       | true | _    => "The season ends today, so there's no day left to choose."
-  :open       | _    | true => "The last day to join this pool has passed."
-  :open       | _    | _    => none
+table pick_rules(
+  phase: Phase,
+  is_last_day: Bool,
+  is_too_late_to_join: Bool,
+  is_out_of_moves: Bool,
+) -> Text? {
+  :decided    | _    | _    | _    => "The target has been reached, so nobody can claim or move."
+  :called_off | _    | _    | _    => "This pool has been called off."
+  :fell_short | _    | _    | _    => "The season is over."
+  :open       | true | _    | _    => "The season ends today, so there's no day left to choose."
+  :open       | _    | true | _    => "The last day to join this pool has passed."
+  :open       | _    | _    | true => "You've made all the moves that one pool allows."
+  :open       | _    | _    | _    => none
 }

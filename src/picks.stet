@@ -64,6 +64,7 @@ spec fn may_take(ledger: Ledger, player_id: Str, day: Date, today: Date, agreed:
   not ledger.is_called_off
     and ledger.target_day() is none
     and (has_joined or ledger.terms.last_day_to_join is not some(deadline) or today <= deadline)
+    and ledger.moves_of(player_id) < 366
     and ledger.terms.first_day <= day <= ledger.terms.last_day
     and day > today
     and (every anyone: Text { ledger.day_of(anyone) != day })
