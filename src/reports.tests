@@ -283,3 +283,17 @@ test "an earlier season isn't shown if it was called off, or has no counts" with
     expect admin.send(Server.reports.earlier_run(id))?.season == 2024
   })
 }
+
+test "last winter's run is on the chart, though its counting began before New Year"
+    with scenarios, test_tabs {
+  play(() => {
+    (admin, id) = open_pool()
+    (first_day, last_day) =
+      (Date { year: 2025, month: 12, day: 28 }, Date { ..march(31), year: 2026 })
+    (_, earlier) = open_pool(Terms { ..steelhead(), first_day, last_day })
+    admin.send(Server.counts.enter(earlier, Date { ..march(1), year: 2026 }, 250))
+    admin.send(Server.counts.enter(earlier, Date { ..march(4), year: 2026 }, 1000))
+    expect admin.open_tab("/pools/{id}").attribute(css(".earlier"), "points")
+      == "1.61,80.00 11.29,0.00"
+  })
+}
