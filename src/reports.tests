@@ -297,3 +297,34 @@ test "last winter's run is on the chart, though its counting began before New Ye
       == "1.61,80.00 11.29,0.00"
   })
 }
+
+type DayOfYear = Int where 0 <= it <= 364
+type YearsAgo = Int where 1 <= it <= 3
+type Lead = Int where 0 <= it <= 200
+
+fn after(day: Date, days: Int) -> Date { day.plus_days(days) else panic("it's near 2026") }
+
+// This season starts on any day of 2026, and lasts up to a year. The earlier run has a count on one
+// of its dates, and its own counting began up to 200 days before that.
+test "an earlier run's count is charted on the same date of this season, whenever each began" (
+  start: DayOfYear,
+  length: DayOfYear,
+  counted: DayOfYear,
+  years_ago: YearsAgo,
+  lead: Lead,
+) with scenarios {
+  first_day = after(Date { year: 2026, month: 1, day: 1 }, start)
+  day = after(first_day, counted % (length + 1))
+  then = Date { ..day, year: day.year - years_ago }
+  earlier = Terms { ..steelhead(), first_day: after(then, -lead), last_day: then }
+  play(() => {
+    (admin, id) = open_pool(Terms { ..steelhead(), first_day, last_day: after(first_day, length) })
+    admin.send(Server.counts.enter(open_pool(earlier).1, then, 250))
+    shown = admin.send(Server.reports.earlier_run(id))
+    if earlier.first_day.year == 2026 {
+      expect shown is none
+    } else {
+      expect shown?.counts == [DailyCount { day, fish: 250 }]
+    }
+  })
+}
