@@ -80,15 +80,23 @@ export query earlier_run(user: User, db: State, now: Now, id: Text) -> EarlierRu
       and not other.counts.is_empty()
   })
 
-  months = 12 * (terms.season() - earlier.terms.season())
   EarlierRun {
     season: earlier.terms.season(),
-    counts: earlier.counts.filter_map(count => DailyCount {
-      ..count,
-      day: try count.day.plus_months(months),
-    }),
+    counts: moved_to(terms, earlier),
     target_day: run.target_day(earlier.counts, terms.target),
   }
+}
+
+// A winter's counting may begin on either side of New Year, so two seasons' numbers can be a year
+// out from their runs. This takes the shift that puts the most counts in the season.
+fn moved_to(terms: Terms, earlier: Contest) -> List<DailyCount> {
+  gap = terms.season() - earlier.terms.season()
+  shifted = [gap, gap - 1, gap + 1].map(years => years_later(earlier.counts, years))
+  shifted.max_by(counts => counts.count(it => terms.covers(it.day))) else panic("there are three")
+}
+
+fn years_later(counts: [DailyCount], years: Int) -> List<DailyCount> {
+  counts.filter_map(count => DailyCount { ..count, day: try count.day.plus_months(12 * years) })
 }
 
 fn report(db: State, contest: Contest, user: User) -> PoolReport {
