@@ -3,12 +3,18 @@
 ## Open questions
 The brief leaves these open. Each says what the app does today.
 
-- **Is the target "reached" when the fish passes, or when its count is entered?** Both. Claims and moves are refused as soon as the entered counts reach the target. If the counts come in late, any claim or move that was made after the target's day is set aside, and the guesses count as they stood at the end of that day. One made on the day itself stands, since a daily count can't say which came first.
-- **May someone wait, and claim late for full points?** Yes, unless the pool has a last day to join. Set one to stop that.
+- **Is the target "reached" when the fish passes, or when its count is entered?** Both. Claims and moves are refused as soon as the entered counts reach the target. If the counts come in late, any claim or move that was made after the target's day is set aside, and the guesses count as they stood at the end of that day.
+- **Should a claim or a move on the target's own day stand?** It does, since a daily count can't say which came first. So someone who sees the fish pass can take tomorrow before the count is entered, and win. The alternative is to set aside all of that day's picks, including the honest ones.
+- **May someone wait, and claim late for full points?** Yes, unless the pool has a last day to join. Set one to stop that. A new pool has none.
 - **May the last day to join change once people have claimed?** Only until it has passed, and only to today, a later day or none. So nobody can be let in after it, even by agreement.
 - **What is half of an odd number of points?** It's rounded down, so 25 becomes 12, and 1 becomes 0. A player with no points left can still move and still win.
 - **What if the run never reaches the target?** Nobody wins. A technician can lengthen the season.
-- **May a technician play?** Yes. Everyone can see who entered and corrected each count.
+- **May a technician play?** Yes, though they know each count first, and can disable a rival or choose whether to lengthen a season. Everyone can see who entered and corrected each count, but not who edited a pool. The alternative is to bar them from the pools that they run.
+- **Should a result ever be final?** None is. A technician can change a won pool's species, or start its season in the year before, which moves its points in the standings. An admin can correct it to under its target and call it off for good, and the history shows only the correction. The alternative is to lock a pool some days after it's decided.
+- **Should anyone be able to join?** They can, so one person with several addresses can hold several days, or all of them. The alternative is to go by invitation, in share/joining.stet.
+- **Must names differ?** No. Anyone can take another's name, and the history and the standings show only today's names. The alternative is to refuse a name that's in use.
+- **Is a day with no count a day with no fish?** Until it's counted, yes. So a player can be told that they've been passed by, or that the run fell short, and still win by a late count. The alternative is to say neither until every day has a count.
+- **Which season is a winter's run in?** The year in which its counting starts. So runs that start in January and the next December share a season in the standings, and the first isn't charted behind the second. The alternative is to have the technician name the season.
 
 ## Who may do what
 - **A visitor** can join or sign in, and sees nothing else.
@@ -34,14 +40,14 @@ The brief leaves these open. Each says what the app does today.
 ## Other rules
 - The result always follows the counts. A correction can change the winner and the standings, and one that takes the total back under the target reopens the pool, with any moves that had been set aside.
 - If the server's clock is put back, a claim or a move that was saved before one that's in time is in time too, whatever its date.
-- A day with no count adds nothing to the total. Counting can go on after the target.
+- Counting can go on after the target.
 - A player can move up to 366 times in a pool, so that nobody can fill the server with moves that cost nothing.
 - A day that someone leaves is free at once. Going back to it is another move.
 - A season lasts up to 366 days. Once it has a guess or a count, it can only grow.
 - After the last day to join, those who have a day can still move.
-- A pool can be called off until its target is reached. That's final, and nobody scores.
+- A pool can be called off until the entered counts reach its target. That's final, and nobody scores.
 - Players with equal points share a rank.
-- Species are the same if their names differ only in case or spacing. A season is the year in which its counting starts.
+- Species are the same if their names differ only in case or spacing.
 - A disabled player's guesses and points stay.
 - A page that's left open keeps up with other people's changes and with the station's date. It asks for a new sign-in 30 days after the last one.
 - The forecast carries on the pace of the seven days up to the latest count. It never affects a result.

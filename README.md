@@ -12,13 +12,13 @@ Open http://127.0.0.1:8081, sign in, and open a pool. The server starts without 
 Anyone can join, with a code that's mailed to them, which `stet run` prints. Nothing stops one person from joining under two addresses, so to go by invitation only, change share/joining.stet. An admin makes someone a technician under People. Admins can demote or disable each other.
 
 ## What's proved, and what's tested
-`stet prove --thorough` proves the following, taking Stet's store and its time zones on trust.
+`stet prove --thorough` proves the following, taking Stet's store, its time zones and the machine's clock on trust.
 
 **What can be saved.** These hold for every mutation, and are also checked at every write.
 - No claim or move is for a day that someone holds, for a day that has begun or is outside the season, for another player, or after the entered counts have reached the target. No first claim comes after the last day to join, and nobody moves more than 366 times in a pool.
 - No claim, move or counted figure is erased. After the first claim, the target, the prize and the time zone don't change, the season can only grow, and the last day to join isn't moved from or to a day that has passed.
 - A season lasts up to 366 days. A count is for a day of it that has begun.
-- Only a technician or an admin changes pools, counts or someone else's name. Only an admin calls a pool off, before its target is reached, and nothing in it changes after that.
+- Only a technician or an admin changes pools, counts or someone else's name. Only an admin calls a pool off, while the entered counts are under its target, and nothing in it changes after that.
 
 **What follows from it.** These compare the server's answers with src/verdict.stet, which works a pool out from its saved rows.
 - A claim or a move is accepted just when those rules allow it and the player agreed to its true price. It saves one pick, for the day that they asked for.
@@ -34,6 +34,7 @@ These are only tested, by `stet test --thorough --scripts`:
 - That valid counts, corrections, edits and call-offs are accepted and saved as they were sent, and whether a pool is open or has fallen short. Generated seasons of two pools are played through the server, and compared at each step with pools that are kept by hand.
 - That a move is charged once, despite a race, a lost reply or a crash. Each race is tried in about ten orders.
 - Two things that the claims share with the code: each role's rank, and which names are the same species.
+- The date and the status that a page is sent, and whether it's told that the reader may pick or manage.
 - Players' names, who has been passed by, the standings' moves and average miss, the history, the forecast and the previous season.
 - Everything that the page does with the server's answers, including keeping up when it's left open for days.
 - That visitors see no pools, and players no email addresses. No table is private, since every player may see all of the app's own rows.
