@@ -46,11 +46,11 @@ pub State is saved_state.Stored {
     )
     proved require kept_seasons
 
-    kept_deadlines = tx.keeps_rule(
+    kept_joining_days = tx.keeps_rule(
       "after the first claim, no edit changes whether a day that has begun was in time to join",
       past_joining_stands(before, after, tx.now),
     )
-    proved require kept_deadlines
+    proved require kept_joining_days
 
     kept_results = tx.keeps_rule(
       "only an admin calls off a pool, and only before its target is reached",
