@@ -1,13 +1,17 @@
 import calls { ExportCall }
 import tasks
 import test_tabs { css }
-import server/scenarios { TestClient, anonymous, becomes_true, kill, start, wait }
+import server/scenarios {
+  TestClient, anonymous, becomes_true, checkpoint, kill, move_clock, start, wait,
+}
 import ../share/terms { Terms }
 import ./account { joined, signed_in }
 import ./counts
+import ./history
 import ./main { play }
+import ./people { invited }
 import ./pools
-import ./pools { march, steelhead }
+import ./pools { coho, march, steelhead }
 import ./reports
 import ./reports { mid_run }
 
@@ -178,6 +182,41 @@ test "a move is charged once, even if the server crashes and it's sent again" wi
     kill()
     start([])
     ann.send(moving(id, 11, 12, points: 25))
+  })
+}
+
+// ## The target's own day
+
+data CloseCall { id: Text, ann: TestClient, tess: TestClient }
+
+// Ann has March 12, and Tess has March 25. March 8 has 950 fish. Tess moves to March 10 at this
+// time on March 9 in UTC, and an hour later she enters 80 fish for March 9.
+fn close_call(zone: Str = "UTC", moves_at: Duration = 12h) -> CloseCall {
+  ((_, id), ann) = (open_pool(Terms { ..coho(), zone }), joined("ann"))
+  (tess, _) = invited("tess", :technician)
+  ann.send(claiming(id, 12))
+  tess.send(claiming(id, 25))
+  move_clock(Duration.from_ms((march(9).start_of_day() + moves_at).ms() - checkpoint().at))
+  tess.send(Server.counts.enter(id, march(8), 950))
+  tess.send(moving(id, 25, 10))
+  move_clock(1h)
+  tess.send(Server.counts.enter(id, march(9), 80))
+  CloseCall { id, ann, tess }
+}
+
+fn CloseCall.winner(self) -> (Text, Int)? {
+  @ann.send(Server.reports.pool(@id)).winner.map(it => (it.name, it.points))
+}
+
+test "someone who sees the deciding fish pass can't win by moving before it's counted"
+    with scenarios {
+  play(() => {
+    scene = close_call()
+    expect scene.winner() == ("ann", 100)
+    tess = scene.tess.send(Server.reports.pool(scene.id)).me
+    expect tess?.day == march(25) and tess?.moves == 0
+    events = scene.ann.send(Server.history.of_pool(scene.id))
+    expect events.filter(it => it.is_set_aside).map(it => it.deed) == [:moved(march(25), march(10))]
   })
 }
 
