@@ -24,7 +24,9 @@ pub fn steelhead() -> Terms {
 }
 
 // The same, but nobody can join after March 2.
-pub fn coho() -> Terms { Terms { ..steelhead(), species: "Coho", last_day_to_join: march(2) } }
+pub fn coho() -> Terms {
+  Terms { ..steelhead(), species: "Coho", last_day_to_join: march(2) }
+}
 
 test "only a technician or an admin opens a pool" with scenarios {
   play(() => {

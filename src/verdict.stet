@@ -2,6 +2,7 @@
 // and shares none of the program's arithmetic, so that one slip can't change both.
 import time
 import time { Date }
+import ../share/run
 import ../share/run { DailyCount }
 import ../share/terms { Terms }
 import ./board { Pick }
@@ -86,12 +87,15 @@ pub spec fn Ledger.points_won(self, player_id: Str) -> Int {
   if @has_won(player_id) { @playing_for(player_id) } else { 0 }
 }
 
-// Someone who hears that the fish has passed can't change what anyone wins, by claiming or moving
-// on a later day.
-pub proof fn hindsight_is_no_help(ledger: Ledger, late: Pick, player_id: Text) {
-  require ledger.target_day() is some(day) and late.made_on > day
-  claim Ledger { ..ledger, picks: ledger.picks + [late] }.points_won(player_id)
-    == ledger.points_won(player_id)
+// Anyone might have seen the deciding fish, if it passed by the end of the day on which they
+// picked. However many such picks there are, they don't change who wins, or how much.
+pub proof fn hindsight_is_no_help(ledger: Ledger, late: [Pick], player_id: Text) {
+  require run.is_in_order(ledger.counts)
+  require every pick in late { fish_by(ledger.counts, pick.made_on) >= ledger.terms.target }
+
+  spec with_late = Ledger { ..ledger, picks: ledger.picks + late }
+  claim with_late.has_won(player_id) == ledger.has_won(player_id)
+  claim with_late.points_won(player_id) == ledger.points_won(player_id)
 }
 
 // Someone who picked by the end of the target's day never loses that pick, whatever dates the
