@@ -3,8 +3,6 @@
 ## Open questions
 The brief leaves these open. Each says what the app does today.
 
-- **Is the target "reached" when the fish passes, or when its count is entered?** Both. Claims and moves are refused as soon as the entered counts reach the target. If the counts come in late, any claim or move that was made after the target's day is set aside, and the guesses count as they stood at the end of that day.
-- **Should a claim or a move on the target's own day stand?** It does, since a daily count can't say which came first. So someone who sees the fish pass can take tomorrow before the count is entered, and win. The alternative is to set aside all of that day's picks, including the honest ones.
 - **May someone wait, and claim late for full points?** Yes, unless the pool has a last day to join. Set one to stop that. A new pool has none.
 - **May the last day to join change once people have claimed?** Only until it has passed, and only to today, a later day or none. So nobody can be let in after it, even by agreement.
 - **What is half of an odd number of points?** It's rounded down, so 25 becomes 12, and 1 becomes 0. A player with no points left can still move and still win.
@@ -29,7 +27,8 @@ The brief leaves these open. Each says what the app does today.
 - If a pool has a last day to join, nobody makes a first claim after it. Once someone has claimed, no edit reopens it or moves it into the past.
 - My first claim is free, and every move halves the points that I could win.
 - I never pay for a move that I didn't agree to, or pay twice for one.
-- Nobody can claim or move once the target is reached.
+- Nobody can claim or move once the entered counts reach the target.
+- No claim or move that's made on or after the target's day, by the station's clock, changes the result, unless the clock is put back.
 - The nearest guess to the day that the total first reaches the target wins. A tie goes to the earlier date.
 - Everyone who holds a day is listed, with the days on which they'd be nearest.
 - Only the winner scores, and the standings are the sum of what each player has won.
@@ -38,6 +37,8 @@ The brief leaves these open. Each says what the app does today.
 - Once someone has claimed a day, the target, the prize and the time zone can't change.
 
 ## Other rules
+- Claims and moves are accepted and shown until the entered counts reach the target. Those from the target's day on are then set aside, and the guesses count as they stood at the end of the day before.
+- Before I confirm a claim or a move, I'm told that it won't count if the target is reached today. If it's set aside, the page doesn't say that the fish had passed, since a daily count can't tell.
 - The result always follows the counts. A correction can change the winner and the standings, and one that takes the total back under the target reopens the pool, with any moves that had been set aside.
 - If the server's clock is put back, a claim or a move that was saved before one that's in time is in time too, whatever its date.
 - Counting can go on after the target.

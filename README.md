@@ -22,7 +22,7 @@ Anyone can join, with a code that's mailed to them, which `stet run` prints. Not
 
 **What follows from it.** These compare the server's answers with src/verdict.stet, which works a pool out from its saved rows.
 - A claim or a move is accepted just when those rules allow it and the player agreed to its true price. It saves one pick, for the day that they asked for.
-- The target's day is the first on which the total reaches the target. Every pick that was made by the end of it counts. Those from later days are set aside, and change nobody's winnings, unless the clock then goes back and another is made in time.
+- The target's day is the first on which the total reaches the target. Every pick that was made before that day counts. Those from that day or later are set aside, and don't change who wins or how much, unless the clock then goes back and another is made in time.
 - Each player is listed once, on the last day that they picked in time. They have one move for each such pick after their first, and the prize halved that many times, rounded down.
 - A player's stretch is just the days of the season on which they'd win.
 - The winner is the nearest guess, and a tie goes to the earlier date. A pool pays one player at most, and never more than its prize. One that's called off has no winner.

@@ -56,20 +56,21 @@ fn Board.play(edit self, player_id: Str, day: Date) {
 }
 
 // Counts are entered after the fish have passed, so a pool can look open when it's already decided.
-// This returns how many of the picks were made by the end of the target's day. Only those count.
+// This returns how many of the picks were made before the target's day. Only those count, since a
+// daily count can't say whether one on that day came before the deciding fish.
 //
 // The picks' order is surer than their dates, since a fast clock may have been put right. So one
 // that was saved before a pick that's in time is in time too.
 pub fn count_in_time(picks: [Pick], target_day: Date?) -> Size {
   claim result <= picks.size
   claim if target_day is some(day) {
-    (result == 0 or picks[result - 1].made_on <= day)
-      and every pick in picks[result..] { pick.made_on > day }
+    (result == 0 or picks[result - 1].made_on < day)
+      and every pick in picks[result..] { pick.made_on >= day }
   } else {
     result == picks.size
   }
 
-  last_day = target_day else return picks.size
-  latest = picks.find_last_where(pick => pick.made_on <= last_day) else return 0
+  reached_on = target_day else return picks.size
+  latest = picks.find_last_where(pick => pick.made_on < reached_on) else return 0
   latest + 1
 }

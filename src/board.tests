@@ -12,10 +12,12 @@ test "a move frees a day, and going back is another move" {
   expect board.owner_of(march(9)) == "bo" and board.owner_of(march(14)) is none
 }
 
-test "a pick counts if it was made by the end of the target's day" {
+test "a pick counts if it was made before the target's day" {
   picks = [pick("ann", 20, made_on: 3), pick("bo", 21, made_on: 4), pick("ann", 6, made_on: 5)]
   expect count_in_time(picks, none) == 3
-  expect count_in_time(picks, march(5)) == 3
-  expect count_in_time(picks, march(4)) == 2
+  expect count_in_time(picks, march(6)) == 3
+  expect count_in_time(picks, march(5)) == 2
+  expect count_in_time(picks, march(4)) == 1
+  expect count_in_time(picks, march(3)) == 0
   expect count_in_time(picks, march(2)) == 0
 }

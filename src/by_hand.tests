@@ -28,7 +28,7 @@ pub fn HandPool.target_day(self) -> Int? {
   none
 }
 
-fn HandPool.is_late(self, slip: Slip) -> Bool { @target_day() is some(day) and slip.made_on > day }
+fn HandPool.is_late(self, slip: Slip) -> Bool { @target_day() is some(day) and slip.made_on >= day }
 
 pub fn HandPool.set_aside(self) -> Int { @slips.count(slip => @is_late(slip)) }
 

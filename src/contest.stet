@@ -31,7 +31,7 @@ pub type Contest {
   pub readonly target_day: Date?,
   pub readonly picks: List<Pick>,
 
-  // The board has this many of the picks. The rest were made after the target's day.
+  // The board has this many of the picks. The rest were made on or after the target's day.
   pub readonly picks_in_time: Size,
   pub readonly board: Board,
 }

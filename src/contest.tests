@@ -25,6 +25,7 @@ test "the winner and their points match a pool that's kept by hand" (turns: [Tur
   var target_day: Date? = none, win: (Text, Int)? = none
   for i, turn in turns {
     today = i + 1
+    (last_nights_owners, last_nights_stakes) = (copy owners, copy stakes)
 
     // Picks go on after the target, as they would if every count were entered late.
     for (player, day) in turn.tries {
@@ -41,8 +42,8 @@ test "the winner and their points match a pool that's kept by hand" (turns: [Tur
     total += fish
     if total >= 1000 and target_day is none {
       target_day = march(today)
-      win = nearest_on_calendar(owners, today)
-        .map(player => ("{player}", stakes.get(player) else 0))
+      win = nearest_on_calendar(last_nights_owners, today)
+        .map(player => ("{player}", last_nights_stakes.get(player) else 0))
     }
   }
 

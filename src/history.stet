@@ -12,7 +12,7 @@ pub type Deed =
   | counted(day: Date, fish: Int)
   | corrected(day: Date, from: Int, to: Int)
 
-// A pick is set aside if it was made after the target's day.
+// A pick is set aside if it was made on or after the target's day.
 pub data Event { key id: Text, at: Moment, name: Text, deed: Deed, is_set_aside: Bool = false }
 
 // Gives the newest first.

@@ -14,18 +14,18 @@ test "the history has each claim, move, count and correction, newest first"
     wait(24h)
     scene.cy.send(moving(scene.id, 2, 7))
     wait(1h)
-    scene.count(5, 40)
+    scene.count(6, 40)
     wait(1h)
-    _ = scene.admin.send(Server.counts.correct(scene.id, march(5), Edit.of(40, 400)))
+    _ = scene.admin.send(Server.counts.correct(scene.id, march(6), Edit.of(40, 400)))
 
     tab = scene.ann.open_tab(scene.address())
     tab.click("History")
     rows = table_rows(tab)
     expect rows[0].contains("| Mar 6, 2027, 11:")
     expect rows.map(row => Text(row.cut_text(" | Mar").0)) == [
-      "Corrected Mar 5 from 40 to 400 fish | Admin",
-      "Counted 40 fish for Mar 5 | Admin",
-      "Moved from Mar 2 to Mar 7 (set aside, since the fish had already passed) | cy",
+      "Corrected Mar 6 from 40 to 400 fish | Admin",
+      "Counted 40 fish for Mar 6 | Admin",
+      "Moved from Mar 2 to Mar 7 (set aside, since it wasn't made before the target's day) | cy",
       "Moved from Mar 20 to Mar 12 | bo",
       "Counted 200 fish for Mar 2 | Admin",
       "Counted 300 fish for Mar 4 | Admin",

@@ -1,4 +1,4 @@
-import calls { ExportCall }
+import calls { Edit, ExportCall }
 import tasks
 import test_tabs { css }
 import server/scenarios {
@@ -13,7 +13,7 @@ import ./people { invited }
 import ./pools
 import ./pools { coho, march, steelhead }
 import ./reports
-import ./reports { mid_run }
+import ./reports { mid_run, table_rows }
 
 // Returns the admin, and the id of the pool that they've opened.
 pub fn open_pool(terms: Terms = steelhead()) -> (TestClient, Text) {
@@ -149,26 +149,31 @@ test "two moves to one day race the count that decides the pool" with scenarios 
     ((admin, id), ann) = (open_pool(), joined("ann"))
     admin.send(claiming(id, 10))
     ann.send(claiming(id, 11))
+    move_clock(24h)
     (admin_status, ann_status, _) = simulate(
       only: [],
       () => tasks.all(
-        () => admin.post_call(moving(id, 10, 2)).status(),
-        () => ann.post_call(moving(id, 11, 2)).status(),
-        () => admin.send(Server.counts.enter(id, march(1), 1000)),
+        () => admin.post_call(moving(id, 10, 3)).status(),
+        () => ann.post_call(moving(id, 11, 3)).status(),
+        () => admin.send(Server.counts.enter(id, march(2), 1000)),
       ),
     )
 
-    // Whoever is refused keeps their day and their points. The first player is the winner.
+    // A move that beats the count is set aside, so the order makes no difference to the result.
+    decided = ann.send(Server.reports.pool(id))
+    expect decided.winner?.name == "Admin" and decided.winner?.points == 100
+    expect decided.picks_set_aside == [admin_status, ann_status].count(it => it == 200)
+
+    // If the pool reopens, whoever was refused still has their day and their points.
+    _ = admin.send(Server.counts.correct(id, march(2), Edit.of(1000, 999)))
     shown = ann.send(Server.reports.pool(id))
     expect shown.players.map(it => (it.name, it.day.day, it.points))
       == match (admin_status, ann_status) {
-        (200, 400) => [("Admin", 2, 50), ("ann", 11, 100)]
-        (400, 200) => [("ann", 2, 50), ("Admin", 10, 100)]
+        (200, 400) => [("Admin", 3, 50), ("ann", 11, 100)]
+        (400, 200) => [("ann", 3, 50), ("Admin", 10, 100)]
         (400, 400) => [("Admin", 10, 100), ("ann", 11, 100)]
         else => panic("at most one move is accepted, and any other is refused")
       }
-
-    expect shown.winner?.id == shown.players[0].id
   })
 }
 
@@ -220,6 +225,50 @@ test "someone who sees the deciding fish pass can't win by moving before it's co
   })
 }
 
+test "a move on the target's day counts again if a correction puts that day later" with scenarios {
+  play(() => {
+    scene = close_call()
+    _ = scene.tess.send(Server.counts.correct(scene.id, march(9), Edit.of(80, 40)))
+    shown = scene.tess.send(Server.reports.pool(scene.id))
+    expect shown.phase is :open and shown.me?.day == march(10) and shown.me?.points == 50
+
+    move_clock(24h)
+    scene.tess.send(Server.counts.enter(scene.id, march(10), 10))
+    expect scene.winner() == ("tess", 50)
+    expect scene.ann.send(Server.reports.pool(scene.id)).picks_set_aside == 0
+  })
+}
+
+test "the target's day begins at the station's midnight" with scenarios {
+  // These are 23:59 on March 8 in Anchorage, and a minute later.
+  (moves_at, winner) = each((8h + 59m, ("tess", 50)), (9h, ("ann", 100)))
+  play(() => {
+    expect close_call("America/Anchorage", moves_at).winner() == winner
+  })
+}
+
+test "an honest claim on the target's day is set aside, and nobody is said to have been late"
+    with scenarios, test_tabs {
+  play(() => {
+    (admin, id) = open_pool(coho())
+    tab = joined("ann").open_tab("/pools/{id}")
+    tab.click("Mar 12")
+    expect tab.has_text(css("dialog"), "It won't count if the target is reached today.")
+    tab.click("Claim this day")
+    expect tab.is_visible("Your day is Mar 12")
+
+    admin.send(Server.counts.enter(id, march(1), 1000))
+    expect becomes_true(5s, () => tab.is_visible("Nobody wins"))
+    expect tab.texts(css(".news p, .alert")) == [
+      "The 1,000th fish passed on Mar 1. No claim was made before that day.",
+      "1 claim or move was set aside. The target was reached on Mar 1, so the guesses count as they stood at the end of the day before.",
+    ]
+    tab.click("History")
+    expect table_rows(tab)[1]
+      .starts_with("Claimed Mar 12 (set aside, since it wasn't made before the target's day) | ann")
+  })
+}
+
 // ## Through the page
 
 test "a player claims a day, and is told the cost of each move" with scenarios, test_tabs {
@@ -241,6 +290,7 @@ test "a player claims a day, and is told the cost of each move" with scenarios, 
       css("dialog"),
       "You'll play for 50 points instead of 100, and give up Mar 10.",
     )
+    expect tab.has_text(css("dialog"), "It won't count if the target is reached today.")
     tab.click("Move my guess")
     expect tab.is_visible("Your day is Mar 14") and tab.is_enabled("Mar 10")
     expect tab.has_text(css("main"), "Moving halves your 50 points to 25.")

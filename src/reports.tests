@@ -95,7 +95,7 @@ test "a move after the fish has passed can't win, even before it's counted"
     expect shown.winner?.name == "bo"
     expect shown.me?.day == march(2) and shown.me?.moves == 0
     expect scene.cy.open_tab(scene.address()).texts(css(".alert")) == [
-      "1 claim or move was made after the fish had passed, so the guesses count as they stood on Mar 19.",
+      "1 claim or move was set aside. The target was reached on Mar 19, so the guesses count as they stood at the end of the day before.",
       "15 earlier days have no count. A late count could change this result.",
     ]
   })

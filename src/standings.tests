@@ -1,7 +1,7 @@
 import calls { Edit }
 import test_tabs { css }
 import time { Date }
-import server/scenarios { becomes_true, kill, start }
+import server/scenarios { becomes_true, kill, move_clock, start }
 import ../share/terms { Terms }
 import ./account { joined }
 import ./counts
@@ -12,26 +12,27 @@ import ./picks { claiming, moving, open_pool }
 import ./pools { march, steelhead }
 import ./reports { Scene, mid_run, table_rows }
 
-// Three pools reach their targets on March 5, and a fourth is still open. Ann wins this season's
+// Three pools reach their targets on March 6, and a fourth is still open. Ann wins this season's
 // steelhead for 100. Bo moves once in each of the other two, and wins them for 50.
 fn three_results() -> Scene {
   scene = mid_run()
-  scene.count(5, 400)
   last_season = Terms {
     ..steelhead(),
     species: "steelhead",
     first_day: Date { year: 2026, month: 12, day: 1 },
   }
 
-  for terms in [last_season, Terms { ..steelhead(), species: "Coho" }] {
-    (admin, id) = open_pool(terms)
+  others = [last_season, Terms { ..steelhead(), species: "Coho" }].map(terms => open_pool(terms).1)
+  for id in others {
     scene.ann.send(claiming(id, 10))
     scene.bo.send(claiming(id, 20))
     scene.bo.send(moving(id, 20, 8))
-    admin.send(Server.counts.enter(id, march(5), 1000))
   }
 
-  scene.cy.send(claiming(open_pool(Terms { ..steelhead(), species: "Pink" }).1, 6))
+  move_clock(24h)
+  scene.count(6, 400)
+  for id in others { scene.admin.send(Server.counts.enter(id, march(6), 1000)) }
+  scene.cy.send(claiming(open_pool(Terms { ..steelhead(), species: "Pink" }).1, 7))
   scene
 }
 
@@ -44,9 +45,9 @@ test "points add up across seasons and species, and last through a restart"
     tab = scene.cy.open_tab("/")
     tab.click("Standings")
     expect table_rows(tab) == [
-      "1 a ann | 100 | 1 | 3 | 0 | 3.7 days",
-      "1 b bo | 100 | 2 | 3 | 3 | 4.3 days",
-      "3 c cy | 0 | 0 | 1 | 0 | 3.0 days",
+      "1 a ann | 100 | 1 | 3 | 0 | 2.7 days",
+      "1 b bo | 100 | 2 | 3 | 3 | 3.3 days",
+      "3 c cy | 0 | 0 | 1 | 0 | 4.0 days",
     ]
     expect tab.texts(css(".leaders div > *"))
       == ["ann", "1st · 100 points", "bo", "1st · 100 points"]
@@ -66,7 +67,7 @@ test "the standings can be narrowed to a season, a species or both" with scenari
       == ["ann", "1st · 100 points", "bo", "2nd · 50 points"]
     tab.type("Season", "2026")
     expect table_rows(tab)
-      == ["1 b bo | 50 | 1 | 1 | 1 | 3.0 days", "2 a ann | 0 | 0 | 1 | 0 | 5.0 days"]
+      == ["1 b bo | 50 | 1 | 1 | 1 | 2.0 days", "2 a ann | 0 | 0 | 1 | 0 | 4.0 days"]
     tab.type("Species", "Coho")
     expect tab.is_visible("No pool has been won yet.")
   })
@@ -91,7 +92,8 @@ test "a disabled player keeps their day, and can still win" with scenarios {
     expect admin.send(claiming(id, 2)) fails e
       and e.message.starts_with("ann already has that day.")
     admin.send(claiming(id, 3))
-    admin.send(Server.counts.enter(id, march(1), 1000))
+    move_clock(24h)
+    admin.send(Server.counts.enter(id, march(2), 1000))
     expect admin.send(Server.standings.of(none, none)).rows.map(row => (row.name, row.points))
       == [("ann", 100), ("Admin", 0)]
   })

@@ -38,10 +38,10 @@ pub spec fn fish_by(counts: [DailyCount], day: Date) -> Int {
 
 pub spec fn Ledger.target_day(self) -> Date? { target_day(@counts, @terms.target) }
 
-// The picks count up to the last that's dated by the target's day, and the rest are set aside.
+// The picks count up to the last that's dated before the target's day, and the rest are set aside.
 pub spec fn Ledger.picks_in_time(self) -> [Pick] {
   day = @target_day() else return @picks
-  @picks[..(@picks.find_last_where(pick => pick.made_on <= day) else -1) + 1]
+  @picks[..(@picks.find_last_where(pick => pick.made_on < day) else -1) + 1]
 }
 
 // This is none for someone who isn't playing.
@@ -96,25 +96,39 @@ pub proof fn hindsight_is_no_help(ledger: Ledger, late: [Pick], player_id: Text)
   spec with_late = Ledger { ..ledger, picks: ledger.picks + late }
   claim with_late.has_won(player_id) == ledger.has_won(player_id)
   claim with_late.points_won(player_id) == ledger.points_won(player_id)
+
+  prove every pick in late { ledger.target_day() is some(day) and day <= pick.made_on } by {
+    reached_by(ledger.counts, ledger.terms.target, pick.made_on)
+  }
+
+  prove identical(with_late.picks_in_time(), ledger.picks_in_time())
 }
 
-// Someone who picked by the end of the target's day never loses that pick, whatever dates the
+proof fn reached_by(counts: [DailyCount], target: Int, day: Date) {
+  require run.is_in_order(counts) and 1 <= target <= fish_by(counts, day)
+  claim target_day(counts, target) is some(reached_on) and reached_on <= day
+
+  prove counts.last_where(count => count.day <= day) is some(latest)
+    and fish_by(counts, latest.day) == fish_by(counts, day)
+}
+
+// Someone who picked before the target's day never loses that pick, whatever dates the
 // others have.
 pub proof fn a_pick_in_time_counts(ledger: Ledger) {
   claim every number, pick in ledger.picks {
-    if ledger.target_day() is not some(day) or pick.made_on <= day {
+    if ledger.target_day() is not some(day) or pick.made_on < day {
       number < ledger.picks_in_time().size
     }
   }
 }
 
-// Unless the clock has gone back to an earlier date, no pick from after the target's day counts.
+// Unless the clock has gone back to an earlier date, no pick from the target's day or later counts.
 pub proof fn a_late_pick_is_set_aside(ledger: Ledger) {
   require every later in 0..ledger.picks.size {
     every earlier in 0..later { ledger.picks[earlier].made_on <= ledger.picks[later].made_on }
   }
 
   claim if ledger.target_day() is some(day) {
-    every pick in ledger.picks_in_time() { pick.made_on <= day }
+    every pick in ledger.picks_in_time() { pick.made_on < day }
   }
 }

@@ -34,7 +34,7 @@ fn caveats(pool: PoolReport) -> List<Text> {
   if pool.picks_set_aside > 0 {
     picks = pool.picks_set_aside.with_noun("claim or move was", "claims or moves were")
     found.push(
-      "{picks} made after the fish had passed, so the guesses count as they stood on {wording.day(target_day)}."
+      "{picks} set aside. The target was reached on {wording.day(target_day)}, so the guesses count as they stood at the end of the day before."
     )
   }
 
@@ -91,7 +91,7 @@ fn result_news(pool: PoolReport, day: Date) -> News {
   passed = "The {wording.ordinal(pool.terms.target)} fish passed on {wording.day(day)}."
   winner = pool.winner else return News {
     headline: "Nobody wins",
-    detail: "{passed} Nobody had claimed a day by then.",
+    detail: "{passed} No claim was made before that day.",
   }
 
   who = if winner.is_me { "You win" } else { "{winner.name} wins" }

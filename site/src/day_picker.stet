@@ -36,19 +36,21 @@ fn advice(pool: PoolReport) -> Text {
   "Choose any free day after today. Moving halves your {wording.points(me.points)} to {pool.offer.points.with_commas()}."
 }
 
+const cutoff = "It won't count if the target is reached today."
+
 fn confirm_pick(pool: PoolReport, day: Date) -> Bool {
   (to, points) = (wording.day(day), wording.points(pool.offer.points))
   if pool.me is some(me) {
     from = wording.day(me.day)
     await dialog.confirm(
       "Move from {from} to {to}?",
-      detail: "You'll play for {points} instead of {me.points.with_commas()}, and give up {from}. This can't be undone.",
+      detail: "You'll play for {points} instead of {me.points.with_commas()}, and give up {from}. This can't be undone. {cutoff}",
       accept: "Move my guess",
     )
   } else {
     await dialog.confirm(
       "Claim {to}?",
-      detail: "You'll play for {points}. Each later move halves that.",
+      detail: "You'll play for {points}. Each later move halves that. {cutoff}",
       accept: "Claim this day",
     )
   }

@@ -39,7 +39,7 @@ pub view HistoryTable(pool_id: Text) {
       match field {
         "at" => "{locale.date_time(line.at)}"
         "deed" if line.is_set_aside => <span>
-          <del>{line.deed}</del>" (set aside, since the fish had already passed)"
+          <del>{line.deed}</del>" (set aside, since it wasn't made before the target's day)"
         </span>
         else => "{@table.cell_text(line, field)}"
       }
