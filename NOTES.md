@@ -1,23 +1,9 @@
 # Notes
 
-## Open questions
-The brief leaves these open. Each says what the app does today.
-
-- **May someone wait, and claim late for full points?** Yes, unless the pool has a last day to join. Set one to stop that. A new pool has none.
-- **May the last day to join change once people have claimed?** Only until it has passed, and only to today, a later day or none. So nobody can be let in after it, even by agreement.
-- **What is half of an odd number of points?** It's rounded down, so 25 becomes 12, and 1 becomes 0. A player with no points left can still move and still win.
-- **What if the run never reaches the target?** Nobody wins. A technician can lengthen the season.
-- **May a technician play?** Yes, though they know each count first, and can disable a rival or choose whether to lengthen a season. Everyone can see who entered and corrected each count, but not who edited a pool. The alternative is to bar them from the pools that they run.
-- **Should a result ever be final?** None is. A technician can change a won pool's species, or start its season in the year before, which moves its points in the standings. An admin can correct it to under its target and call it off for good, and the history shows only the correction. The alternative is to lock a pool some days after it's decided.
-- **Should anyone be able to join?** They can, so one person with several addresses can hold several days, or all of them. The alternative is to go by invitation, in share/joining.stet.
-- **Must names differ?** No. Anyone can take another's name, and the history and the standings show only today's names. The alternative is to refuse a name that's in use.
-- **Is a day with no count a day with no fish?** Until it's counted, yes. So a player can be told that they've been passed by, or that the run fell short, and still win by a late count. The alternative is to say neither until every day has a count.
-- **Which season is a winter's run in?** The year in which its counting starts. So runs that start in January and the next December share a season in the standings, and the first isn't charted behind the second. The alternative is to have the technician name the season.
-
 ## Who may do what
-- **A visitor** can join or sign in, and sees nothing else.
+- **A visitor** can sign in, and sees nothing else. Their page says to ask the station for an invitation.
 - **A player** sees every pool, count, guess and standing, and the other players' names. They claim and move their own guess, and change their own name and password.
-- **A technician** also opens and edits pools, enters and corrects counts, sees email addresses, and invites and disables players.
+- **A technician** also opens and edits pools, enters and corrects counts, sees email addresses, and invites and disables players. They may play, even in a pool that they run.
 - **An admin** also gives out roles, and can call off a pool.
 
 ## Rules that always hold
@@ -35,20 +21,32 @@ The brief leaves these open. Each says what the app does today.
 - Only a technician or an admin enters counts, and only for a day of the season that has begun.
 - No claim, move or count is ever erased. A correction keeps the figure that it replaces.
 - Once someone has claimed a day, the target, the prize and the time zone can't change.
+- Every change to a pool's terms is in its history, for good, and so is its calling off.
+- Nobody takes a name that someone else has, even when two ask at once.
+- People join only by invitation.
 
 ## Other rules
 - Claims and moves are accepted and shown until the entered counts reach the target. Those from the target's day on are then set aside, and the guesses count as they stood at the end of the day before.
 - Before I confirm a claim or a move, I'm told that it won't count if the target is reached today. If it's set aside, the page doesn't say that the fish had passed, since a daily count can't tell.
-- The result always follows the counts. A correction can change the winner and the standings, and one that takes the total back under the target reopens the pool, with any moves that had been set aside.
+- No result is final. A correction can always change the winner and the standings, and one that takes the total back under the target reopens the pool, with any moves that had been set aside.
 - If the server's clock is put back, a claim or a move that was saved before one that's in time is in time too, whatever its date.
+- A day with no count adds no fish. If I've been passed by, I'm warned how many days up to the end of my stretch have no count, and that a late count could change this. Everyone gets that warning for the whole season if the run fell short, and for the days before the target's if it was reached.
+- If the run falls short, nobody wins. A technician can lengthen the season.
 - Counting can go on after the target.
+- Halves round down, so 25 points become 12, and 1 becomes 0. A player with no points left can still move and still win.
 - A player can move up to 366 times in a pool, so that nobody can fill the server with moves that cost nothing.
 - A day that someone leaves is free at once. Going back to it is another move.
 - A season lasts up to 366 days. Once it has a guess or a count, it can only grow.
-- After the last day to join, those who have a day can still move.
+- A pool's season, in the standings and on the chart, is the year in which its counting starts.
+- The form for a new pool requires a last day to join. A saved pool may have none, and then anyone can make a first claim for full points while it's open.
+- Once someone has claimed, the last day to join can change only until it has passed, and only to today, a later day or none. After it, those who have a day can still move.
+- The history gives each edit's author and time, and the old and new value of each term that changed. An edit that's refused or changes nothing adds nothing. Edits from before the app recorded them aren't listed.
 - A pool can be called off until the entered counts reach its target. That's final, and nobody scores.
 - Players with equal points share a rank.
 - Species are the same if their names differ only in case or spacing.
+- Names are the same if they differ only in case, spacing or invisible characters. Disabled and invited accounts hold theirs too.
+- I may respell my own name, and so may an invitation that's sent again. Accounts that already share a name keep it, until they change it.
+- An admin who's added at start-up gets the first free name of "Admin", "Admin 2", "Admin 3" and so on.
 - A disabled player's guesses and points stay.
 - A page that's left open keeps up with other people's changes and with the station's date. It asks for a new sign-in 30 days after the last one.
 - The forecast carries on the pace of the seven days up to the latest count. It never affects a result.
