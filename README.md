@@ -18,6 +18,7 @@ Anyone can join, with a code that's mailed to them, which `stet run` prints. Not
 - No claim or move is for a day that someone holds, for a day that has begun or is outside the season, for another player, or after the entered counts have reached the target. No first claim comes after the last day to join, and nobody moves more than 366 times in a pool.
 - No claim, move or counted figure is erased. After the first claim, the target, the prize and the time zone don't change, the season can only grow, and the last day to join isn't moved from or to a day that has passed.
 - A season lasts up to 366 days. A count is for a day of it that has begun.
+- Every edit of a pool's terms, and its calling off, is recorded with who made it and when. No such record is made up, changed or erased, and the pool's history is sent with all of them.
 - Only a technician or an admin changes pools, counts or someone else's name. Only an admin calls a pool off, while the entered counts are under its target, and nothing in it changes after that.
 
 **What follows from it.** These compare the server's answers with src/verdict.stet, which works a pool out from its saved rows.
@@ -35,7 +36,7 @@ These are only tested, by `stet test --thorough --scripts`:
 - That a move is charged once, despite a race, a lost reply or a crash. Each race is tried in about ten orders.
 - Two things that the claims share with the code: each role's rank, and which names are the same species.
 - The date and the status that a page is sent, and whether it's told that the reader may pick or manage.
-- Players' names, who has been passed by, the standings' moves and average miss, the history, the forecast and the previous season.
+- Players' names, who has been passed by, the standings' moves and average miss, the history's order and its picks and counts, the forecast and the previous season.
 - Everything that the page does with the server's answers, including keeping up when it's left open for days.
 - That visitors see no pools, and players no email addresses. No table is private, since every player may see all of the app's own rows.
 

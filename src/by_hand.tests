@@ -16,6 +16,7 @@ pub data HandPool {
   is_called_off: Bool = false,
   fish: Map<Int, Int> = Map(),  // by day
   slips: List<Slip> = [],
+  edits: List<(Terms, Terms)> = [],  // the old terms and the new, oldest first
 }
 
 pub fn HandPool.target_day(self) -> Int? {
@@ -98,6 +99,7 @@ pub fn HandPool.set_terms(edit self, terms: Terms, today: Int) -> Bool {
   if @is_called_off or terms.last_day < terms.first_day { return false }
   if not @slips.is_empty() and (has_new_stakes or is_cut or changes_the_past) { return false }
   if not @fish.is_empty() and is_cut { return false }
+  if terms != @terms { @edits.push((@terms, terms)) }
   @terms = terms
   true
 }

@@ -1,24 +1,30 @@
-// Who did what in a pool. Technicians can play too, so every count and correction is in the open.
+// Who did what in a pool. Technicians can play too, so every count and edit is in the open.
 import time { Date }
 import server/backend { Now, User }
+import ../share/terms { Terms }
 import ./access
 import ./account
 import ./contest { Contest }
-import ./state { State }
+import ./state { Revision, State }
 
 pub type Deed =
   | claimed(day: Date)
   | moved(from: Date, to: Date)
   | counted(day: Date, fish: Int)
   | corrected(day: Date, from: Int, to: Int)
+  | edited(from: Terms, to: Terms)
+  | called_off
 
 // A pick is set aside if it was made on or after the target's day.
 pub data Event { key id: Text, at: Moment, name: Text, deed: Deed, is_set_aside: Bool = false }
 
 // Gives the newest first.
 export query of_pool(user: User, db: State, now: Now, id: Text) -> List<Event> {
+  claim if succeeds { has_every_revision(result, db, id) }
+
   contest = access.contest(db, user, id, now)
-  (pick_events(db, contest) + count_events(db, contest)).sorted_by(event => event.at).reversed()
+  events = pick_events(db, contest) + count_events(db, contest) + revision_events(db, contest)
+  events.sorted_by(event => event.at).reversed()
 }
 
 fn pick_events(db: State, contest: Contest) -> List<Event> {
@@ -62,4 +68,36 @@ fn count_events(db: State, contest: Contest) -> List<Event> {
   }
 
   events
+}
+
+fn revision_events(db: State, contest: Contest) -> List<Event> {
+  claim has_every_revision(result, db, contest.id)
+
+  db.revisions.all().under(contest.id).to_list().map(((key, revision)) => Event {
+    id: "revision {key.1}",
+    at: revision.at,
+    name: account.name_of(db, revision.editor_id),
+    deed: if revision.to.is_called_off {
+      :called_off
+    } else {
+      :edited(revision.from.terms, revision.to.terms)
+    },
+  })
+}
+
+spec fn has_every_revision(events: [Event], db: State, pool_id: Str) -> Bool {
+  every number: Int {
+    if db.revisions.row((pool_id, number)) is some(revision) {
+      any event in events { event.tells_of(revision, db) }
+    }
+  }
+}
+
+spec fn Event.tells_of(self, revision: Revision, db: State) -> Bool {
+  @at == revision.at and @name == account.name_of(db, revision.editor_id) and match @deed {
+    :called_off => revision.to.is_called_off
+    :edited(from, to) =>
+      not revision.to.is_called_off and from == revision.from.terms and to == revision.to.terms
+    else => false
+  }
 }

@@ -1,11 +1,20 @@
 import calls { Edit }
-import test_tabs
-import server/scenarios { wait }
+import tasks
+import test_tabs { BrowserTab }
+import server/scenarios { kill, start, wait }
+import ./account { joined }
 import ./counts
 import ./main { play }
-import ./picks { moving }
-import ./pools { march }
+import ./people { invited }
+import ./picks { claiming, moving, open_pool }
+import ./pools
+import ./pools { coho, march }
 import ./reports { mid_run, table_rows }
+
+// What was done, and by whom.
+fn deeds(tab: BrowserTab) -> List<Text> {
+  table_rows(tab).map(row => Text(row.cut_text(" | Mar").0))
+}
 
 test "the history has each claim, move, count and correction, newest first"
     with scenarios, test_tabs {
@@ -20,9 +29,8 @@ test "the history has each claim, move, count and correction, newest first"
 
     tab = scene.ann.open_tab(scene.address())
     tab.click("History")
-    rows = table_rows(tab)
-    expect rows[0].contains("| Mar 6, 2027, 11:")
-    expect rows.map(row => Text(row.cut_text(" | Mar").0)) == [
+    expect table_rows(tab)[0].contains("| Mar 6, 2027, 11:")
+    expect deeds(tab) == [
       "Corrected Mar 6 from 40 to 400 fish | Admin",
       "Counted 40 fish for Mar 6 | Admin",
       "Moved from Mar 2 to Mar 7 (set aside, since it wasn't made before the target's day) | cy",
@@ -48,5 +56,89 @@ test "each correction shows the figure just before it" with scenarios {
     events = scene.ann.send(Server.history.of_pool(scene.id))
     expect events[..2].map(event => event.deed)
       == [:corrected(march(4), 30, 33), :corrected(march(4), 300, 30)]
+  })
+}
+
+test "a won pool that's relabeled, corrected and called off shows it all, even after a restart"
+    with scenarios, test_tabs {
+  play(() => {
+    ((admin, id), ann, (tess, _)) = (open_pool(coho()), joined("ann"), invited("tess", :technician))
+    ann.send(claiming(id, 12))
+    tess.send(Server.counts.enter(id, march(1), 1000))
+    wait(1h)
+    pink = Terms { ..coho(), species: "Pink", first_day: Date { year: 2026, month: 12, day: 21 } }
+    _ = tess.send(Server.pools.update(id, Edit.of(coho(), pink)))
+
+    // These change nothing, so they add nothing.
+    form = tess.open_tab("/pools/{id}/edit")
+    form.click("Save")
+    expect form.address() == "/pools/{id}"
+    _ = tess.send(Server.pools.update(id, Edit.of(pink, Terms { ..pink, species: " Pink " })))
+    expect tess.send(Server.pools.update(id, Edit.of(pink, Terms { ..pink, prize: 500 }))) fails e
+      and e.message.contains("are fixed")
+
+    _ = admin.send(Server.counts.correct(id, march(1), Edit.of(1000, 999)))
+    wait(1h)
+    admin.send(Server.pools.call_off(id))
+
+    tab = ann.open_tab("/pools/{id}?show=history")
+    expect deeds(tab) == [
+      "Called off the pool | Admin",
+      "Corrected Mar 1 from 1,000 to 999 fish | Admin",
+      "Changed the species from Coho to Pink; the start from Mar 1, 2027 to Dec 21, 2026 | tess",
+      "Counted 1,000 fish for Mar 1 | tess",
+      "Claimed Mar 12 | ann",
+    ]
+    rows = table_rows(tab)
+    expect rows[0].contains("| Mar 1, 2027, 11:") and rows[2].contains("| Mar 1, 2027, 10:")
+
+    kill()
+    start([])
+    tab.reload()
+    expect table_rows(tab) == rows
+  })
+}
+
+test "an edit of any term is listed with its old and new value, in its own pool"
+    with scenarios, test_tabs {
+  play(() => {
+    ((admin, id), (_, other_id)) = (open_pool(coho()), open_pool(coho()))
+    richer = Terms { ..coho(), target: 2500, prize: 1, zone: "America/Anchorage" }
+    longer = Terms { ..richer, last_day: Date { ..march(1), year: 2028, month: 2 } }
+    unlimited = Terms { ..longer, last_day_to_join: none }
+    for (from, to) in [
+      (coho(), richer),
+      (richer, longer),
+      (longer, unlimited),
+      (unlimited, longer),
+    ] {
+      _ = admin.send(Server.pools.update(id, Edit.of(from, to)))
+    }
+
+    expect deeds(admin.open_tab("/pools/{id}?show=history")) == [
+      "Changed the last day to join from none to Mar 2, 2027 | Admin",
+      "Changed the last day to join from Mar 2, 2027 to none | Admin",
+      "Changed the end from Mar 31, 2027 to Feb 1, 2028 | Admin",
+      "Changed the target from 1,000 fish to 2,500 fish; the prize from 100 points to 1 point; the time zone from UTC to America/Anchorage | Admin",
+    ]
+    expect admin.send(Server.history.of_pool(other_id)) == []
+  })
+}
+
+test "when two technicians edit at once, just the edit that's saved is listed" with scenarios {
+  play(() => {
+    simulate(only: [], () => {
+      ((admin, id), (tess, _)) = (open_pool(coho()), invited("tess", :technician))
+      tries = [(admin, "Admin", "Pink"), (tess, "tess", "Chum")]
+      statuses = tasks.map_index(2, i => {
+        change = Edit.of(coho(), Terms { ..coho(), species: tries[i].2 })
+        tries[i].0.post_call(Server.pools.update(id, change)).status()
+      })
+
+      expect statuses.count(it => it == 200) == 1
+      (client, name, species) = tries[statuses.find(200) else panic("one is saved")]
+      expect client.send(Server.history.of_pool(id)).map(it => (it.name, it.deed))
+        == [(name, :edited(coho(), Terms { ..coho(), species }))]
+    })
   })
 }

@@ -7,7 +7,7 @@ import server/backend { Staff, Tx }
 import ../share/run
 import ../share/terms { Species, Terms }
 import ./access
-import ./state { Pool, State }
+import ./state { Pool, Revision, State }
 
 const longest_season = 366
 
@@ -44,7 +44,7 @@ export mutation update(
     check_new_deadline(saved, terms, pool.today(tx.now))
   }
 
-  db.pools.put(id, Pool { terms })
+  revise(edit db, tx, id, pool, Pool { terms })
   terms
 }
 
@@ -66,13 +66,21 @@ fn check_new_deadline(saved: Terms, terms: Terms, today: Date) {
 }
 
 // For a pool that was opened by mistake, or whose weir has washed out.
-export mutation call_off(staff: Staff, edit db: State, id: Text) {
+export mutation call_off(staff: Staff, edit db: State, edit tx: Tx, id: Text) {
   pool = access.pool_to_call_off(db, staff, id)
   if run.total(db.daily_counts(id)) >= pool.terms.target {
     fail calls.invalid("The target has been reached, so the result stands.")
   }
 
-  db.pools.put(id, Pool { ..pool, is_called_off: true })
+  revise(edit db, tx, id, pool, Pool { ..pool, is_called_off: true })
+}
+
+// Saves a change to a pool, and puts it in the pool's history.
+fn revise(edit db: State, tx: Tx, id: Str, from: Pool, to: Pool) {
+  if to == from { return }
+  db.pools.put(id, to)
+  revision = Revision { from, to, editor_id: tx.user_id, at: tx.now }
+  db.revisions.insert((id, db.revisions.count_under(id)), revision)
 }
 
 // Returns the terms as they should be saved, or refuses them at the field that's wrong.

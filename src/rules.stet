@@ -13,7 +13,7 @@ pub State is saved_state.Stored {
 
   fn rules(before: State, after: State, edit tx: saved_state.Tx) {
     // A new table won't compile until it's listed here. Give it rules of its own.
-    State { names, pools, counts, picks } = after
+    State { names, pools, counts, picks, revisions } = after
     is_technician = tx.role >= Role.technician.rank()
 
     kept_names = tx.keeps_rule(
@@ -63,6 +63,33 @@ pub State is saved_state.Stored {
       call_offs_are_final(before, after),
     )
     proved require kept_call_offs
+
+    kept_records = tx.keeps_rule(
+      "every change to a pool is recorded, with who made it and when",
+      pool_changes_are_recorded(before, after, tx.user_id, tx.now),
+    )
+    proved require kept_records
+
+    kept_revisions = tx.keeps_rule(
+      "a revision is never changed or removed",
+      revisions.all_old_rows(before.revisions, _ => false),
+    )
+    proved require kept_revisions
+
+    kept_truth = tx.keeps_rule(
+      "a revision is only added for a change to its pool",
+      revisions_are_of_changes(before, after),
+    )
+    proved require kept_truth
+
+    // The history shows a revision as one or the other.
+    kept_apart = tx.keeps_rule(
+      "a calling off doesn't change the terms too",
+      pools.all_changes(before.pools, (_, was, pool) => {
+        pool?.is_called_off != true or pool?.terms == was?.terms
+      }),
+    )
+    proved require kept_apart
 
     kept_counters = tx.keeps_rule(
       "only a technician enters a count, in their own name",
@@ -198,6 +225,23 @@ fn call_offs_are_final(before: State, after: State) -> Bool {
 }
 
 fn State.is_still_on(self, pool_id: Str) -> Bool { @pools.get(pool_id)?.is_called_off == false }
+
+fn pool_changes_are_recorded(before: State, after: State, editor_id: Str, at: Moment) -> Bool {
+  after.pools.all_changes(before.pools, (id, old_pool, new_pool) => {
+    (some(from), some(to)) = (old_pool, new_pool) else return true
+    next = (id, before.revisions.count_under(id))
+    from == to or after.revisions.get(next) == Revision { from, to, editor_id, at }
+  })
+}
+
+// With the rule above, this leaves no way to add a revision that's untrue.
+fn revisions_are_of_changes(before: State, after: State) -> Bool {
+  after.revisions.all_changes(before.revisions, ((id, number), _, _) => {
+    number == before.revisions.count_under(id)
+      and before.pools.get(id) is some(was)
+      and after.pools.get(id) != was
+  })
+}
 
 // ## Counts
 

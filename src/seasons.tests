@@ -7,6 +7,8 @@ import ./account { joined, signed_in }
 import ./by_hand { HandPool, Holding, date }
 import ./contest { Offer, Phase }
 import ./counts
+import ./history
+import ./history { Deed }
 import ./main { play }
 import ./picks
 import ./pools
@@ -199,9 +201,18 @@ fn Station.compare_standings(self, season: Int?, species: Text?, runs: [Run]) {
   expect rows.map(it => (it.name, it.points, it.wins, it.played, it.moves)).sorted() == expected
 }
 
+fn Station.compare_edits(self, run: Run) {
+  pool = @by_hand[Int(run)]
+  var expected = pool.edits.map(((from, to)) => Deed.edited(from, to))
+  if pool.is_called_off { expected.push(:called_off) }
+  deeds = @players[0].send(Server.history.of_pool(@ids[Int(run)])).map(event => event.deed)
+  expect deeds.filter(deed => deed is :edited(_, _) | :called_off) == expected.reversed()
+}
+
 fn Station.take_steps(edit self, steps: [Step]) {
   for step in steps { @take_step(step) }
 
+  for run in Run.all { @compare_edits(run) }
   @compare_standings(2026, none, [:coho])
   is_renamed = @by_hand[Int(Run.coho)].terms.species != "Coho"
   @compare_standings(none, "steelhead", if is_renamed { Run.all } else { [:steelhead] })

@@ -31,6 +31,9 @@ pub data Entry { fish: Fish, technician_id: Text, at: Moment }
 // `replaced` has the figures that have been corrected, oldest first.
 pub data Count { latest: Entry, replaced: List<Entry> = [] }
 
+// An edit of a pool's terms, or its calling off.
+pub data Revision { from: Pool, to: Pool, editor_id: Text, at: Moment }
+
 // Everyone who is signed in may see all of these rows.
 pub type State {
   // By user id. Show these to others, and not email addresses.
@@ -40,6 +43,9 @@ pub type State {
 
   // Every claim and move, by pool. Each pool's are numbered from 0, in the order they were made.
   pub picks: store.Table<(Text, Int), Pick> = store.Table(),
+
+  // Every change to a pool after it was opened, numbered in the same way.
+  pub revisions: store.Table<(Text, Int), Revision> = store.Table(),
 }
 
 pub State is store.Tables

@@ -18,13 +18,24 @@ fn entry(fish: Fish, technician_id: Str = "tess") -> Entry {
   Entry { fish, technician_id, at: Moment.epoch() }
 }
 
-// Returns whether the rules let `user_id` make this edit on March 5.
+// Returns whether the rules let `user_id` make this edit on March 5. Any change to the pool is
+// recorded, so that it isn't refused just for the lack of that.
 fn is_allowed(
   user_id: Str,
   role: Int = 0,
   before: State = sample(),
   make_edit: fn(edit State),
 ) -> Bool {
+  is_allowed_as_is(user_id, role, before, db => {
+    make_edit(edit db)
+    if (before.pools.get("pool"), db.pools.get("pool")) is (some(from), some(to)) and from != to {
+      revision = Revision { from, to, editor_id: user_id, at: march(5).start_of_day() }
+      db.revisions.insert(("pool", 0), revision)
+    }
+  })
+}
+
+fn is_allowed_as_is(user_id: Str, role: Int, before: State, make_edit: fn(edit State)) -> Bool {
   var after = copy before, tx = saved_state.fake_tx(user_id, march(5).start_of_day(), role)
   make_edit(edit after)
   saved_state.run_rules(before, after, edit tx)
@@ -109,6 +120,56 @@ test "only an admin calls off a pool, and only before its target is reached" {
   var decided = sample()
   decided.counts.insert(("pool", march(2)), Count { latest: entry(600) })
   expect not is_allowed("admin", Role.admin.rank(), decided, db => call_off(edit db))
+}
+
+test "a calling off doesn't change the terms too" {
+  renamed = Pool { terms: Terms { ..steelhead(), species: "Pink" }, is_called_off: true }
+  expect not is_allowed("admin", Role.admin.rank(), db => db.pools.put("pool", renamed))
+}
+
+// Tess changes the species to Pink.
+fn relabeling() -> Revision {
+  Revision {
+    from: Pool { terms: steelhead() },
+    to: Pool { terms: Terms { ..steelhead(), species: "Pink" } },
+    editor_id: "tess",
+    at: march(5).start_of_day(),
+  }
+}
+
+test "every change to a pool is recorded, with who made it and when" {
+  truth = relabeling()
+  recorded: Revision? = each(
+    truth,
+    none,
+    Revision { ..truth, editor_id: "tom" },
+    Revision { ..truth, at: Moment.epoch() },
+    Revision { ..truth, from: truth.to },
+    Revision { ..truth, to: truth.from },
+  )
+  is_saved = is_allowed_as_is("tess", technician, sample(), db => {
+    db.pools.put("pool", truth.to)
+    if recorded is some(revision) { db.revisions.insert(("pool", 0), revision) }
+  })
+
+  expect is_saved == (recorded == truth)
+  expect not is_allowed_as_is("admin", Role.admin.rank(), sample(), db => call_off(edit db))
+}
+
+test "a revision is never changed, removed or made up" {
+  var before = sample()
+  before.pools.put("pool", relabeling().to)
+  before.revisions.insert(("pool", 0), relabeling())
+  forged = Revision { ..relabeling(), editor_id: "tom" }
+  expect not is_allowed("tess", technician, before, db => db.revisions.remove(("pool", 0)))
+  key = each(("pool", 0), ("pool", 1), ("other", 0))
+  expect not is_allowed("tess", technician, before, db => db.revisions.put(key, forged))
+
+  // Nor can a false one come with a true one.
+  expect not is_allowed("tess", technician, db => {
+    db.pools.put("pool", relabeling().to)
+    db.revisions.insert(("pool", 1), forged)
+  })
 }
 
 test "nothing changes in a pool that has been called off" {
