@@ -9,7 +9,7 @@ A counting station's pool on the day that the season's thousandth fish passes. E
 
 Open http://127.0.0.1:8081, sign in, and open a pool. The server starts without those two settings too, but then nobody can open one. It needs Node 22.15 or later.
 
-Anyone can join, with a code that's mailed to them, which `stet run` prints. Nothing stops one person from joining under two addresses, so to go by invitation only, change share/joining.stet. An admin makes someone a technician under People. Admins can demote or disable each other.
+People join by invitation only. A technician or an admin invites them under People, and they choose a password by a mailed link, which `stet run` prints. An admin makes someone a technician there too. Admins can demote or disable each other.
 
 ## What's proved, and what's tested
 `stet prove --thorough` proves the following, taking Stet's store, its time zones and the machine's clock on trust.
@@ -38,7 +38,7 @@ These are only tested, by `stet test --thorough --scripts`:
 - The date and the status that a page is sent, and whether it's told that the reader may pick or manage.
 - Players' names, who has been passed by, the standings' moves and average miss, the history's order and its picks and counts, the forecast and the previous season.
 - Everything that the page does with the server's answers, including keeping up when it's left open for days.
-- That visitors see no pools, and players no email addresses. No table is private, since every player may see all of the app's own rows.
+- That visitors can't join and see no pools, and players no email addresses. No table is private, since every player may see all of the app's own rows.
 
 ## Reading the code
 - src/state.stet is what's saved, src/rules.stet is how it may change, and src/access.stet says who may do what. After changing a saved type, run `stet accept`.
@@ -56,4 +56,4 @@ For a hosting service, run `stet release --verify --target x86_64-linux-gnu` and
 - STET_BEHIND_PROXY=https says that a proxy in front of it handles TLS. With no proxy, as on a local network, set it to `none`. Passwords and cookies then travel unencrypted.
 - DATA is the folder that it saves in, which has to be on a disk that lasts. After the first start, set DATA_THERE=1, so that it won't start empty if that disk is missing. Back it up with `out/backup --from FOLDER --to NEW_FOLDER`, and never with cp.
 - ADMIN_EMAIL and ADMIN_PASSWORD add an admin. Use an address that's yours, since its mail can reset the password. If no admin can sign in, a new address adds another.
-- SMTP is the mail relay's HOST:PORT, and SMTP_LOGIN is user:password@HOST if it needs a login. MAIL_FROM is the sender's address, and SITE_URL is where a mail's links lead.
+- SMTP is the mail relay's HOST:PORT, and SMTP_LOGIN is user:password@HOST if it needs a login. MAIL_FROM is the sender's address, and SITE_URL is where a mail's links lead. Nobody can be invited without them.

@@ -1,10 +1,15 @@
 // Scenes get their users from `joined`, `signed_in` and `join_by_form`, and from people.tests.
-import test_tabs { BrowserTab, open_tab }
+import test_tabs { BrowserTab, css, open_tab }
 import server/scenarios {
-  Checkpoint, Reply, TestClient, anonymous, as_user, becomes_true, checkpoint, last_as_reply,
+  Checkpoint, Reply, TestClient, anonymous, as_user, becomes_true, checkpoint, consistently,
+  last_as_reply,
 }
 import ./main { play }
+import ./people
 import ./people { invited }
+import ./picks { open_pool }
+import ./pools { coho }
+import ./reset
 
 // `Server.FILE.NAME(…)` makes the call that the page would. A client's `send` sends it and returns
 // the result, or fails as it would on the page. `post_call` returns the whole reply.
@@ -91,5 +96,31 @@ test "someone changes their name, but not to a blank" with scenarios, test_tabs 
     tab.type("Name", "Marta")
     tab.click("Change name")
     expect admin.send(Server.account.my_name()) == "Marta"
+  })
+}
+
+test "a visitor can't create an account, and has to be invited" with scenarios, test_tabs {
+  play(() => {
+    ((_, id), _, (tess, _)) = (open_pool(coho()), joined("ann"), invited("tess", :technician))
+    (tab, since) = (open_tab("/"), checkpoint())
+    expect tab.is_visible("New here? Ask the station for an invitation.")
+    expect tab.texts(css("button, a")) == ["Sign in", "Forgot your password?"]
+    joining = Server.account.join("Annie", "ann+2@example.com", "a-password", none)
+    expect anonymous().send(joining) fails e and e.message == "You need an invitation to join."
+
+    // Asking for a new password isn't a way in either.
+    anonymous().send(Server.reset.send_link("ann+2@example.com"))
+
+    tess.send(Server.people.invite("Cy", "cy@example.com", :player))
+    tab.visit("/reset#{mailed_code("cy", since)}")
+    tab.type("Password", "a-password")
+    tab.click("Set password")
+    tab.click("Sign in with it")
+    sign_in_by_form(tab, "cy", "a-password")
+    tab.visit("/pools/{id}")
+    tab.click("Mar 12")
+    tab.click("Claim this day")
+    expect tab.is_visible("Your day is Mar 12")
+    expect consistently(20s, () => since.outgoing_calls("MAIL").size == 1)
   })
 }
