@@ -19,6 +19,7 @@ People join by invitation only. A technician or an admin invites them under Peop
 - No claim, move or counted figure is erased. After the first claim, the target, the prize and the time zone don't change, the season can only grow, and the last day to join isn't moved from or to a day that has passed.
 - A season lasts up to 366 days. A count is for a day of it that has begun.
 - Every edit of a pool's terms, and its calling off, is recorded with who made it and when. No such record is made up, changed or erased, and the pool's history is sent with all of them.
+- Nobody is given a name that another account has, unless it's their own respelled. The check that's made first refuses no other.
 - Only a technician or an admin changes pools, counts or someone else's name. Only an admin calls a pool off, while the entered counts are under its target, and nothing in it changes after that.
 
 **What follows from it.** These compare the server's answers with src/verdict.stet, which works a pool out from its saved rows.
@@ -33,10 +34,10 @@ People join by invitation only. A technician or an admin invites them under Peop
 
 These are only tested, by `stet test --thorough --scripts`:
 - That valid counts, corrections, edits and call-offs are accepted and saved as they were sent, and whether a pool is open or has fallen short. Generated seasons of two pools are played through the server, and compared at each step with pools that are kept by hand.
-- That a move is charged once, despite a race, a lost reply or a crash. Each race is tried in about ten orders.
-- Two things that the claims share with the code: each role's rank, and which names are the same species.
+- That a move is charged once, despite a race, a lost reply or a crash, and that the loser of a race for a name or an edit is refused. Each race is tried in about ten orders.
+- Three things that the claims share with the code: each role's rank, which names are the same species, and which are the same person's.
 - The date and the status that a page is sent, and whether it's told that the reader may pick or manage.
-- Players' names, who has been passed by, the standings' moves and average miss, the history's order and its picks and counts, the forecast and the previous season.
+- Which name a new admin gets, the names that a page is sent, who has been passed by, the standings' moves and average miss, the history's order and its picks and counts, the forecast and the previous season.
 - Everything that the page does with the server's answers, including keeping up when it's left open for days.
 - That visitors can't join and see no pools, and players no email addresses. No table is private, since every player may see all of the app's own rows.
 

@@ -1,14 +1,38 @@
 // Joining, signing in, and a user's own account.
 import calls { Edit }
+import error
 import server/backend { Password, Session, Tx, User }
 import ../share/joining { anyone_may_join }
 import ./account_mail
 import ./roles { Role }
-import ./state { database, State }
+import ./state { database, name_key, State }
 
 pub type UserName = state.UserName
 
 pub fn name_of(db: State, user_id: Str) -> Text { db.names.get(user_id) else "" }
+
+// Whether this user may go by this name. They can always respell their own.
+pub fn may_have_name(db: State, user_id: Str, name: Str) -> Bool {
+  // The rules would hold if every name were refused, so this says just when one is allowed.
+  claim result == (goes_by(db, user_id, name) or every id: Text { not goes_by(db, id, name) })
+
+  wanted = name_key(name)
+  spec holders = db.names.rows_with(it => it.name_key, wanted)
+  prove holders.size() == 0 or goes_by(db, holders.keys()[0], name)
+  (db.names.get(user_id) is some(own) and name_key(own) == wanted)
+    or db.names.count_by(it => it.name_key, wanted) == 0
+}
+
+const name_is_taken = "Someone already has that name."
+
+pub fn set_name(edit db: State, user_id: Str, name: UserName) {
+  if not may_have_name(db, user_id, name) { fail calls.invalid(name_is_taken) }
+  db.names.put(user_id, name)
+}
+
+spec fn goes_by(db: State, user_id: Str, name: Str) -> Bool {
+  db.names.row(user_id) is some(saved) and name_key(saved) == name_key(name)
+}
 
 export query my_name(user: User, db: State) -> Text { name_of(db, user.id) }
 
@@ -31,7 +55,7 @@ export mutation join(
   if not anyone_may_join { fail calls.forbidden("You need an invitation to join.") }
   account_mail.check_can_send()
   backend.sign_up_with_code(edit session, email, password, code, database, (draft, user) => {
-    draft.state.names.insert(user.id, name)
+    set_name(edit draft.state, user.id, name) catch _ { fail error.bad_request(name_is_taken) }
   })
 }
 
@@ -45,7 +69,7 @@ export mutation rename(_: User, edit db: State, edit tx: Tx, change: Edit<Text>)
   name = UserName.of(change.over(name_of(db, tx.user_id)))
     else fail calls.invalid("Enter a name of up to 100 characters.")
 
-  db.names.put(tx.user_id, name)
+  set_name(edit db, tx.user_id, name)
   name
 }
 

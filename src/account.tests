@@ -1,4 +1,6 @@
 // Scenes get their users from `joined`, `signed_in` and `join_by_form`, and from people.tests.
+import calls { ExportCall }
+import tasks
 import test_tabs { BrowserTab, css, open_tab }
 import server/scenarios {
   Checkpoint, Reply, TestClient, anonymous, as_user, becomes_true, checkpoint, consistently,
@@ -96,6 +98,63 @@ test "someone changes their name, but not to a blank" with scenarios, test_tabs 
     tab.type("Name", "Marta")
     tab.click("Change name")
     expect admin.send(Server.account.my_name()) == "Marta"
+  })
+}
+
+pub fn renaming(from: Str, to: Str) -> ExportCall<Text> {
+  Server.account.rename(Edit.of(Text(from), Text(to)))
+}
+
+pub const name_refusal = "Someone already has that name."
+
+test "a name is refused if another account has it, even a disabled or an invited one"
+    with scenarios, test_tabs {
+  play(() => {
+    (admin, ann, (_, bo_id)) = (signed_in("admin"), joined("Ann"), invited("Bo"))
+    admin.send(Server.people.set_disabled(bo_id, true))
+    admin.send(Server.people.invite("Di", "di@example.com", :player))
+    for taken in ["admin", " B O ", "di"] {
+      expect ann.send(renaming("Ann", taken)) fails e and e.message == name_refusal
+    }
+
+    tab = ann.open_tab("/account")
+    tab.type("Name", "admin")
+    tab.click("Change name")
+    expect tab.is_visible(name_refusal)
+    tab.type("Name", "ANN")
+    tab.click("Change name")
+    expect ann.send(Server.account.my_name()) == "ANN"
+
+    // A name that's given up is free.
+    _ = admin.send(renaming("Admin", "Marta"))
+    expect ann.send(renaming("ANN", "admin")) == "admin"
+  })
+}
+
+test "a name can be 100 characters, even those that take the most room" with scenarios {
+  // Each of these grows when names are compared.
+  name = each("\u{1d160}", "\u{fb2c}", "\u{1f82}").repeat(100)
+  play(() => {
+    expect joined("ann").send(renaming("ann", name)) == name
+    expect joined("bo").send(renaming("bo", name)) fails e and e.message == name_refusal
+  })
+}
+
+test "when two people and an invitation ask for one name at once, just one gets it" with scenarios {
+  play(() => {
+    simulate(only: [], () => {
+      (admin, ann, cy) = (signed_in("admin"), joined("Ann"), joined("Cy"))
+      (first, second, third) = tasks.all(
+        () => ann.post_call(renaming("Ann", "Robin")),
+        () => cy.post_call(renaming("Cy", "Robin")),
+        () => admin.post_call(Server.people.invite("Robin", "robin@example.com", :player)),
+      )
+
+      replies = [first, second, third]
+      expect replies.count(reply => reply.status() == 200) == 1
+      expect replies.count(reply => reply.contains(name_refusal)) == 2
+      expect admin.send(Server.people.list()).count(person => person.name == "Robin") == 1
+    })
   })
 }
 

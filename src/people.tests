@@ -1,6 +1,6 @@
 import test_tabs { open_tab }
-import server/scenarios { TestClient, anonymous, checkpoint }
-import ./account { mailed_code, signed_in }
+import server/scenarios { TestClient, anonymous, checkpoint, consistently, start }
+import ./account { joined, mailed_code, name_refusal, renaming, signed_in }
 import ./main { play }
 import ./people
 import ./reset
@@ -9,9 +9,10 @@ import ./roles { Role }
 // Returns someone whom the admin has invited, and their account's id.
 pub fn invited(name: Str, role: Role = :player) -> (TestClient, Text) {
   (admin, since) = (signed_in("admin"), checkpoint())
-  admin.send(Server.people.invite(name, "{name}@example.com", role))
+  mailbox = name.lower_ascii()
+  admin.send(Server.people.invite(name, "{mailbox}@example.com", role))
   anonymous().send(Server.reset.set_password(mailed_code(name, since), "a-password"))
-  (signed_in(name), id_of(admin, name))
+  (signed_in(mailbox), id_of(admin, mailbox))
 }
 
 fn id_of(staff: TestClient, name: Str) -> Text {
@@ -58,5 +59,50 @@ test "an admin can disable another, even the first, but not themselves" with sce
     ann.send(Server.people.set_disabled(id_of(ann, "admin"), true))
     expect first.send(Server.people.list()) fails e and e.kind is :signed_out
     expect ann.send(Server.people.set_disabled(ann_id, true)) fails e and e.kind is :forbidden
+  })
+}
+
+test "an invitation is refused if someone has its name, but can be sent again"
+    with scenarios, test_tabs {
+  play(() => {
+    (admin, _) = (signed_in("admin"), joined("Ann"))
+    (office, since) = (admin.open_tab("/people"), checkpoint())
+    office.type("Their name", "ann")
+    office.type("Their email", "ann+2@example.com")
+    office.click("Invite")
+    expect office.is_visible(name_refusal)
+
+    for name in ["Cy", "Cy", "CY"] {
+      sent = checkpoint()
+      admin.send(Server.people.invite(name, "cy@example.com", :player))
+      _ = mailed_code("cy", sent)
+    }
+
+    // A refusal leaves the last link as it was.
+    expect admin.send(Server.people.invite("Ann", "cy@example.com", :player)) fails e
+      and e.message == name_refusal
+    expect consistently(20s, () => since.outgoing_calls("MAIL").size == 3)
+    anonymous().send(Server.reset.set_password(mailed_code("cy", since), "a-password"))
+    expect admin.send(Server.people.list()).map(it => it.name).sorted() == ["Admin", "Ann", "CY"]
+  })
+}
+
+test "withdrawing an invitation frees its name" with scenarios {
+  play(() => {
+    admin = signed_in("admin")
+    admin.send(Server.people.invite("Cy", "typo@example.com", :player))
+    admin.send(Server.people.withdraw(id_of(admin, "typo")))
+    expect admin.send(Server.people.invite("Cy", "cy@example.com", :player)) succeeds
+  })
+}
+
+test "an admin who's added at start-up gets the first free name" with scenarios {
+  play(() => {
+    _ = joined("ann").send(renaming("ann", "ADMIN3"))
+    for (address, name) in [("second", "Admin 2"), ("second", "Admin 2"), ("third", "Admin 4")] {
+      start(["ADMIN_EMAIL={address}@example.com"])
+      admin = signed_in(address)
+      expect admin.send(Server.account.my_name()) == name and admin.send(Server.account.is_admin())
+    }
   })
 }

@@ -22,6 +22,10 @@ pub State is saved_state.Stored {
     )
     proved require kept_names
 
+    kept_differences =
+      tx.keeps_rule("nobody takes a name that someone else has", new_names_differ(before, after))
+    proved require kept_differences
+
     kept_managers = tx.keeps_rule(
       "only a technician opens or edits a pool",
       pools.all_changes(before.pools, (_, _, _) => is_technician),
@@ -166,6 +170,16 @@ pub State is saved_state.Stored {
 }
 
 fn date_in(zone: Str, now: Moment) -> Date? { tzdata.load(zone)?.to_local(now).date }
+
+// ## Names
+
+fn new_names_differ(before: State, after: State) -> Bool {
+  after.names.all_changes(before.names, (_, old_name, new_name) => {
+    name = new_name else return true
+    is_respelled = old_name is some(was) and name_key(was) == name_key(name)
+    is_respelled or after.names.count_by(it => it.name_key, name_key(name)) == 1
+  })
+}
 
 // ## Pools
 

@@ -4,6 +4,7 @@ part rules
 
 import time { Date }
 import tzdata
+import unicode
 import server/members
 import server/saved_state
 import server/store
@@ -16,6 +17,19 @@ import ./roles { Role }
 // A form shows the message that follows each `where`.
 pub type UserName = Text
   where not it.is_blank() and it.char_count() <= 100, "Enter a name of up to 100 characters."
+
+// Two names are the same if their keys are equal. An invisible character can't tell them apart.
+pub fn name_key(name: Str) -> Text {
+  pieces = unicode.split_where(name, c => c.is_space() or unicode.is_default_ignorable(c))
+  unicode.name_key(pieces.join(""))
+}
+
+// This isn't unique, since accounts that shared a name before names had to differ still do.
+pub data NameIndexes { name_key: store.Index<Text> }
+
+pub NameIndexes is store.Indexes<Text, UserName> {
+  fn add_keys(edit self, _id: Text, name: UserName) { @name_key.add(name_key(name)) }
+}
 
 pub data Pool { terms: Terms, is_called_off: Bool = false }
 
@@ -37,7 +51,7 @@ pub data Revision { from: Pool, to: Pool, editor_id: Text, at: Moment }
 // Everyone who is signed in may see all of these rows.
 pub type State {
   // By user id. Show these to others, and not email addresses.
-  pub names: store.Table<Text, UserName> = store.Table(),
+  pub names: store.Table<Text, UserName, store.InMemory, NameIndexes> = store.Table(),
   pub pools: store.Table<Text, Pool> = store.Table(),            // by id
   pub counts: store.Table<(Text, Date), Count> = store.Table(),  // by pool and day
 

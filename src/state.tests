@@ -303,3 +303,29 @@ test "a pool's picks are numbered from 0, even in rows that another release save
   stored.picks.insert(("pool", number), pick("bo", 11))
   expect picks_have_no_gaps(before, stored) == (number == 1)
 }
+
+test "names are the same if they differ only in case, spacing or invisible characters" {
+  respelled =
+    each("ann lee", "ANNLEE", " A n n  L e e ", "Ann\u{a0}Lee", "Ann\tLee", "An\u{200b}n Lee")
+  expect name_key(respelled) == name_key("Ann Lee")
+  expect name_key("Åse") == name_key("a\u{30a}SE") and name_key("Åse") != name_key("Ase")
+  expect name_key("Ann") != name_key("Anne") and name_key("Admin") != name_key("Admin 2")
+}
+
+test "nobody takes a name that someone else has, but those who share one can keep it" {
+  var before = sample()
+  for (id, name) in [("ann", "Ann"), ("annie", "ann"), ("bo", "Bo")] { before.names.put(id, name) }
+  (id, name, is_fair) = each(
+    ("bo", "A NN", false),
+    ("new", "bo", false),
+    ("ann", "Bo", false),
+    ("bo", "BO", true),
+    ("annie", "ANN", true),
+    ("new", "Cy", true),
+  )
+  expect is_allowed("tess", technician, before, db => db.names.put(id, name)) == is_fair
+  expect not is_allowed("tess", technician, before, db => {
+    db.names.put("ann", "Robin")
+    db.names.put("bo", "robin")
+  })
+}
