@@ -38,7 +38,7 @@ These are only tested, by `stet test --thorough --scripts`:
 - Three things that the claims share with the code: each role's rank, which names are the same species, and which are the same person's.
 - The date and the status that a page is sent, and whether it's told that the reader may pick or manage.
 - Which name a new admin gets, the names that a page is sent, who has been passed by, the standings' moves and average miss, the history's order and its picks and counts, the forecast and the previous season.
-- Everything that the page does with the server's answers, including keeping up when it's left open for days.
+- Everything that the page does with the server's answers, including its warnings about days with no count, and keeping up when it's left open for days.
 - That visitors can't join and see no pools, and players no email addresses. No table is private, since every player may see all of the app's own rows.
 
 ## Reading the code

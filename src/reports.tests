@@ -3,12 +3,12 @@ import test_tabs { BrowserTab, css }
 import server/scenarios { TestClient, becomes_true, checkpoint, move_clock, wait }
 import ../share/run { Fish }
 import ./account
-import ./account { joined, sign_in_by_form }
+import ./account { joined, sign_in_by_form, signed_in }
 import ./counts
 import ./main { play }
 import ./picks { claiming, moving, open_pool }
 import ./pools
-import ./pools { march, steelhead }
+import ./pools { coho, march, steelhead }
 
 pub data Scene { id: Text, admin: TestClient, ann: TestClient, bo: TestClient, cy: TestClient }
 
@@ -94,7 +94,7 @@ test "a move after the fish has passed can't win, even before it's counted"
     shown = scene.cy.send(Server.reports.pool(scene.id))
     expect shown.winner?.name == "bo"
     expect shown.me?.day == march(2) and shown.me?.moves == 0
-    expect scene.cy.open_tab(scene.address()).texts(css(".alert")) == [
+    expect warnings(scene.cy.open_tab(scene.address())) == [
       "1 claim or move was set aside. The target was reached on Mar 19, so the guesses count as they stood at the end of the day before.",
       "15 earlier days have no count. A late count could change this result.",
     ]
@@ -162,6 +162,76 @@ test "the table of players has each one's day, stretch, moves and points"
       "a ann | Mar 6 | Mar 5 – Mar 9 | 0 | 100 points | In the running",
       "b bo | Mar 12 | Mar 10 – Mar 31 | 1 | 50 points | In the running",
     ]
+  })
+}
+
+// ## Days with no count
+
+// It's March 5. Ann has March 3, so she's nearest until March 4, and Bo has March 6. Each day has
+// 100 fish, apart from the one that has no count.
+fn one_day_missed(missed: Int = 3) -> Scene {
+  (admin, id) = open_pool(coho())
+  scene = Scene { id, admin, ann: joined("ann"), bo: joined("bo"), cy: joined("cy") }
+  scene.ann.send(claiming(id, 3))
+  scene.bo.send(claiming(id, 6))
+  move_clock(96h)
+  for day in 1..=5 {
+    if day != missed { scene.count(day, 100) }
+  }
+
+  scene
+}
+
+fn warnings(tab: BrowserTab) -> List<Text> { tab.texts(css(".alert")) }
+
+const late_count_warning =
+  "Up to Mar 4, 1 day has no count. A late count could change this, so you may not need to move."
+
+test "a player who's passed by is warned of a missing count, until it's entered"
+    with scenarios, test_tabs {
+  passed_by = "The counts have gone past the days when you'd be nearest, Mar 1 – Mar 4."
+  (fish, news) = each((0, passed_by), (800, "You win 100 points"))
+  play(() => {
+    scene = one_day_missed()
+    tab = scene.ann.open_tab(scene.address())
+    expect banner(tab).has(passed_by) and warnings(tab) == [late_count_warning]
+    expect warnings(scene.bo.open_tab(scene.address())) == []
+    expect warnings(scene.cy.open_tab(scene.address())) == []
+
+    scene.count(3, fish)
+    expect becomes_true(5s, () => warnings(tab).is_empty())
+    expect banner(tab).has(news)
+  })
+}
+
+test "a missing count matters from the season's first day to the last of the player's stretch"
+    with scenarios, test_tabs {
+  missed = each(1, 4, 5)
+  play(() => {
+    scene = one_day_missed(missed)
+    move_clock(24h)
+    scene.count(6, 100)
+    shown = warnings(scene.ann.open_tab(scene.address()))
+    expect if missed == 5 { shown.is_empty() } else { shown == [late_count_warning] }
+  })
+}
+
+test "when the run falls short, everyone is warned of the whole season's missing counts"
+    with scenarios, test_tabs {
+  play(() => {
+    scene = one_day_missed()
+    move_clock(24h * 27)
+
+    // It's April 1, and the sessions have ended.
+    for name in ["ann", "bo", "cy"] {
+      tab = signed_in(name).open_tab(scene.address(), browser: "{name}'s phone")
+      expect banner(tab)[0] == "The run fell short"
+      expect warnings(tab) == ["27 days have no count. A late count could change this result."]
+    }
+
+    admin = signed_in("admin")
+    admin.send(Server.pools.call_off(scene.id))
+    expect warnings(admin.open_tab(scene.address())) == []
   })
 }
 

@@ -29,23 +29,41 @@ pub view Banner(pool: PoolReport, on.choose) {
 
 // What might make a result surprising, or change it.
 fn caveats(pool: PoolReport) -> List<Text> {
-  target_day = pool.target_day else return []
   var found = List<Text>()
-  if pool.picks_set_aside > 0 {
+  if pool.target_day is some(day) and pool.picks_set_aside > 0 {
     picks = pool.picks_set_aside.with_noun("claim or move was", "claims or moves were")
     found.push(
-      "{picks} set aside. The target was reached on {wording.day(target_day)}, so the guesses count as they stood at the end of the day before."
+      "{picks} set aside. The target was reached on {wording.day(day)}, so the guesses count as they stood at the end of the day before."
     )
   }
 
-  missed = pool.terms.days_begun(target_day).size - pool.counts.count(it => it.day <= target_day)
-  if missed > 0 {
-    found.push(
-      "{missed.with_noun("earlier day has", "earlier days have")} no count. A late count could change this result."
-    )
-  }
-
+  if missing_counts_warning(pool) is some(warning) { found.push(warning) }
   found
+}
+
+fn missing_counts_warning(pool: PoolReport) -> Text? {
+  if pool.target_day is some(day) {
+    days = (try uncounted_by(pool, day)).with_noun("earlier day has", "earlier days have")
+    return "{days} no count. A late count could change this result."
+  }
+
+  if pool.phase is :fell_short {
+    days = (try uncounted_by(pool, pool.terms.last_day)).with_noun("day has", "days have")
+    return "{days} no count. A late count could change this result."
+  }
+
+  if pool.me is some(me) and me.outlook is :passed {
+    days = (try uncounted_by(pool, me.stretch.last)).with_noun("day has", "days have")
+    return "Up to {wording.day(me.stretch.last)}, {days} no count. A late count could change this, so you may not need to move."
+  }
+
+  none
+}
+
+// How many days of the season have no count, up to and including this one, if any.
+fn uncounted_by(pool: PoolReport, last_day: Date) -> Int? {
+  missed = pool.terms.days_begun(last_day).size - pool.counts.count(it => it.day <= last_day)
+  if missed > 0 { missed } else { none }
 }
 
 fn news_of(pool: PoolReport) -> News {
