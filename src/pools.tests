@@ -1,4 +1,4 @@
-import test_tabs
+import test_tabs { css }
 import time { Date }
 import server/scenarios { anonymous, wait }
 import ./account { joined, signed_in }
@@ -60,6 +60,7 @@ test "a technician opens a pool by its form, which explains a mistake" with scen
     tab.type("Species", "Sockeye")
     tab.type("Counting starts", "2027-06-01")
     tab.type("Counting ends", "2027-05-31")
+    tab.type("Last day to join", "2027-06-01")
     tab.click("Open the pool")
     expect tab.is_visible("The season can't end before it starts.")
     tab.type("Counting ends", "2027-08-31")
@@ -71,6 +72,27 @@ test "a technician opens a pool by its form, which explains a mistake" with scen
     expect signed_in("admin").send(Server.reports.all_pools())[0].terms.zone
       == "America/Los_Angeles"
     expect not joined("ann").open_tab("/").is_visible("Open a pool")
+  })
+}
+
+test "the form for a new pool asks for a last day to join" with scenarios, test_tabs {
+  play(() => {
+    (tess, _) = invited("tess", :technician)
+    tab = tess.open_tab("/pools/new")
+    expect tab.has_text(
+      css("form"),
+      "Once someone has claimed, it can't change after it has passed.",
+    )
+    tab.type("Species", "Coho")
+    tab.type("Counting starts", "2027-03-01")
+    tab.type("Counting ends", "2027-03-31")
+    tab.type("Prize, in points", "100")
+    tab.click("Open the pool")
+    expect tab.is_focused("Last day to join") and tess.send(Server.reports.all_pools()) == []
+
+    tab.type("Last day to join", "2027-03-02")
+    tab.click("Open the pool")
+    expect tess.send(Server.reports.all_pools()).map(pool => pool.terms) == [coho()]
   })
 }
 
@@ -137,6 +159,9 @@ test "a technician lengthens a season, but can't call the pool off" with scenari
     tab = tess.open_tab(scene.address())
     tab.click("Edit pool")
     expect tab.is_disabled("Prize, in points") and not tab.is_visible("Call off this pool")
+
+    // A saved pool that has no last day to join needn't be given one.
+    expect tab.value("Last day to join") == ""
     tab.type("Counting ends", "2027-04-10")
     tab.click("Save")
     expect tab.is_enabled("Apr 10") and tab.is_disabled("Apr 11")

@@ -26,7 +26,7 @@ view NewPoolScreen() at "/pools/new" in Shell {
       router.push("/pools/{id}")
     }
   >
-    <TermsFields terms={edit @draft} zones={@zones}/>
+    <TermsFields terms={edit @draft} zones={@zones} needs_last_day_to_join/>
     <footer>
       <button type="button" on.click={router.push("/")}>"Cancel"</button>
       <button class="primary">"Open the pool"</button>
@@ -94,7 +94,7 @@ view CallOff(id: Text, title: Text) {
   </div>
 }
 
-view TermsFields(edit terms: Draft<Terms>, zones: List<Text>, has_fixed_stakes: Bool = false) {
+view TermsFields(edit terms: Draft<Terms>, zones: List<Text>, has_fixed_stakes: Bool = false, needs_last_day_to_join: Bool = false) {
   <Field label="Species" value={edit @terms.species} placeholder="Sockeye" required autofocus/>
   <div class="three">
     <Field label="Counting starts" type="date" value={edit @terms.first_day} required/>
@@ -109,7 +109,8 @@ view TermsFields(edit terms: Draft<Terms>, zones: List<Text>, has_fixed_stakes: 
       label="Last day to join"
       type="date"
       value={edit @terms.last_day_to_join}
-      hint="Optional. It stops people from waiting to see the run, and then claiming for full points."
+      required={needs_last_day_to_join}
+      hint="It stops people from waiting to see the run, and then claiming for full points. Once someone has claimed, it can't change after it has passed."
     />
   </div>
   <div class="three">
