@@ -1,5 +1,12 @@
 # Notes
 
+## Open questions
+Each says what the app does today.
+
+- **Should every new pool keep a last day to join?** Only the form for a new pool requires one. The server accepts a pool without, since an edit can still remove the day until it has passed. The history shows such an edit. The alternative is to refuse both.
+- **Should a name that only looks like another be refused?** It isn't, so "Admin" with a Cyrillic "А" is a different name. The alternative is to have only technicians set names.
+- **Should the history keep the name that someone had at the time?** It shows today's names, and a name that's given up is free at once. So whoever takes "Admin" after the admin has left it is shown as Admin, though only on their own entries.
+
 ## Who may do what
 - **A visitor** can sign in, and sees nothing else. Their page says to ask the station for an invitation.
 - **A player** sees every pool, count, guess and standing, and the other players' names. They claim and move their own guess, and change their own name and password.
@@ -26,9 +33,9 @@
 - People join only by invitation.
 
 ## Other rules
-- Claims and moves are accepted and shown until the entered counts reach the target. Those from the target's day on are then set aside, and the guesses count as they stood at the end of the day before.
+- Claims and moves are accepted and shown as usual until the entered counts reach the target. Those from the target's day on are then set aside, and the guesses count as they stood at the end of the day before.
 - Before I confirm a claim or a move, I'm told that it won't count if the target is reached today. If it's set aside, the page doesn't say that the fish had passed, since a daily count can't tell.
-- No result is final. A correction can always change the winner and the standings, and one that takes the total back under the target reopens the pool, with any moves that had been set aside.
+- No result is final, unless the pool is called off. A correction can change the winner and the standings, and one that takes the total back under the target reopens the pool, with any moves that had been set aside.
 - If the server's clock is put back, a claim or a move that was saved before one that's in time is in time too, whatever its date.
 - A day with no count adds no fish. If I've been passed by, I'm warned how many days up to the end of my stretch have no count, and that a late count could change this. Everyone gets that warning for the whole season if the run fell short, and for the days before the target's if it was reached.
 - If the run falls short, nobody wins. A technician can lengthen the season.

@@ -2,7 +2,7 @@
 
 A counting station's pool on the day that the season's thousandth fish passes. Each player claims a day, and a technician enters the daily counts. The chart shows the running total above the days on which each player would be nearest, with a forecast and the previous season. A player can move to a free day, but each move halves their points. The winners' points build into standings across seasons and species.
 
-[NOTES.md](NOTES.md) has the rules, and the questions that the brief left open.
+[NOTES.md](NOTES.md) has the rules, and the questions that are still open.
 
 ## Starting it
     ADMIN_EMAIL=you@example.com ADMIN_PASSWORD=a-long-password stet run --watch
@@ -18,26 +18,28 @@ People join by invitation only. A technician or an admin invites them under Peop
 - No claim or move is for a day that someone holds, for a day that has begun or is outside the season, for another player, or after the entered counts have reached the target. No first claim comes after the last day to join, and nobody moves more than 366 times in a pool.
 - No claim, move or counted figure is erased. After the first claim, the target, the prize and the time zone don't change, the season can only grow, and the last day to join isn't moved from or to a day that has passed.
 - A season lasts up to 366 days. A count is for a day of it that has begun.
-- Every edit of a pool's terms, and its calling off, is recorded with who made it and when. No such record is made up, changed or erased, and the pool's history is sent with all of them.
-- Nobody is given a name that another account has, unless it's their own respelled. The check that's made first refuses no other.
+- Every edit of a pool's terms, and its calling off, is recorded with who made it and when. No such record is made up, changed or erased.
+- Nobody is given a name that another account has, unless it's their own respelled.
 - Only a technician or an admin changes pools, counts or someone else's name. Only an admin calls a pool off, while the entered counts are under its target, and nothing in it changes after that.
 
-**What follows from it.** These compare the server's answers with src/verdict.stet, which works a pool out from its saved rows.
+**What follows from it.** These compare the server's answers with the saved rows, mostly by src/verdict.stet, which works a pool out from them.
 - A claim or a move is accepted just when those rules allow it and the player agreed to its true price. It saves one pick, for the day that they asked for.
 - The target's day is the first on which the total reaches the target. Every pick that was made before that day counts. Those from that day or later are set aside, and don't change who wins or how much, unless the clock then goes back and another is made in time.
 - Each player is listed once, on the last day that they picked in time. They have one move for each such pick after their first, and the prize halved that many times, rounded down.
 - A player's stretch is just the days of the season on which they'd win.
 - The winner is the nearest guess, and a tie goes to the earlier date. A pool pays one player at most, and never more than its prize. One that's called off has no winner.
 - In the standings, each player's points and wins are the sum over the pools that were asked for, and equal points share a rank.
+- A pool's history has each recorded edit, with its old and new terms, and its calling off, each with who and when.
 
 **Where the proofs stop.** They begin once Stet has said who's calling, and end at what a query returns. They don't cover a call that panics, as a query would if a pool's picks had a gap, clashed or lay outside its season. The rules keep such picks from being saved, and a start checks stored picks for gaps and for their season.
 
 These are only tested, by `stet test --thorough --scripts`:
 - That valid counts, corrections, edits and call-offs are accepted and saved as they were sent, and whether a pool is open or has fallen short. Generated seasons of two pools are played through the server, and compared at each step with pools that are kept by hand.
 - That a move is charged once, despite a race, a lost reply or a crash, and that the loser of a race for a name or an edit is refused. Each race is tried in about ten orders.
-- Three things that the claims share with the code: each role's rank, which names are the same species, and which are the same person's.
+- Three things that the claims share with the code: each role's rank, which species' names are the same, and which people's.
 - The date and the status that a page is sent, and whether it's told that the reader may pick or manage.
-- Which name a new admin gets, the names that a page is sent, who has been passed by, the standings' moves and average miss, the history's order and its picks and counts, the forecast and the previous season.
+- That a free name is saved as it was sent, and which one a new admin gets.
+- The names that a page is sent, who has been passed by, the standings' moves and average miss, the history's order and its picks and counts, the forecast and the previous season.
 - Everything that the page does with the server's answers, including its warnings about days with no count, and keeping up when it's left open for days.
 - That visitors can't join and see no pools, and players no email addresses. No table is private, since every player may see all of the app's own rows.
 
