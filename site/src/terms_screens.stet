@@ -94,7 +94,12 @@ view CallOff(id: Text, title: Text) {
   </div>
 }
 
-view TermsFields(edit terms: Draft<Terms>, zones: List<Text>, has_fixed_stakes: Bool = false, needs_last_day_to_join: Bool = false) {
+view TermsFields(
+  edit terms: Draft<Terms>,
+  zones: List<Text>,
+  has_fixed_stakes: Bool = false,
+  needs_last_day_to_join: Bool = false,
+) {
   <Field label="Species" value={edit @terms.species} placeholder="Sockeye" required autofocus/>
   <div class="three">
     <Field label="Counting starts" type="date" value={edit @terms.first_day} required/>
