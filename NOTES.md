@@ -3,14 +3,13 @@
 ## Open questions
 Each says what the app does today.
 
-- **Should every new pool keep a last day to join?** Only the form for a new pool requires one. The server accepts a pool without, since an edit can still remove the day until it has passed. The history shows such an edit. The alternative is to refuse both.
-- **Should a name that only looks like another be refused?** It isn't, so "Admin" with a Cyrillic "А" is a different name. The alternative is to have only technicians set names.
-- **Should the history keep the name that someone had at the time?** It shows today's names, and a name that's given up is free at once. So whoever takes "Admin" after the admin has left it is shown as Admin, though only on their own entries.
+- **Should blank lines count toward a sheet's 2,000?** They don't, since the ticket says to ignore them, and nor do line breaks inside a quoted cell. The header does. A mistake's line number counts them all, so that it matches the text.
+- **Should a line with a note but no date be let through?** It's refused for its missing date, even if it has no figures. Only a line whose cells are all blank is ignored.
 
 ## Who may do what
 - **A visitor** can sign in, and sees nothing else. Their page says to ask the station for an invitation.
 - **A player** sees every pool, count, guess and standing, and the other players' names. They claim and move their own guess, and change their own name and password.
-- **A technician** also opens and edits pools, enters and corrects counts, sees email addresses, and invites and disables players. They may play, even in a pool that they run.
+- **A technician** also opens and edits pools, enters, imports and corrects counts, sees email addresses, and invites and disables players. They may play, even in a pool that they run.
 - **An admin** also gives out roles, and can call off a pool.
 
 ## Rules that always hold
@@ -25,8 +24,10 @@ Each says what the app does today.
 - The nearest guess to the day that the total first reaches the target wins. A tie goes to the earlier date.
 - Everyone who holds a day is listed, with the days on which they'd be nearest.
 - Only the winner scores, and the standings are the sum of what each player has won.
-- Only a technician or an admin enters counts, and only for a day of the season that has begun.
+- Only a technician or an admin enters or imports counts, and only for a day of the season that has begun.
 - No claim, move or count is ever erased. A correction keeps the figure that it replaces.
+- A sheet is saved whole, just as its preview showed, or not at all. Nobody ever sees part of one, even after a race or a crash.
+- A sheet never erases a count, and replaces one only if I asked. It never opens a pool or changes its terms.
 - Once someone has claimed a day, the target, the prize and the time zone can't change.
 - Every change to a pool's terms is in its history, for good, and so is its calling off.
 - Nobody takes a name that someone else has, even when two ask at once.
@@ -45,16 +46,23 @@ Each says what the app does today.
 - A day that someone leaves is free at once. Going back to it is another move.
 - A season lasts up to 366 days. Once it has a guess or a count, it can only grow.
 - A pool's season, in the standings and on the chart, is the year in which its counting starts.
-- The form for a new pool requires a last day to join. A saved pool may have none, and then anyone can make a first claim for full points while it's open.
+- Only the form for a new pool requires a last day to join. The server accepts a pool without one, and an edit can remove it, and then anyone can make a first claim for full points while it's open.
 - Once someone has claimed, the last day to join can change only until it has passed, and only to today, a later day or none. After it, those who have a day can still move.
 - The history gives each edit's author and time, and the old and new value of each term that changed. An edit that's refused or changes nothing adds nothing. Edits from before the app recorded them aren't listed.
 - A pool can be called off until the entered counts reach its target. That's final, and nobody scores.
 - Players with equal points share a rank.
 - Species are the same if their names differ only in case or spacing.
-- Names are the same if they differ only in case, spacing or invisible characters. Disabled and invited accounts hold theirs too.
+- Names are the same if they differ only in case, spacing or invisible characters. Disabled and invited accounts hold theirs too. A name that only looks like another, such as "Admin" with a Cyrillic "А", is allowed.
+- The history shows today's names, and a name that's given up is free at once.
 - I may respell my own name, and so may an invitation that's sent again. Accounts that already share a name keep it, until they change it.
 - An admin who's added at start-up gets the first free name of "Admin", "Admin 2", "Admin 3" and so on.
 - A disabled player's guesses and points stay.
 - A page that's left open keeps up with other people's changes and with the station's date. It asks for a new sign-in 30 days after the last one.
 - The forecast carries on the pace of the seven days up to the latest count. It never affects a result.
 - The chart also shows the species' latest earlier season, and its scale ends at about twice the target, however large the run.
+- Each figure of a sheet goes to every pool of its species whose season has that day, unless the pool is called off. One that no pool takes is skipped. A blank or missing cell leaves its day as it is.
+- A figure that equals the saved count changes nothing. One that differs is left out, unless I tick "Replace counts that differ", which starts unticked. Then it's a correction.
+- Any mistake refuses the whole sheet, and my text is kept. The first 20 are listed, each with its line, its reason and any column. They are: no Date column; two columns for the date or for one species; a missing, bad or repeated date; a bad figure, even one that would be skipped; more cells than the header has, even blank ones; a quote that doesn't close properly; and a figure for a day that hasn't begun at the station of a pool that would take it.
+- A sheet's preview saves nothing. It names the ignored columns, and counts the skipped figures. For each pool that a figure goes to, it gives the title and the target, how many days are new or the same, each day that differs, the total afterwards, and the result before and after. If nothing would change, it says so and offers no save.
+- If the preview would read differently by the time my save arrives, nothing is saved, and I'm told and shown the new one. Other changes don't stop it. A lost reply never saves a sheet twice.
+- An imported count is an ordinary count. The history lists it with my name and the time, marked "from a sheet".
