@@ -1,0 +1,188 @@
+// Reads a station's sheet, which has a line for each day and a column for each species.
+import csv
+import time { Date }
+import unicode
+import ../share/run { Fish }
+import ../share/sheet_text
+import ../share/terms { Terms, species_key }
+import ./state { Pool }
+
+const most_lines = 2000
+const most_mistakes_listed = 20
+
+pub data Mistake { line: Int, column: Text? = none, reason: Text }
+
+// The figures are by `heading_key` and day. None of them may be used if there's any mistake.
+pub data Sheet {
+  figures: Map<(Text, Date), Fish> = Map(),
+  ignored_columns: List<Text> = [],
+  mistakes: List<Mistake> = [],  // the first few, in the order of the text
+  mistake_count: Int = 0,
+}
+
+fn Sheet.add_mistake(edit self, line: Int, reason: Str, column: Str? = none) {
+  @mistake_count += 1
+  if @mistakes.size == most_mistakes_listed { return }
+  @mistakes.push(Mistake { line, column: column.map(it => Text(it)), reason })
+}
+
+// A spreadsheet may wrap a heading, or put a no-break space in it.
+pub fn heading_key(name: Str) -> Text {
+  species_key(unicode.split_where(name, c => c.is_space()).join(""))
+}
+
+// A pool that takes figures, and the date at its station.
+data Taker { terms: Terms, today: Date }
+
+type Content = dates | figures(species: Text, takers: List<Taker>)
+
+// A column that isn't ignored. `at` is its place among a line's cells.
+data Column { at: Int, heading: Text, content: Content }
+
+data Line { number: Int, cells: List<Text> }
+
+// A missing cell is the same as a blank one.
+fn Line.cell(self, column: Column) -> Str {
+  if column.at < @cells.size { @cells[column.at] } else { "" }
+}
+
+// `pools` is every pool, including those that are called off.
+pub fn read_sheet(text: Str, pools: [Pool], now: Moment) -> Sheet {
+  (lines, stopped_by) = split(sheet_text.plain(text))
+  var sheet = Sheet {}
+  if lines.first() is some(header) {
+    columns = sheet.read_header(header, takers_by_species(pools, now))
+    var dated_lines = Map<Date, Int>()
+    for line in lines[1..] {
+      // Even a blank extra cell is refused, since an unquoted 1,200 may have pushed the rest along.
+      if line.cells.size > header.cells.size {
+        reason = "This line has {line.cells.size} cells, and the header has {header.cells.size}."
+        sheet.add_mistake(line.number, reason)
+      } else {
+        sheet.read_line(line, columns, edit dated_lines)
+      }
+    }
+  } else if stopped_by is none {
+    sheet.add_mistake(1, no_date_column)
+  }
+
+  if stopped_by is some(mistake) { sheet.add_mistake(mistake.line, mistake.reason) }
+  sheet
+}
+
+// A species whose pools are all called off still has a column, whose figures are skipped.
+fn takers_by_species(pools: [Pool], now: Moment) -> Map<Text, List<Taker>> {
+  var found = Map<Text, List<Taker>>()
+  for pool in pools {
+    edit takers = found.get_or_insert(heading_key(pool.terms.species), [])
+    if not pool.is_called_off {
+      takers.push(Taker { terms: pool.terms, today: pool.today(now) })
+    }
+  }
+
+  found
+}
+
+// ## Lines and cells
+
+// Returns the lines that aren't blank, and any mistake that kept the rest from being read.
+fn split(text: Str) -> (List<Line>, Mistake?) {
+  by_tabs = split_at(text, '\t')
+  has_tab = if by_tabs.0.first() is some(header) {
+    header.cells.size > 1 or header.cells[0].has('\t')
+  } else {
+    unicode.trim(text).cut('\n').0.has('\t')
+  }
+
+  if has_tab { by_tabs } else { split_at(text, ',') }
+}
+
+// A pasted note may have a quote that isn't doubled, as in `5" of rain`.
+const leniency = csv.Leniency { quotes: :allow_stray, trim_around_quotes: true }
+
+fn split_at(text: Str, separator: csv.Separator) -> (List<Line>, Mistake?) {
+  strict = csv.repair(text, separator, leniency)
+  var reader = csv.reader(strict, separator), lines = List<Line>()
+  loop {
+    has_row = reader.next() catch e {
+      return (lines, Mistake { line: e.line, reason: "A quoted cell isn't closed properly." })
+    }
+
+    if not has_row { return (lines, none) }
+    cells = reader.row.map(cell => Text(unicode.trim(cell)))
+    if cells.all(cell => cell.is_empty()) { continue }
+    if lines.size == most_lines {
+      reason = "A sheet can have up to {most_lines.with_commas()} lines."
+      return (lines, Mistake { line: reader.line, reason })
+    }
+
+    lines.push(Line { number: reader.line, cells })
+  }
+}
+
+// ## The header
+
+const no_date_column = "The header has no Date column."
+
+fn Sheet.read_header(edit self, header: Line, takers: Map<Text, List<Taker>>) -> List<Column> {
+  var columns = List<Column>(), keys = Set<Text>()
+  for at, heading in header.cells {
+    key = heading_key(heading)
+    if key != "date" and not takers.has(key) {
+      @ignored_columns.push(if heading.is_empty() { "column {at + 1}" } else { heading })
+    } else if keys.add(key) {
+      content: Content = if key == "date" { :dates } else { :figures(key, takers[key]) }
+      columns.push(Column { at, heading, content })
+    } else {
+      subject = if key == "date" { "the date" } else { "this species" }
+      @add_mistake(header.number, "There's already a column for {subject}.", column: heading)
+    }
+  }
+
+  if not keys.has("date") { @add_mistake(header.number, no_date_column) }
+  columns
+}
+
+// ## A day's line
+
+// `dated_lines` has the line on which each date so far first came.
+fn Sheet.read_line(edit self, line: Line, columns: [Column], edit dated_lines: Map<Date, Int>) {
+  date_column = columns.first_where(column => column.content is :dates)
+  day = if date_column is some(column) { Date.parse(line.cell(column)) } else { none }
+  for column in columns {
+    cell = line.cell(column)
+    problem = match column.content {
+      :dates => date_problem(cell, day, dated_lines)
+      :figures(_, _) if cell.is_empty() => none
+      :figures(species, takers) => @add_figure(cell, species, takers, day)
+    }
+
+    if problem is some(reason) { @add_mistake(line.number, reason, column: column.heading) }
+  }
+
+  if day is some(date) { _ = dated_lines.get_or_insert(date, line.number) }
+}
+
+fn date_problem(cell: Str, day: Date?, dated_lines: Map<Date, Int>) -> Text? {
+  if cell.is_empty() { return "The date is missing." }
+  date = day else return "This isn't a date that's written like 2027-03-05."
+  "{date} is also on line {try dated_lines.get(date)}."
+}
+
+// Returns what's wrong with the figure, if anything. `day` is none if the line has no good date.
+fn Sheet.add_figure(edit self, cell: Str, species: Str, takers: [Taker], day: Date?) -> Text? {
+  fish = parse_figure(cell) else return "This isn't a whole number from 0 to 10,000,000."
+  date = try day
+  if takers.first_where(it => it.terms.covers(date) and date > it.today) is some(taker) {
+    return "{date} hasn't begun at the station for {taker.terms.title()}."
+  }
+
+  @figures[(species, date)] = fish
+  none
+}
+
+// Commas have to be just where thousands put them, since 2,5 or 0,250 may be a decimal.
+fn parse_figure(cell: Str) -> Fish? {
+  fish = try Fish.of(try cell.replace(",", "").parse_digits(10))
+  if cell.has(',') and cell != fish.with_commas() { none } else { fish }
+}

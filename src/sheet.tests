@@ -1,0 +1,185 @@
+import ./pools { march, steelhead }
+
+pub const sheet_s = """
+  Date,coho,Pink,Notes
+  2027-03-01,300,0,
+  2027-03-02,300,,"High water, weir open"
+  2027-03-03,300,40
+  2027-03-05,100,"1,200",
+  2027-04-02,,,
+  2027-02-28,7,,
+  """
+
+pub const sheet_s_with_tabs = """
+  Date\tcoho\tPink\tNotes
+  2027-03-01\t300\t0\t
+  2027-03-02\t300\t\tHigh water, weir open
+  2027-03-03\t300\t40
+  2027-03-05\t100\t1,200\t
+  2027-04-02\t\t\t
+  2027-02-28\t7\t\t
+  """
+
+pub const six_mistakes = """
+  Date,Coho,Pink
+  2027-03-01,10,5
+  03/02/2027,10,5
+  2027-03-03,-1,2.5
+  2027-03-01,10,5
+  2027-03-10,0,
+  2027-03-04,1,200,5
+  """
+
+// A line for each of these many days, with one fish on each.
+pub fn daily_ones(species: Str, first: Date, days: Int) -> Text {
+  last = first.plus_days(days - 1) else panic("it's near 2027")
+  "Date,{species}\n" + first.through(last).map(day => "{day},1\n").join("")
+}
+
+fn pool(species: Str) -> Pool { Pool { terms: Terms { ..steelhead(), species } } }
+
+// It's noon on March 9.
+fn on_march_9(text: Str, pools: [Pool] = [pool("Coho"), pool("Coho"), pool("Pink")]) -> Sheet {
+  read_sheet(text, pools, march(9).start_of_day() + 12h)
+}
+
+fn mistakes_in(text: Str) -> List<Text> {
+  on_march_9(text).mistakes.map(it => "{it.line} {it.column else "-"}: {it.reason}")
+}
+
+test "a sheet reads the same with commas or tabs, a byte order mark, or any line endings" {
+  text: Text = each(sheet_s, sheet_s_with_tabs)
+  sheet = on_march_9(each("", "\u{feff}") + text.replace("\n", each("\n", "\r\n", "\r", "\n \n")))
+  expect sheet.mistakes == [] and sheet.ignored_columns == ["Notes"]
+  expect sheet.figures.map((key, fish) => "{key.0} {key.1} {fish}") == [
+    "coho 2027-03-01 300", "pink 2027-03-01 0", "coho 2027-03-02 300", "coho 2027-03-03 300",
+    "pink 2027-03-03 40", "coho 2027-03-05 100", "pink 2027-03-05 1200", "coho 2027-02-28 7",
+  ]
+}
+
+test "blank lines, spaces, case and unread columns make no difference" {
+  sheet = on_march_9(
+    each(
+      "\n\t\n,,\n  DATE , C o\u{a0}HO \n,\n 2027-03-01 , \"1,000\" ",
+      "\t\nCoho\tDate\n\t\n\" 1,000\"\t2027-03-01",
+      "\"Water\nlevel\"\t\"Co\nho\"\tDate\n\"a\tb\"\t1000\t2027-03-01",
+      "Date,Notes,Coho,Notes,\n2027-03-01,5\" of rain,1000,\"Big\" run,-1\t",
+      "Date,Notes,Coho\n2027-03-01,\"\"\"Two\"\"\n2027-03-02,,5\",1000",
+    )
+  )
+  expect sheet.mistakes == []
+  expect sheet.figures.map((key, fish) => (key, Int(fish))) == [(("coho", march(1)), 1000)]
+}
+
+test "a column with no pool is ignored, but not one whose pool is called off" {
+  off = Pool { ..pool("Coho"), is_called_off: true }
+  sheet = on_march_9("Date,Coho,Pink,\n2027-03-20,5,many", [off])
+  expect sheet.ignored_columns == ["Pink", "column 4"]
+  expect sheet.mistakes == [] and sheet.figures.size == 1
+}
+
+test "every figure is read with or without its commas" (fish: Fish) {
+  expect parse_figure("{fish}") == fish and parse_figure(fish.with_commas()) == fish
+}
+
+test "a figure is a whole number from 0 to 10,000,000" {
+  expect parse_figure("10,000,000") == 10_000_000 and parse_figure("007") == 7
+  expect parse_figure(
+    each(
+      "10000001",
+      "-1",
+      "-0",
+      "+1",
+      "2.5",
+      "2.0",
+      "2,5",
+      "0,250",
+      "1,2000",
+      "1000,000",
+      ",100",
+      "1,",
+      ",",
+      "1 200",
+      "1_200",
+      "1e3",
+      "n/a",
+      "99999999999999999999",
+    )
+  ) is none
+}
+
+test "a date is only written one way" {
+  date = each("03/05/2027", "2027-3-5", "2027/03/05", "20270305", "2027-02-29", "2027-03-05 00:00")
+  expect mistakes_in("Date,Coho\n{date},5")
+    == ["2 Date: This isn't a date that's written like 2027-03-05."]
+}
+
+test "each mistake has its line, its reason and any column" {
+  expect mistakes_in(six_mistakes) == [
+    "3 Date: This isn't a date that's written like 2027-03-05.",
+    "4 Coho: This isn't a whole number from 0 to 10,000,000.",
+    "4 Pink: This isn't a whole number from 0 to 10,000,000.",
+    "5 Date: 2027-03-01 is also on line 2.",
+    "6 Coho: 2027-03-10 hasn't begun at the station for Coho 2027.",
+    "7 -: This line has 4 cells, and the header has 3.",
+  ]
+}
+
+test "line numbers count blank lines, and those inside a cell" {
+  expect mistakes_in("\nCoho,Date,Notes\n\n1,,\"a\nb\"\nx\n1,200,2027-03-01,\n5,2027-03-02,\"a\n")
+    == [
+      "4 Date: The date is missing.",
+      "6 Coho: This isn't a whole number from 0 to 10,000,000.",
+      "6 Date: The date is missing.",
+      "7 -: This line has 4 cells, and the header has 3.",
+      "8 -: A quoted cell isn't closed properly.",
+    ]
+}
+
+test "a header has one column for the date, and no more than one for a species" {
+  (text, mistake) = each(
+    ("Day,Coho\n2027-03-01,5", "1 -: The header has no Date column."),
+    (" \n", "1 -: The header has no Date column."),
+    ("Date,Coho,CO HO", "1 CO HO: There's already a column for this species."),
+    ("Date,Coho,date", "1 date: There's already a column for the date."),
+    ("Date\t\"Coho", "1 -: A quoted cell isn't closed properly."),
+  )
+  expect mistakes_in(text) == [mistake]
+}
+
+test "a day that hasn't begun is only a mistake where a pool would take its figure" {
+  expect mistakes_in("Date,Coho\n2027-03-09,5\n2027-03-10,\n2027-04-01,5\n9999-12-31,5") == []
+}
+
+test "the first 20 mistakes are listed, and the rest are counted" {
+  sheet = on_march_9("Date,Coho\n" + "x,y\n".repeat(30))
+  expect sheet.mistakes.size == 20 and sheet.mistakes[19].line == 11 and sheet.mistake_count == 60
+}
+
+test "a sheet has up to 2,000 lines" {
+  first = Date { year: 2020, month: 1, day: 1 }
+  expect mistakes_in(daily_ones("Coho", first, 1999) + "\n,\n") == []
+  expect mistakes_in(daily_ones("Coho", first, 2000))
+    == ["2001 -: A sheet can have up to 2,000 lines."]
+}
+
+table Piece       | text: Str {
+  date            | "Date"
+  coho            | "Coho"
+  day             | "2027-03-01"
+  figure          | "100"
+  comma           | ","
+  tab             | "\t"
+  quote           | "\""
+  space           | " "
+  line_feed       | "\n"
+  carriage_return | "\r"
+  mark            | "\u{feff}"
+}
+
+test "any jumble is read, or refused with its mistakes in order" (pieces: List<Piece>) {
+  text = each("", "Date,Coho\n", "Coho\tDate\n") + pieces.map(it => it.text).join("")
+  lines = on_march_9(text).mistakes.map(it => it.line)
+  expect lines == lines.sorted()
+  expect lines.all(line => 1 <= line <= sheet_text.plain(text).split('\n').list().size)
+}
