@@ -22,6 +22,9 @@ pub fn pool_to_call_off(db: State, staff: Staff, id: Str) -> Pool {
   pool_to_manage(db, staff, id)
 }
 
+// Returns every pool with its id, in the order in which they were opened.
+pub fn pools_for_sheet(db: State, _staff: Staff) -> List<(Text, Pool)> { db.pools.all().to_list() }
+
 pub fn may_manage(user: User, pool: Contest) -> Bool {
   user.role >= Role.technician.rank() and pool.phase is not :called_off
 }

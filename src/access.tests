@@ -58,7 +58,7 @@ fn set_up_users(name: Str) -> Customer {
   Customer {
     people: [user],
     staff: [admin, copy technician],
-    staff_only: ["/_calls/people/*", "/_calls/pools/*", "/_calls/counts/*"],
+    staff_only: ["/_calls/people/*", "/_calls/pools/*", "/_calls/counts/*", "/_calls/imports/*"],
     refused: [
       (signed_out, needs_an_account),
       (leaver, needs_an_account),

@@ -5,6 +5,7 @@ import ./account
 import ./account_mail
 import ./counts
 import ./history
+import ./imports
 import ./people
 import ./picks
 import ./pools
@@ -26,6 +27,7 @@ pub fn add(edit router: backend.Router) {
   account.add_routes(edit router)
   counts.add_routes(edit router)
   history.add_routes(edit router)
+  imports.add_routes(edit router)
   people.add_routes(edit router)
   picks.add_routes(edit router)
   pools.add_routes(edit router)

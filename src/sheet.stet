@@ -15,6 +15,7 @@ pub data Mistake { line: Int, column: Text? = none, reason: Text }
 // The figures are by `heading_key` and day. None of them may be used if there's any mistake.
 pub data Sheet {
   figures: Map<(Text, Date), Fish> = Map(),
+  skipped_count: Int = 0,  // how many of them no pool takes
   ignored_columns: List<Text> = [],
   mistakes: List<Mistake> = [],  // the first few, in the order of the text
   mistake_count: Int = 0,
@@ -177,6 +178,7 @@ fn Sheet.add_figure(edit self, cell: Str, species: Str, takers: [Taker], day: Da
     return "{date} hasn't begun at the station for {taker.terms.title()}."
   }
 
+  if not takers.any(it => it.terms.covers(date)) { @skipped_count += 1 }
   @figures[(species, date)] = fish
   none
 }

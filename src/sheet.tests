@@ -50,7 +50,7 @@ fn mistakes_in(text: Str) -> List<Text> {
 test "a sheet reads the same with commas or tabs, a byte order mark, or any line endings" {
   text: Text = each(sheet_s, sheet_s_with_tabs)
   sheet = on_march_9(each("", "\u{feff}") + text.replace("\n", each("\n", "\r\n", "\r", "\n \n")))
-  expect sheet.mistakes == [] and sheet.ignored_columns == ["Notes"]
+  expect sheet.mistakes == [] and sheet.ignored_columns == ["Notes"] and sheet.skipped_count == 1
   expect sheet.figures.map((key, fish) => "{key.0} {key.1} {fish}") == [
     "coho 2027-03-01 300", "pink 2027-03-01 0", "coho 2027-03-02 300", "coho 2027-03-03 300",
     "pink 2027-03-03 40", "coho 2027-03-05 100", "pink 2027-03-05 1200", "coho 2027-02-28 7",
@@ -75,7 +75,7 @@ test "a column with no pool is ignored, but not one whose pool is called off" {
   off = Pool { ..pool("Coho"), is_called_off: true }
   sheet = on_march_9("Date,Coho,Pink,\n2027-03-20,5,many", [off])
   expect sheet.ignored_columns == ["Pink", "column 4"]
-  expect sheet.mistakes == [] and sheet.figures.size == 1
+  expect sheet.mistakes == [] and sheet.skipped_count == 1
 }
 
 test "every figure is read with or without its commas" (fish: Fish) {

@@ -39,8 +39,8 @@ pub fn Pool.today(self, now: Moment) -> Date {
   zone.to_local(now).date
 }
 
-// A figure that a technician entered for a day.
-pub data Entry { fish: Fish, technician_id: Text, at: Moment }
+// A figure that a technician entered or imported for a day.
+pub data Entry { fish: Fish, technician_id: Text, at: Moment, is_from_sheet: Bool = false }
 
 // `replaced` has the figures that have been corrected, oldest first.
 pub data Count { latest: Entry, replaced: List<Entry> = [] }
