@@ -1,6 +1,7 @@
 // Importing a sheet's counts. A preview is the import itself, made on a copy of the data.
+import calls { Seen }
 import time { Date }
-import server/backend { Now, Staff }
+import server/backend { Now, Staff, Tx }
 import ../share/run { Fish }
 import ../share/sheet_text { SheetText }
 import ./access
@@ -30,6 +31,28 @@ export query review(
     technician_id: staff.id,
     at: now,
   }))
+}
+
+const out_of_date = "Nothing was saved, since the preview has changed. Check it again."
+
+// `seen` is the preview that the technician agreed to. This is one change to the store, so all of
+// its counts are saved together, and none are if it fails.
+export mutation save(
+  staff: Staff,
+  edit db: State,
+  edit tx: Tx,
+  text: SheetText,
+  should_replace: Bool,
+  seen: Seen<Preview>,
+) {
+  pools = access.pools_for_sheet(db, staff)
+  sheet = read_sheet(text, pools.map(((_, pool)) => pool), tx.now)
+  if sheet.mistake_count > 0 {
+    fail calls.invalid(out_of_date).with_code("changed_elsewhere")
+  }
+
+  request = Request { should_replace, technician_id: tx.user_id, at: tx.now }
+  seen.check_unchanged(carry_out(edit db, pools, sheet, request), message: out_of_date)
 }
 
 data Request { should_replace: Bool, technician_id: Text, at: Moment }

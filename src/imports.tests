@@ -1,8 +1,11 @@
-import calls { Edit }
-import server/scenarios { TestClient, checkpoint, move_clock }
+import calls { Edit, ExportCall }
+import tasks
+import test_tabs { css }
+import server/scenarios { TestClient, checkpoint, kill, move_clock, start }
 import ../share/terms { Terms }
 import ./account { joined, signed_in }
 import ./counts
+import ./history
 import ./main { play }
 import ./people { invited }
 import ./picks { claiming, moving }
@@ -10,7 +13,7 @@ import ./pools
 import ./pools { march, steelhead }
 import ./preview { Outcome, Winner }
 import ./reports
-import ./sheet { sheet_s, six_mistakes }
+import ./sheet { daily_ones, sheet_s, six_mistakes }
 
 // The first three are pools' ids.
 pub data Weir {
@@ -58,10 +61,33 @@ fn Weir.preview(self, text: Str, should_replace: Bool = false) -> Preview {
   shown
 }
 
+// The call that saves a sheet as it previews now.
+fn Weir.saving(self, text: Str, should_replace: Bool = false) -> ExportCall<()> {
+  Server.imports.save(text, should_replace, Seen.of(@preview(text, should_replace)))
+}
+
+pub fn Weir.save(self, text: Str, should_replace: Bool = false) {
+  @tess.send(@saving(text, should_replace))
+}
+
 // Each pool's days of March that have a count, and those counts.
 pub fn Weir.counts(self) -> List<List<(Int, Int)>> {
   [@coho, @big_coho, @pink].map(id => {
     @ann.send(Server.reports.pool(id)).counts.map(it => (Int(it.day.day), Int(it.fish)))
+  })
+}
+
+pub const counts_of_s: List<List<(Int, Int)>> = [
+  [(1, 300), (2, 300), (3, 300), (5, 100)],
+  [(1, 300), (2, 300), (3, 300), (5, 100)],
+  [(1, 0), (3, 40), (5, 1200)],
+]
+
+// How many counts and corrections the three histories list.
+pub fn Weir.entries(self) -> Int {
+  [@coho, @big_coho, @pink].sum(id => {
+    @ann.send(Server.history.of_pool(id))
+      .count(it => it.deed is :counted(_, _) | :corrected(_, _, _))
   })
 }
 
@@ -92,5 +118,183 @@ test "a sheet with mistakes has no preview" with scenarios {
   play(() => {
     expect weir().tess.send(Server.imports.review(six_mistakes, false)) is :refused(mistakes, 6)
       and mistakes.map(it => it.line) == [3, 4, 4, 5, 6, 7]
+  })
+}
+
+test "a sheet is saved in each pool that takes it, and then has nothing more to save"
+    with scenarios {
+  play(() => {
+    scene = weir()
+    scene.save(sheet_s)
+    expect scene.counts() == counts_of_s
+    expect scene.preview(sheet_s).pools.map(it => (it.new_days, it.same_days))
+      == [(0, 4), (0, 4), (0, 3)]
+    scene.save(sheet_s, should_replace: true)
+    expect scene.entries() == 11
+  })
+}
+
+test "a move is set aside in the preview just as it is once the sheet is saved" with scenarios {
+  (moved_on, winner, set_aside) = each((5, "ann", 1), (4, "bo", 0))
+  play(() => {
+    scene = weir_on_march_1()
+    skip_to(moved_on, 12h)
+    scene.ann.send(moving(scene.coho, 4, 20))
+    skip_to(9, 12h)
+    expect scene.preview(sheet_s).pools[0].after == won_on_march_5(winner, set_aside)
+    scene.save(sheet_s)
+    saved = scene.ann.send(Server.reports.pool(scene.coho))
+    expect saved.winner?.name == winner and saved.winner?.points == 100
+    expect saved.picks_set_aside == set_aside
+  })
+}
+
+test "a figure has to wait for its day at each station that would take it" with scenarios {
+  play(() => {
+    (scene, text) = (weir_on_march_1("America/Anchorage"), "Date,Coho,Pink\n2027-03-09,5,5")
+    skip_to(9, 8h + 59m)
+    expect scene.tess.send(Server.imports.review(text, false)) is :refused([mistake], 1)
+      and (mistake.line, mistake.column) == (2, "Pink")
+    coho_alone = Seen.of(scene.preview("Date,Coho\n2027-03-09,5"))
+    expect scene.tess.send(Server.imports.save(text, false, coho_alone)) fails e
+      and e.message == out_of_date
+    expect scene.counts() == [[], [], []]
+
+    skip_to(9, 9h)
+    scene.save(text)
+    expect scene.counts() == [[(9, 5)], [(9, 5)], [(9, 5)]]
+  })
+}
+
+test "a player is refused both a preview and a save" with scenarios {
+  play(() => {
+    scene = weir()
+    expect scene.ann.send(Server.imports.review(sheet_s, false)) fails e and e.kind is :forbidden
+    expect scene.ann.send(scene.saving(sheet_s)) fails e and e.kind is :forbidden
+  })
+}
+
+test "a sheet that spans two seasons fills both, and the later one shows the earlier run"
+    with test_tabs, scenarios {
+  play(() => {
+    scene = weir()
+    ids = [2025, 2026].map(year => scene.admin.send(Server.pools.open(Terms {
+      ..steelhead(),
+      first_day: Date { year, month: 12, day: 1 },
+      last_day: Date { year: year + 1, month: 2, day: 28 },
+    })))
+
+    text = daily_ones("Steelhead", Date { year: 2025, month: 12, day: 1 }, 455)
+    shown = scene.preview(text)
+    expect shown.pools.map(it => (it.title, it.new_days))
+      == [("Steelhead 2025", 90), ("Steelhead 2026", 90)]
+    expect shown.skipped_count == 275
+
+    scene.save(text)
+    earlier = scene.ann.send(Server.reports.earlier_run(ids[1]))
+    expect earlier?.season == 2025 and earlier?.counts.size == 90
+    line = scene.ann.open_tab("/pools/{ids[1]}").attribute(css(".earlier"), "points")
+    expect line.map(points => points.split(' ').list().size) == 90
+  })
+}
+
+// ## A preview that's out of date
+
+type Meanwhile =
+  | count_in_pink
+  | call_off
+  | late_move
+  | rename_winner
+  | open_coho
+  | lengthen_season
+  | lower_target
+  | count_in_chum
+  | rename_loser
+  | raise_unwon_prize
+
+fn Weir.change(self, meanwhile: Meanwhile) {
+  coho = Terms { ..steelhead(), species: "Coho", target: 2000 }
+  revised = match meanwhile {
+    :lengthen_season => Terms { ..coho, first_day: Date { year: 2027, month: 2, day: 28 } }
+    :lower_target => Terms { ..coho, target: 1999 }
+    else => Terms { ..coho, prize: 500 }
+  }
+
+  match meanwhile {
+    :count_in_pink => @admin.send(Server.counts.enter(@pink, march(2), 5))
+    :call_off => @admin.send(Server.pools.call_off(@big_coho))
+    :late_move => @bo.send(moving(@coho, 6, 20))
+    :rename_winner => _ = @ann.send(Server.account.rename(Edit.of("ann", "Annie")))
+    :rename_loser => _ = @bo.send(Server.account.rename(Edit.of("bo", "Bob")))
+    :open_coho => _ = @admin.send(Server.pools.open(coho))
+    :count_in_chum => {
+      chum = @admin.send(Server.pools.open(Terms { ..coho, species: "Chum" }))
+      @admin.send(Server.counts.enter(chum, march(2), 5))
+    }
+    :lengthen_season | :lower_target | :raise_unwon_prize =>
+      _ = @admin.send(Server.pools.update(@big_coho, Edit.of(coho, revised)))
+  }
+}
+
+test "a save is stopped by just the changes that would show in its preview" with scenarios {
+  meanwhile = Meanwhile.all[each(0..10)]
+  play(() => {
+    scene = weir()
+    call = scene.saving(sheet_s)
+    scene.change(meanwhile)
+    if meanwhile is :count_in_chum | :rename_loser | :raise_unwon_prize {
+      scene.tess.send(call)
+      expect scene.counts() == counts_of_s
+    } else {
+      counts = scene.counts()
+      expect scene.tess.send(call) fails e and e.message == out_of_date
+      expect scene.counts() == counts
+    }
+  })
+}
+
+test "a save can't replace counts that its preview said would stay" with scenarios {
+  play(() => {
+    (scene, text) = (weir(), "Date,Pink\n2027-03-01,40\n2027-03-03,0")
+    scene.save(sheet_s)
+    expect scene.tess.send(Server.imports.save(text, true, Seen.of(scene.preview(text)))) fails e
+      and e.message == out_of_date
+    expect scene.counts() == counts_of_s
+  })
+}
+
+// ## Races and crashes
+
+test "when two people save a sheet at once, it's saved once, and nobody sees part of it"
+    with scenarios {
+  set_time_limit(2m)
+  play(() => {
+    simulate(only: [], () => {
+      scene = weir()
+      (call, savers) = (scene.saving(sheet_s), [scene.tess, scene.admin])
+      statuses = tasks.map_index(3, i => {
+        if i < 2 { return savers[i].post_call(call).status() }
+        counts_seen = scene.ann.send(Server.reports.all_pools()).sum(pool => pool.counts.size)
+        expect counts_seen is 0 | 11
+        0
+      })
+
+      expect statuses.count(it => it == 200) == 1
+      expect scene.counts() == counts_of_s and scene.entries() == 11
+    })
+  })
+}
+
+test "a crash leaves all of a sheet or none, and sending it again saves it once" with scenarios {
+  set_time_limit(2m)
+  play(() => {
+    scene = weir()
+    (call, same_call) = (scene.saving(sheet_s), scene.tess.with_header("idempotency-key", "sheet"))
+    _ = simulate(() => same_call.post_call(call))
+    expect scene.counts() == [[], [], []] or scene.counts() == counts_of_s
+    same_call.send(call)
+    kill()
+    start([])
+    expect scene.counts() == counts_of_s and scene.entries() == 11
   })
 }

@@ -27,13 +27,17 @@ pub fn add(edit router: backend.Router) {
   account.add_routes(edit router)
   counts.add_routes(edit router)
   history.add_routes(edit router)
-  imports.add_routes(edit router)
   people.add_routes(edit router)
   picks.add_routes(edit router)
   pools.add_routes(edit router)
   reports.add_routes(edit router)
   reset.add_routes(edit router)
   standings.add_routes(edit router)
+
+  // A save sends its preview back, with every count that differs, which can be several megabytes.
+  // This is as much as the store saves in one change.
+  router.with(http.Options { max_body: 64 << 20 }, group => imports.add_routes(edit group))
+
   backend.add_sign_out(edit router, database)
   router.background(() => account_mail.send_codes(database))
   router.background(() => account_mail.send_links(database))
