@@ -16,7 +16,14 @@ pub type Deed =
   | called_off
 
 // A pick is set aside if it was made on or after the target's day.
-pub data Event { key id: Text, at: Moment, name: Text, deed: Deed, is_set_aside: Bool = false }
+pub data Event {
+  key id: Text,
+  at: Moment,
+  name: Text,
+  deed: Deed,
+  is_set_aside: Bool = false,
+  is_from_sheet: Bool = false,
+}
 
 // Gives the newest first.
 export query of_pool(user: User, db: State, now: Now, id: Text) -> List<Event> {
@@ -63,6 +70,7 @@ fn count_events(db: State, contest: Contest) -> List<Event> {
         } else {
           :corrected(day, entries[i - 1].fish, entry.fish)
         },
+        is_from_sheet: entry.is_from_sheet,
       })
     }
   }

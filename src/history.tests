@@ -4,6 +4,7 @@ import test_tabs { BrowserTab }
 import server/scenarios { kill, start, wait }
 import ./account { joined }
 import ./counts
+import ./imports { weir }
 import ./main { play }
 import ./people { invited }
 import ./picks { claiming, moving, open_pool }
@@ -12,7 +13,7 @@ import ./pools { coho, march }
 import ./reports { mid_run, table_rows }
 
 // What was done, and by whom.
-fn deeds(tab: BrowserTab) -> List<Text> {
+pub fn deeds(tab: BrowserTab) -> List<Text> {
   table_rows(tab).map(row => Text(row.cut_text(" | Mar").0))
 }
 
@@ -56,6 +57,26 @@ test "each correction shows the figure just before it" with scenarios {
     events = scene.ann.send(Server.history.of_pool(scene.id))
     expect events[..2].map(event => event.deed)
       == [:corrected(march(4), 30, 33), :corrected(march(4), 300, 30)]
+  })
+}
+
+test "only the figures that came from a sheet are marked so, whatever corrects them"
+    with scenarios, test_tabs {
+  play(() => {
+    scene = weir()
+    scene.save("Date,Pink\n2027-03-01,5")
+    wait(1h)
+    _ = scene.admin.send(Server.counts.correct(scene.pink, march(1), Edit.of(5, 6)))
+    wait(1h)
+    scene.save("Date,Pink\n2027-03-01,7", should_replace: true)
+
+    tab = scene.ann.open_tab("/pools/{scene.pink}?show=history")
+    expect deeds(tab) == [
+      "Corrected Mar 1 from 6 to 7 fish, from a sheet | tess",
+      "Corrected Mar 1 from 5 to 6 fish | Admin",
+      "Counted 5 fish for Mar 1, from a sheet | tess",
+    ]
+    expect table_rows(tab)[0].contains("| Mar 9, 2027, 2:00")
   })
 }
 

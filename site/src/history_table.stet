@@ -14,8 +14,9 @@ data Line { id: Text, at: Moment, name: Text, deed: Text, is_set_aside: Bool }
 Line is fields.Fields
 
 fn Line.new(event: Event) -> Line {
-  Event { id, at, name, deed, is_set_aside } = event
-  Line { id, at, name, deed: describe(deed), is_set_aside }
+  Event { id, at, name, deed, is_set_aside, is_from_sheet } = event
+  source = if is_from_sheet { ", from a sheet" } else { "" }
+  Line { id, at, name, deed: describe(deed) + source, is_set_aside }
 }
 
 fn describe(deed: Deed) -> Text {
