@@ -1,12 +1,15 @@
+import calls { Seen }
 import server/access_test { Customer }
 import server/scenarios { anonymous }
 import server/two_worlds
 import ./account { joined, signed_in }
 import ./counts
+import ./imports
 import ./main { play }
 import ./people { invited }
 import ./picks { claiming, open_pool }
 import ./pools { march }
+import ./preview { Preview }
 
 // Everyone at a station shares its pools, so this is about roles. It fails if a player can use
 // what's only for technicians, or a technician what's only for admins. It finds each export by
@@ -31,6 +34,8 @@ test "only technicians and admins can tell what a player's email address is" wit
 
     // The test can't make up these arguments for itself.
     expect bo.send(Server.counts.enter(id, march(1), 5)) fails _
+    nothing = Seen.of(Preview { ignored_columns: [], skipped_count: 0, pools: [] })
+    expect bo.send(Server.imports.save("Date", false, nothing)) fails _
     bo.send(claiming(id, 10))
   })
 }

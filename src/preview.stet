@@ -65,7 +65,9 @@ pub fn preview_of(
   }
 }
 
-fn fish_on(db: State, pool_id: Str, day: Date) -> Fish? { db.counts.get((pool_id, day))?.latest.fish }
+fn fish_on(db: State, pool_id: Str, day: Date) -> Fish? {
+  db.counts.get((pool_id, day))?.latest.fish
+}
 
 fn outcome_of(db: State, contest: Contest) -> Outcome {
   Outcome {

@@ -4,6 +4,7 @@ import calls { CallError }
 import site
 import ./layout { Layout }
 import ./account_screen
+import ./import_screen
 import ./people_screen
 import ./pool_screen
 import ./pools_screen

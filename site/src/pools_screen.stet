@@ -25,7 +25,10 @@ view PoolsScreen() at "/" in Shell {
       <p>"Claim a day, watch the run, and move if you dare. Each move halves your points."</p>
     </hgroup>
     if @is_technician {
-      <a class="button primary" href="/pools/new"><Icon name={icons.plus}/>"Open a pool"</a>
+      <div class="row">
+        <a class="button" href="/pools/import"><Icon name={icons.sheet}/>"Import counts"</a>
+        <a class="button primary" href="/pools/new"><Icon name={icons.plus}/>"Open a pool"</a>
+      </div>
     }
   </header>
   if @open.is_empty() {
