@@ -70,6 +70,12 @@ fn HandPool.is_in_season(self, day: Int) -> Bool {
   @terms.first_day <= date(day) <= @terms.last_day
 }
 
+// The part of a sheet's column that's for this pool. Both are by day.
+pub fn HandPool.share_of(self, column: Map<Int, Int>) -> List<(Int, Int)> {
+  if @is_called_off { return [] }
+  column.map((day, fish) => (day, fish)).filter(((day, _)) => @is_in_season(day)).sorted()
+}
+
 // Each of these returns false, and changes nothing, if it's against the rules.
 
 pub fn HandPool.take_day(edit self, player: Str, day: Int, today: Int) -> Bool {

@@ -9,10 +9,12 @@ import ./contest { Offer, Phase }
 import ./counts
 import ./history
 import ./history { Deed }
+import ./imports
 import ./main { play }
 import ./picks
 import ./pools
 import ./pools { steelhead }
+import ./preview { Difference, Outcome, PoolPreview, Preview, Winner }
 import ./reports
 import ./standings
 
@@ -33,12 +35,16 @@ type Change =
 type Days = Int where -1 <= it <= 4
 type Hundreds = Int where 0 <= it <= 9
 
+// A sheet for four days, latest first. Each line's figures are by Run.
+data Paste { ago: Days, lines: [[Hundreds?; 2]; 4], should_replace: Bool }
+
 // A count corrects any that its day has already. `retract` corrects the count for the target's day
 // to 0, since few generated counts happen to reopen a pool.
 type Step =
   | pick(Run, Who, ahead: Days)
   | count(Run, ago: Days, Hundreds)
   | retract(Run)
+  | paste(Paste)
   | change(Run, Change)
   | call_off(Run)
   | crash
@@ -130,11 +136,84 @@ fn Station.enter_count(edit self, run: Run, day: Int, fish: Int) {
   expect is_saved == pool.count(day, fish, today)
 }
 
+fn outcome_by_hand(pool: HandPool, today: Int) -> Outcome {
+  Outcome {
+    phase: phase_by_hand(pool, today),
+    target_day: pool.target_day().map(date),
+    winner: pool.winner().map(it => Winner { name: it.player, points: it.points }),
+    picks_set_aside: pool.set_aside(),
+  }
+}
+
+// Enters a pool's figures one at a time, and returns what the preview should have said.
+fn Station.retype(edit self, run: Run, figures: [(Int, Int)], should_replace: Bool) -> PoolPreview {
+  (id, today, was) = (@ids[Int(run)], @today(run), copy @by_hand[Int(run)])
+  edit pool = @by_hand[Int(run)]
+  var differences = List<Difference>()
+  for (day, figure) in figures {
+    if should_replace or not was.fish.has(day) { expect pool.count(day, figure, today) }
+    if was.fish.get(day) is some(saved) and saved != figure {
+      differences.push(Difference { day: date(day), saved, figure, is_replaced: should_replace })
+    }
+  }
+
+  new_days = pool.fish.size - was.fish.size
+  PoolPreview {
+    id,
+    title: "{pool.terms.species} {pool.terms.first_day.year}",
+    target: pool.terms.target,
+    new_days,
+    same_days: figures.size - new_days - differences.size,
+    differences,
+    total: pool.fish.values().sum(),
+    before: outcome_by_hand(was, today),
+    after: outcome_by_hand(pool, today),
+  }
+}
+
+fn Station.paste(edit self, sheet: Paste) {
+  var text = "Date,Steelhead,Coho", columns = [Map<Int, Int>(), Map<Int, Int>()]
+  for i, cells in sheet.lines {
+    day = @utc_day - sheet.ago - i
+    text.add("\n{date(day)}")
+    for at, cell in cells {
+      text.add(cell.map(hundreds => ",{100 * hundreds}") else ",")
+      if cell is some(hundreds) { columns[at][day] = 100 * hundreds }
+    }
+  }
+
+  // A coho pool that's renamed takes the steelhead's figures.
+  has_coho = @by_hand.any(pool => pool.terms.species == "Coho")
+  read_for = [0, if has_coho { 1 } else { 0 }]
+  shares = Run.all.map(run => @by_hand[Int(run)].share_of(columns[read_for[Int(run)]]))
+  review = @admin.send(Server.imports.review(text, sheet.should_replace))
+  if Run.all.any(run => shares[Int(run)].any(((day, _)) => day > @today(run))) {
+    expect review is :refused(_, _)
+    return
+  }
+
+  taken = Set.of(Run.all.flat_map(run => shares[Int(run)].map(it => (read_for[Int(run)], it.0))))
+  var expected = Preview {
+    ignored_columns: if has_coho { [] } else { ["Coho"] },
+    skipped_count: columns[0].size + (if has_coho { columns[1].size } else { 0 }) - taken.size,
+    pools: [],
+  }
+
+  for run in Run.all {
+    if shares[Int(run)].is_empty() { continue }
+    expected.pools.push(@retype(run, shares[Int(run)], sheet.should_replace))
+  }
+
+  expect review == :ready(expected)
+  @admin.send(Server.imports.save(text, sheet.should_replace, Seen.of(expected)))
+}
+
 fn Station.take_step(edit self, step: Step) {
   match step {
     :pick(run, who, ahead) => @take_day(run, who, @today(run) + ahead)
     :count(run, ago, hundreds) => @enter_count(run, @today(run) - ago, 100 * hundreds)
     :retract(run) => if @by_hand[Int(run)].target_day() is some(day) { @enter_count(run, day, 0) }
+    :paste(sheet) => @paste(sheet)
     :change(run, change) => {
       terms = changed(@by_hand[Int(run)].terms, change, @today(run))
       call = Server.pools.update(@ids[Int(run)], Edit.of(@by_hand[Int(run)].terms, terms))
@@ -268,6 +347,28 @@ test "two generated seasons match pools that are kept by hand" (
     if call_off is some((on, run)) and on == number { steps.push(:call_off(run)) }
     if crash_on == number { steps.push(:crash) }
     steps.push(:next_day)
+  }
+
+  play(() => {
+    var station = Station()
+    station.take_steps(steps)
+  })
+}
+
+data SheetDay { picks: [(Run, Who, Days); 2], count: (Run, Days, Hundreds), sheet: Paste }
+
+test "generated sheets preview and save just what retyping them would" (
+  days: [SheetDay; 10],
+  change: (DayNumber, Run, Change),
+  call_off: (DayNumber, Run)?,
+) with scenarios {
+  set_time_limit(2m)
+  var steps = List<Step>()
+  for number, day in days {
+    if change.0 == number { steps.push(:change(change.1, change.2)) }
+    if call_off is some((on, run)) and on == number { steps.push(:call_off(run)) }
+    for (run, who, ahead) in day.picks { steps.push(:pick(run, who, ahead)) }
+    steps.extend([:count(day.count.0, day.count.1, day.count.2), :paste(day.sheet), :next_day])
   }
 
   play(() => {
