@@ -1,13 +1,14 @@
 // Importing a sheet through the page. Its field needs a real browser, so these are given more time.
 import test_tabs { BrowserTab, css }
 import server/scenarios { becomes_true, kill, start, wait }
+import ../share/terms { Terms }
 import ./counts
 import ./history { deeds }
 import ./imports { Weir, counts_of_s, weir }
 import ./main { play }
 import ./picks { moving }
 import ./pools
-import ./pools { march }
+import ./pools { march, steelhead }
 import ./sheet { daily_ones, sheet_s, sheet_s_with_tabs, six_mistakes }
 import ./standings
 
@@ -142,6 +143,22 @@ test "a count that differs stays, unless the box is ticked" with scenarios, test
   })
 }
 
+test "every day that differs can be read, though there are more than fit on a page"
+    with scenarios, test_tabs {
+  set_time_limit(2m)
+  play(() => {
+    scene = weir()
+    first_day = Date { year: 2027, month: 1, day: 1 }
+    _ = scene.admin.send(Server.pools.open(Terms { ..steelhead(), first_day }))
+    ones = daily_ones("Steelhead", first_day, 26)
+    scene.save(ones)
+    tab = previewing(scene, ones.replace(",1", ",2"))
+    expect differences(tab).size == 25 * 4
+    tab.click("Next page")
+    expect differences(tab) == ["Jan 26, 2027", "1", "2", "Stays as it is"]
+  })
+}
+
 test "a count that's replaced is a correction, and can change the winner"
     with scenarios, test_tabs {
   set_time_limit(2m)
@@ -258,7 +275,8 @@ test "a save that's overtaken saves nothing, and shows the new preview" with sce
     }
 
     wait(5s)
-    expect tab.is_visible("Nothing was saved, since the preview has changed. Check it again.")
+    expect tab.texts(css("[role=alert]")).filter(it => not it.is_blank())
+      == ["Nothing was saved, since the preview has changed. Check it again."]
     expect scene.entries() == if cause == 0 { 1 } else { 0 }
     match cause {
       0 => expect card(tab, 3)[2].ends_with("The total will be 1,245.")

@@ -61,7 +61,9 @@ view Importer() {
     check()
   }
 
-  fn save(asked: Checked, shown: Preview) {
+  action save(asked: Checked, shown: Preview) {
+    skip if running
+
     await Server.imports.save(asked.text, asked.should_replace, Seen.of(shown)) catch e {
       if e.code != "changed_elsewhere" { fail e }
       @checked = none
@@ -111,7 +113,7 @@ view Importer() {
       // These stay while the text is being mended.
       :refused(mistakes, count) => <Mistakes mistakes={mistakes} count={count}/>
       :ready(shown) => if asked.text == @text and asked.should_replace == @should_replace {
-        <SheetPreview preview={shown} on.save={await save(asked, shown)}/>
+        <SheetPreview preview={shown} is_saving={save.running} on.save={save(asked, shown)}/>
       }
     }
   }

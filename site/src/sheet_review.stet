@@ -25,7 +25,7 @@ pub fn counts_to_save(preview: Preview) -> Int {
   preview.pools.sum(pool => pool.new_days + pool.differences.count(it => it.is_replaced))
 }
 
-pub view SheetPreview(preview: Preview, on.save) {
+pub view SheetPreview(preview: Preview, is_saving: Bool, on.save) {
   live count = counts_to_save(preview)
 
   <section class="stack">
@@ -47,7 +47,7 @@ pub view SheetPreview(preview: Preview, on.save) {
       <p class="alert">"Nothing would change, so there's nothing to save."</p>
     } else {
       <div class="row">
-        <button class="primary" on.click={await on.save()}>
+        <button class="primary" disabled={is_saving} on.click={on.save()}>
           "Save {@count.with_noun("count", "counts")}"
         </button>
       </div>
@@ -89,7 +89,7 @@ view Differences(days: List<Difference>) {
     data_table.column("figure", "In the sheet"),
     data_table.column("is_replaced", "On saving"),
   ]
-  live table = data_table.table(days, it => "{it.day}", @columns, is_paged: false)
+  live table = data_table.table(days, it => "{it.day}", @columns)
 
   <data_table.Table table={@table} label="Days that differ">
     view cell(difference, field) {
@@ -105,4 +105,5 @@ view Differences(days: List<Difference>) {
       }
     }
   </data_table.Table>
+  if @table.page_count > 1 { <data_table.Footer table={@table}/> }
 }
