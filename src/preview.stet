@@ -8,6 +8,7 @@ import ./account
 import ./contest { Contest, Phase }
 import ./scoring
 import ./state { Pool, State }
+import ./verdict { Ledger, saved_ledger }
 
 pub data Preview { ignored_columns: List<Text>, skipped_count: Int, pools: List<PoolPreview> }
 
@@ -42,21 +43,37 @@ pub fn preview_of(
   figures: Map<(Text, Date), Fish>,
   now: Moment,
 ) -> PoolPreview? {
-  days = pool.terms.first_day.through(pool.terms.last_day).filter(day => figures.has((id, day)))
+  proved require before.pools.row(id) == pool and after.pools.row(id) == pool
+  proved require every day: Date {
+    (was, is_now) = (before.counts.row((id, day)), after.counts.row((id, day)))
+    if figures.get((id, day)) is some(figure) {
+      pool.terms.first_day <= day <= pool.terms.last_day
+        and (is_now?.latest.fish == figure or (was is not none and is_now == was))
+        and (was?.latest.fish != figure or is_now == was)
+    } else {
+      is_now == was
+    }
+  }
+
+  claim if result is some(shown) {
+    shown.id == id and shown.is_true_of(before, after)
+  } else {
+    every day: Date { after.counts.row((id, day)) == before.counts.row((id, day)) }
+  }
+
+  season = pool.terms.first_day.through(pool.terms.last_day)
+  days = season.filter(day => figures.has((id, day)))
   if days.is_empty() { return none }
 
-  differences = days.filter_map(day => {
-    (saved, figure) = (try fish_on(before, id, day), figures[(id, day)])
-    if figure == saved { return none }
-    Difference { day, saved, figure, is_replaced: fish_on(after, id, day) == figure }
-  })
-
+  differences = differences_in(before, after, id, days, figures)
   contest = Contest(after, id, pool, now)
   PoolPreview {
     id,
     title: pool.terms.title(),
     target: pool.terms.target,
-    new_days: days.count(day => fish_on(before, id, day) is none),
+    new_days: season.count(
+      day => fish_on(before, id, day) is none and fish_on(after, id, day) is not none
+    ),
     same_days: days.count(day => fish_on(before, id, day) == figures.get((id, day))),
     differences,
     total: run.total(contest.counts),
@@ -65,11 +82,41 @@ pub fn preview_of(
   }
 }
 
+fn differences_in(
+  before: State,
+  after: State,
+  id: Str,
+  days: [Date],
+  figures: Map<(Text, Date), Fish>,
+) -> List<Difference> {
+  claim every it in result {
+    before.counts.row((id, it.day))?.latest.fish == it.saved
+      and figures.get((id, it.day)) == it.figure
+      and it.is_replaced == (after.counts.row((id, it.day))?.latest.fish == it.figure)
+  }
+
+  claim every day in days {
+    if before.counts.row((id, day)) is some(count)
+        and figures.get((id, day)) is some(figure)
+        and figure != count.latest.fish {
+      any it in result { it.day == day }
+    }
+  }
+
+  days.filter_map(day => {
+    (saved, figure) = (try fish_on(before, id, day), try figures.get((id, day)))
+    if figure == saved { return none }
+    Difference { day, saved, figure, is_replaced: fish_on(after, id, day) == figure }
+  })
+}
+
 fn fish_on(db: State, pool_id: Str, day: Date) -> Fish? {
   db.counts.get((pool_id, day))?.latest.fish
 }
 
 fn outcome_of(db: State, contest: Contest) -> Outcome {
+  claim result.agrees_with(contest.ledger(), db)
+
   Outcome {
     phase: contest.phase,
     target_day: contest.target_day,
@@ -79,4 +126,60 @@ fn outcome_of(db: State, contest: Contest) -> Outcome {
     }),
     picks_set_aside: contest.picks.size - contest.picks_in_time,
   }
+}
+
+// ## What a preview has to say
+
+// Each pool that it lists comes out as it says, and no other pool's counts change.
+pub spec fn Preview.is_true_of(self, before: State, after: State) -> Bool {
+  (every shown in @pools { shown.is_true_of(before, after) })
+    and every id: Text { is_listed_or_unchanged(@pools, id, before, after) }
+}
+
+pub spec fn is_listed_or_unchanged(
+  pools: [PoolPreview],
+  id: Str,
+  before: State,
+  after: State,
+) -> Bool {
+  (any shown in pools { shown.id == id })
+    or every day: Date { after.counts.row((id, day)) == before.counts.row((id, day)) }
+}
+
+pub spec fn PoolPreview.is_true_of(self, before: State, after: State) -> Bool {
+  saved_ledger(before, @id) is some(was)
+    and saved_ledger(after, @id) is some(ledger)
+    and @target == ledger.terms.target
+    and @total == ledger.counts.sum(count => count.fish)
+    and @before.agrees_with(was, before)
+    and @after.agrees_with(ledger, after)
+    and @new_days == ledger.terms.first_day.through(ledger.terms.last_day).count(day => {
+      before.counts.row((@id, day)) is none and after.counts.row((@id, day)) is not none
+    })
+    and @lists_each_replacement(before, after)
+}
+
+// Each difference goes as it says, and no other saved count changes.
+spec fn PoolPreview.lists_each_replacement(self, before: State, after: State) -> Bool {
+  (every it in @differences {
+    before.counts.row((@id, it.day))?.latest.fish == it.saved
+      and after.counts.row((@id, it.day))?.latest.fish
+        == (if it.is_replaced { it.figure } else { it.saved })
+  })
+    and every day: Date {
+      before.counts.row((@id, day)) is none
+        or after.counts.row((@id, day)) == before.counts.row((@id, day))
+        or any it in @differences { it.day == day and it.is_replaced }
+    }
+}
+
+spec fn Outcome.agrees_with(self, ledger: Ledger, db: State) -> Bool {
+  @target_day == ledger.target_day()
+    and @picks_set_aside == ledger.picks.size - ledger.picks_in_time().size
+    and (@winner is none) == (every id: Text { not ledger.has_won(id) })
+    and every id: Text {
+      if ledger.has_won(id) {
+        @winner?.name == account.name_of(db, id) and @winner?.points == ledger.playing_for(id)
+      }
+    }
 }

@@ -18,7 +18,7 @@ pub data Sheet {
   skipped_count: Int = 0,  // how many of them no pool takes
   ignored_columns: List<Text> = [],
   mistakes: List<Mistake> = [],  // the first few, in the order of the text
-  mistake_count: Int = 0,
+  mistake_count: Size = 0,
 }
 
 fn Sheet.add_mistake(edit self, line: Int, reason: Str, column: Str? = none) {

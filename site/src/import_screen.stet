@@ -64,6 +64,7 @@ view Importer() {
   action save(asked: Checked, shown: Preview) {
     skip if running
 
+    // allow(unchecked-edit): the preview is kept in a var, which no refresh changes
     await Server.imports.save(asked.text, asked.should_replace, Seen.of(shown)) catch e {
       if e.code != "changed_elsewhere" { fail e }
       @checked = none
@@ -104,7 +105,11 @@ view Importer() {
 
   // This is outside the form, and isn't stored, so that it never starts ticked.
   <label data-never-store="">
-    <input type="checkbox" checked={edit @should_replace} on.change={if @checked is not none or check.running { check() }}/>
+    <input
+      type="checkbox"
+      checked={edit @should_replace}
+      on.change={if @checked is not none or check.running { check() }}
+    />
     "Replace counts that differ"
   </label>
   if @notice is some(message) { <p class="alert warning" role="alert">{message}</p> }

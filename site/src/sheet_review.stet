@@ -75,7 +75,11 @@ view PoolChanges(pool: PoolPreview) {
 
 fn describe(outcome: Outcome) -> Text {
   day = outcome.target_day
-    else return if outcome.phase is :open { "Open, with no winner." } else { "Fell short, with no winner." }
+    else return if outcome.phase is :open {
+      "Open, with no winner."
+    } else {
+      "Fell short, with no winner."
+    }
 
   win = outcome.winner.map(it => "{it.name} wins {wording.points(it.points)}") else "Nobody wins"
   set_aside = outcome.picks_set_aside.with_noun("claim or move is", "claims or moves are")
