@@ -11,6 +11,19 @@ Open http://127.0.0.1:8081, sign in, and open a pool. The server starts without 
 
 People join by invitation only. A technician or an admin invites them under People, and they choose a password by a mailed link, which `stet run` prints. An admin makes someone a technician there too. Admins can demote or disable each other.
 
+## Importing counts
+A technician or an admin chooses "Import counts" on the Pools screen, pastes the station's sheet or chooses its file, checks the preview, and saves.
+
+    Date,Coho,Pink,Notes
+    2027-03-01,300,0,
+    2027-03-02,"1,200",,"High water, weir open"
+
+- A sheet has up to 2,000 lines and 200,000 characters. Cells are separated by tabs if the header has one, and otherwise by commas, and may be quoted. Blank lines, spaces around cells and a byte order mark are ignored.
+- The header has a Date column, and the others are matched to the pools' species, ignoring case and spacing. Any other column is ignored, and the preview names it, so look there for a misspelled species.
+- **Dates are written 2027-03-05,** in any order. Other forms are refused, since 03/05/2027 could be March 5 or May 3.
+- A figure is a whole number from 0 to 10,000,000, with or without thousands commas. Between commas, "1,200" needs its quotes, or it's two cells. A blank cell leaves its day as it is, and isn't a zero.
+- A file is read as UTF-8, or as UTF-16 if it's Excel's "Unicode Text". In an older encoding, a species whose name has an accent won't be matched.
+
 ## What's proved, and what's tested
 `stet prove --thorough` proves the following, taking Stet's store, its time zones and the machine's clock on trust.
 
@@ -31,15 +44,23 @@ People join by invitation only. A technician or an admin invites them under Peop
 - In the standings, each player's points and wins are the sum over the pools that were asked for, and equal points share a rank.
 - A pool's history has each recorded edit, with its old and new terms, and its calling off, each with who and when.
 
+**Saving a sheet.** These begin with the figures that were read from its text. Reading them, and finding its mistakes, is only tested.
+- A sheet in which a mistake was found isn't saved. In one that is, each figure goes to every pool of its species whose season has that day, unless the pool is called off, and nothing else changes. Each is saved with the technician, the time and its mark.
+- No count is erased. One is replaced only if the technician asked and the figure differs, and it keeps the old figure.
+- The preview that they agreed to is true of what's saved. That covers each pool's target, new days, listed differences and total, and its target's day, winner, points and picks set aside, before and after. No pool that it leaves out changes, and no count is replaced that it didn't list.
+- That a save is all or nothing, even in a crash, is the store's promise for any one change. That no figure is for a day that hasn't begun is checked on every call.
+
 **Where the proofs stop.** They begin once Stet has said who's calling, and end at what a query returns. They don't cover a call that panics, as a query would if a pool's picks had a gap, clashed or lay outside its season. The rules keep such picks from being saved, and a start checks stored picks for gaps and for their season.
 
 These are only tested, by `stet test --thorough --scripts`:
 - That valid counts, corrections, edits and call-offs are accepted and saved as they were sent, and whether a pool is open or has fallen short. Generated seasons of two pools are played through the server, and compared at each step with pools that are kept by hand.
+- That a sheet is accepted unless its preview has changed, that a preview saves nothing, and the rest of a preview: its titles, ignored columns, skipped figures, days that are the same, whether it lists every difference that stays, and whether a pool is open. Generated sheets are compared with the same pools that are kept by hand, and test/largest_sheet.py saves the fullest one that's allowed.
+- That a sheet is saved once and nobody sees part of it, despite a race, a lost reply or a crash.
 - That a move is charged once, despite a race, a lost reply or a crash, and that the loser of a race for a name or an edit is refused. Each race is tried in about ten orders.
-- Three things that the claims share with the code: each role's rank, which species' names are the same, and which people's.
+- Three things that the claims share with the code: each role's rank, which species' names and a sheet's headings are the same, and which people's.
 - The date and the status that a page is sent, and whether it's told that the reader may pick or manage.
 - That a free name is saved as it was sent, and which one a new admin gets.
-- The names that a page is sent, who has been passed by, the standings' moves and average miss, the history's order and its picks and counts, the forecast and the previous season.
+- The names that a page is sent, who has been passed by, the standings' moves and average miss, the history's order, its picks and counts and their marks, the forecast and the previous season.
 - Everything that the page does with the server's answers, including its warnings about days with no count, and keeping up when it's left open for days.
 - That visitors can't join and see no pools, and players no email addresses. No table is private, since every player may see all of the app's own rows.
 
@@ -47,9 +68,10 @@ These are only tested, by `stet test --thorough --scripts`:
 - src/state.stet is what's saved, src/rules.stet is how it may change, and src/access.stet says who may do what. After changing a saved type, run `stet accept`.
 - src/contest.stet works out how a pool stands, with src/board.stet, src/scoring.stet and share/run.stet.
 - src/verdict.stet says how it should stand, for the proofs, and src/by_hand.tests does that for the tests. Keep both apart from the code that they check.
+- src/sheet.stet reads a station's sheet, src/imports.stet saves it, and src/preview.stet says what that would do.
 - site/src/app.stet starts the page.
 
-The page uses Stet's look, tables, tabs, dialogs, menus, toasts and combobox. There's no part for a chart or a calendar, so those are drawn here. The chart leaves out extra/zoomable, since a season fits its width and zooming would push the names out of view. It leaves out tooltips too, since a line above the chart can follow the pointer without covering anything.
+The page uses Stet's look, tables, tabs, dialogs, menus, toasts, combobox, file button and code field, which numbers a sheet's lines. A sheet's file is read in the page so that it can be mended, and so doesn't use the upload queue. There's no part for a chart or a calendar, so those are drawn here. The chart leaves out extra/zoomable, since a season fits its width and zooming would push the names out of view. It leaves out tooltips too, since a line above the chart can follow the pointer without covering anything.
 
 ## Putting it online
 Stet's pages are experimental, and `stet doc KNOWN.pages` lists their known bugs.

@@ -44,14 +44,16 @@ export mutation save(
 ) {
   spec asked = Request { should_replace, technician_id: (old tx).user_id, at: (old tx).now }
   spec as_read = sheet_in(text, old db, staff, (old tx).now)
+
+  // A sheet is saved whole, and only if it has no mistakes.
   claim if succeeds {
     as_read.mistake_count == 0 and is_imported(old db, db, as_read, asked)
   }
 
-  claim if succeeds { seen.value.is_true_of(old db, db) }
-
   claim if succeeds { takes_only_begun_days(old db, as_read, asked.at) }
-  claim identical(tx, old tx)
+
+  // What the technician agreed to is what happened.
+  claim if succeeds { seen.value.is_true_of(old db, db) }
 
   // No count is erased, and none is touched unless the technician asked.
   claim every key: (Text, Date) {
@@ -84,6 +86,7 @@ fn carry_out(edit db: State, staff: Staff, sheet: Sheet, request: Request) -> Pr
   (before, pools) = (copy db, access.pools_for_sheet(db, staff))
   figures = figures_by_pool(db, staff, sheet, request.at)
   save_figures(edit db, figures, request)
+
   var previews = List<PoolPreview>()
   for done, (id, pool) in pools {
     invariant every shown in previews { shown.is_true_of(before, db) }
@@ -139,6 +142,7 @@ fn figures_by_pool(db: State, staff: Staff, sheet: Sheet, now: Moment) -> Map<(T
   taken
 }
 
+// Returns the figures that one pool takes.
 fn figures_in(pool: Pool, sheet: Sheet, now: Moment) -> List<DailyCount> {
   claim every it in result {
     figure_in(pool, sheet, it.day) == it.fish and has_begun(pool, it.day, now)

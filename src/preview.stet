@@ -44,6 +44,8 @@ pub fn preview_of(
   now: Moment,
 ) -> PoolPreview? {
   proved require before.pools.row(id) == pool and after.pools.row(id) == pool
+
+  // A day changes only to a figure that's new or different, and a new one is never left out.
   proved require every day: Date {
     (was, is_now) = (before.counts.row((id, day)), after.counts.row((id, day)))
     if figures.get((id, day)) is some(figure) {
