@@ -59,7 +59,9 @@ pub fn pick_refusal(pool: Contest, player_id: Str) -> Text? {
   is_too_late_to_join =
     not pool.board.guesses.has(player_id) and pool.terms.is_closed_to_newcomers(pool.today)
 
-  is_out_of_moves = pool.board.guesses.get(player_id) is some(guess) and guess.moves >= most_moves
+  // A move that's undone is still used up.
+  moves_used = pool.picks.count(pick => pick.player_id == player_id and not pick.is_undo) - 1
+  is_out_of_moves = moves_used >= most_moves
   is_last_day = pool.today == pool.terms.last_day
   pick_rules(pool.phase, is_last_day, is_too_late_to_join, is_out_of_moves)
 }

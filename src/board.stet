@@ -1,9 +1,11 @@
 // Who holds which day. A board is never saved, but is worked out from a pool's picks.
 import time { Date }
 
-// A claim or a move. `made_on` is the station's date at the time.
-pub data Pick { player_id: Text, day: Date, made_on: Date, at: Moment }
+// A claim, a move, or an undo of the player's latest move, whose day is the one that they go back
+// to. `made_on` is the station's date at the time.
+pub data Pick { player_id: Text, day: Date, made_on: Date, at: Moment, is_undo: Bool = false }
 
+// `moves` leaves out those that were undone.
 pub data Guess { day: Date, moves: Size }
 
 pub type Board { pub readonly guesses: Map<Text, Guess> }  // by player
@@ -19,13 +21,16 @@ pub fn Board.after(picks: [Pick]) -> Board {
     result.guesses.get(id)?.day == picks.last_where(pick => pick.player_id == id)?.day
   }
 
-  // Each of their picks after the first is one move.
+  // Each of their picks after the first is one move, except that an undo takes one away.
   claim every id, guess in result.guesses {
-    guess.moves == picks.count(pick => pick.player_id == id) - 1
+    guess.moves
+      == picks.count(pick => pick.player_id == id and not pick.is_undo)
+        - 1
+        - picks.count(pick => pick.player_id == id and pick.is_undo)
   }
 
   var board = Board { guesses: Map() }
-  for pick in picks { board.play(pick.player_id, pick.day) }
+  for pick in picks { board.play(pick) }
   board
 }
 
@@ -40,19 +45,25 @@ pub fn Board.owner_of(self, day: Date) -> Text? {
   none
 }
 
-fn Board.play(edit self, player_id: Str, day: Date) {
-  // A first claim isn't a move, each later pick is one, and nobody else's guess changes.
-  claim @guesses.get(player_id) is some(guess)
-    and guess.day == day
+fn Board.play(edit self, pick: Pick) {
+  // A first claim isn't a move, an undo takes one away, and nobody else's guess changes.
+  claim @guesses.get(pick.player_id) is some(guess)
+    and guess.day == pick.day
     and guess.moves
-      == (if (old @guesses).get(player_id) is some(held) { held.moves + 1 } else { 0 })
+      == ((old @guesses).get(pick.player_id)?.moves else -1) + (if pick.is_undo { -1 } else { 1 })
   claim every other: Text {
-    other == player_id or @guesses.get(other) == (old @guesses).get(other)
+    other == pick.player_id or @guesses.get(other) == (old @guesses).get(other)
   }
 
-  if @owner_of(day) is not none { panic("the rules only let a pick of a free day be saved") }
-  moves = if @guesses.get(player_id) is some(held) { held.moves + 1 } else { 0 }
-  @guesses[player_id] = Guess { day, moves }
+  if @owner_of(pick.day) is not none { panic("the rules only let a pick of a free day be saved") }
+  moves = match (@guesses.get(pick.player_id)?.moves, pick.is_undo) {
+    (none, false) => 0
+    (some(made), false) => made + 1
+    (some(made), true) if made > 0 => made - 1
+    else => panic("the rules only let an undo of a move be saved")
+  }
+
+  @guesses[pick.player_id] = Guess { day: pick.day, moves }
 }
 
 // Counts are entered after the fish have passed, so a pool can look open when it's already decided.

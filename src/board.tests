@@ -4,6 +4,18 @@ pub fn pick(player_id: Str, day: Int, made_on: Int = 1) -> Pick {
   Pick { player_id, day: march(day), made_on: march(made_on), at: march(made_on).start_of_day() }
 }
 
+pub fn undo(player_id: Str, day: Int, made_on: Int = 1) -> Pick {
+  Pick { ..pick(player_id, day, made_on), is_undo: true }
+}
+
+test "an undo takes back one move, and frees that move's day" {
+  board =
+    Board.after([pick("ann", 9), pick("ann", 12), pick("ann", 14), pick("bo", 9), undo("ann", 12)])
+  expect board.guesses.get("ann") == Guess { day: march(12), moves: 1 }
+  expect board.guesses.get("bo") == Guess { day: march(9), moves: 0 }
+  expect board.owner_of(march(14)) is none
+}
+
 test "a move frees a day, and going back is another move" {
   board =
     Board.after([pick("ann", 9), pick("ann", 12), pick("bo", 9), pick("ann", 14), pick("ann", 12)])

@@ -28,7 +28,9 @@ export mutation take_day(
   // It saves the one pick that was asked for.
   spec key = (pool_id, (old db).picks.count_under(pool_id))
   claim if succeeds {
-    db.picks.row(key)?.day == day and db.picks.differs_only_at((old db).picks, key)
+    db.picks.row(key)?.day == day
+      and db.picks.row(key)?.is_undo == false
+      and db.picks.differs_only_at((old db).picks, key)
   }
 
   contest = access.contest(db, user, pool_id, tx.now)
@@ -64,7 +66,7 @@ spec fn may_take(ledger: Ledger, player_id: Str, day: Date, today: Date, agreed:
   not ledger.is_called_off
     and ledger.target_day() is none
     and (has_joined or ledger.terms.last_day_to_join is not some(deadline) or today <= deadline)
-    and ledger.moves_of(player_id) < 366
+    and ledger.moves_used_by(player_id) < 366
     and ledger.terms.first_day <= day <= ledger.terms.last_day
     and day > today
     and (every anyone: Text { ledger.day_of(anyone) != day })

@@ -122,7 +122,7 @@ pub State is saved_state.Stored {
     proved require kept_picks
 
     kept_players = tx.keeps_rule(
-      "nobody claims or moves for someone else",
+      "nobody claims, moves or undoes for someone else",
       picks.all_new_values(before.picks, pick => pick.player_id, id => id == tx.user_id),
     )
     proved require kept_players
@@ -131,10 +131,22 @@ pub State is saved_state.Stored {
     proved require kept_owners
 
     kept_pick_days = tx.keeps_rule(
-      "a pick is for a day of the season that's still to come",
+      "a claim or a move is for a day of the season that's still to come",
       picked_days_are_to_come(before, after, tx.now),
     )
     proved require kept_pick_days
+
+    kept_times = tx.keeps_rule(
+      "a pick has the time at which it was made",
+      picks.all_new_values(before.picks, pick => pick.at, at => at == tx.now),
+    )
+    proved require kept_times
+
+    kept_undos = tx.keeps_rule(
+      "an undo goes back to the day that the player's latest move left, once, within five minutes",
+      undos_reverse_a_fresh_move(before, after),
+    )
+    proved require kept_undos
 
     kept_deadline = tx.keeps_rule(
       "nobody makes a first claim after the last day to join",
@@ -150,7 +162,7 @@ pub State is saved_state.Stored {
     proved require kept_sizes
 
     kept_closing = tx.keeps_rule(
-      "nobody claims or moves once the target is reached",
+      "nobody claims, moves or undoes once the target is reached",
       picks_precede_the_target(before, after),
     )
     proved require kept_closing
@@ -296,8 +308,21 @@ fn picked_days_are_to_come(before: State, after: State, now: Moment) -> Bool {
     new_pick is some(pick)
       and before.pools.get(pool_id) is some(pool)
       and pick.made_on == date_in(pool.terms.zone, now)
-      and pick.day > pick.made_on
+      and (pick.is_undo or pick.day > pick.made_on)
       and pool.terms.first_day <= pick.day <= pool.terms.last_day
+  })
+}
+
+fn undos_reverse_a_fresh_move(before: State, after: State) -> Bool {
+  after.picks.all_changes(before.picks, ((pool_id, _), _, new_pick) => {
+    undo = new_pick else return true
+    if not undo.is_undo { return true }
+    earlier = before.picks_in(pool_id)
+    earlier.find_last_where(it => it.player_id == undo.player_id) is some(latest)
+      and not earlier[latest].is_undo
+      and earlier[latest].at <= undo.at
+      and undo.at - earlier[latest].at < 5m
+      and earlier[..latest].last_where(it => it.player_id == undo.player_id)?.day == undo.day
   })
 }
 
@@ -309,10 +334,13 @@ fn first_claims_are_on_time(before: State, after: State) -> Bool {
   })
 }
 
+// Undos needn't be counted, since there's at most one for each move.
 fn picks_are_bounded(before: State, after: State) -> Bool {
   after.picks.all_changes(before.picks, ((pool_id, _), _, new_pick) => {
     pick = new_pick else return true
-    before.picks_in(pool_id).count(it => it.player_id == pick.player_id) <= 366
+    pick.is_undo
+      or before.picks_in(pool_id).count(it => it.player_id == pick.player_id and not it.is_undo)
+        <= 366
   })
 }
 

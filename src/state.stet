@@ -55,7 +55,7 @@ pub type State {
   pub pools: store.Table<Text, Pool> = store.Table(),            // by id
   pub counts: store.Table<(Text, Date), Count> = store.Table(),  // by pool and day
 
-  // Every claim and move, by pool. Each pool's are numbered from 0, in the order they were made.
+  // Every claim, move and undo, by pool. Each pool's are numbered from 0, oldest first.
   pub picks: store.Table<(Text, Int), Pick> = store.Table(),
 
   // Every change to a pool after it was opened, numbered in the same way.
@@ -80,7 +80,7 @@ pub fn State.daily_counts(self, pool_id: Str) -> List<DailyCount> {
     .map(((key, count)) => DailyCount { day: key.1, fish: count.latest.fish })
 }
 
-// A pool's claims and moves, oldest first.
+// A pool's claims, moves and undos, oldest first.
 pub fn State.picks_in(self, pool_id: Str) -> List<Pick> {
   claim result.size == @picks.count_under(pool_id)
   claim every number, pick in result { @picks.row((pool_id, number)) == pick }

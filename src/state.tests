@@ -1,6 +1,6 @@
 // These tests break each rule in `State.rules` on purpose. The mutations never do, so nothing else
 // would notice if a rule were weakened or removed.
-import ./board { pick }
+import ./board { pick, undo }
 import ./pools { march, steelhead }
 
 const technician = Role.technician.rank()
@@ -234,7 +234,8 @@ test "a day has only one owner" {
 test "a pick is for a day of the season that's still to come" {
   expect is_allowed("bo", db => force_pick(edit db, "bo", each(6, 31)))
   expect not is_allowed("bo", db => force_pick(edit db, "bo", 5))
-  expect not is_allowed("bo", db => db.picks.put(("pool", 1), pick("bo", 6, made_on: 4)))
+  backdated = Pick { ..pick("bo", 6, made_on: 5), made_on: march(4) }
+  expect not is_allowed("bo", db => db.picks.put(("pool", 1), backdated))
 
   in_april = Pick { ..pick("bo", 6, made_on: 5), day: Date { year: 2027, month: 4, day: 1 } }
   expect not is_allowed("bo", db => db.picks.put(("pool", 1), in_april))
@@ -259,15 +260,82 @@ test "nobody makes more than a claim and 366 moves in a pool" {
   expect is_allowed("bo", before: before, db => force_pick(edit db, "bo", 12))
 }
 
+test "a pick has the time at which it was made" {
+  postdated = Pick { ..pick("ann", 11, made_on: 5), at: march(5).start_of_day() + 1s }
+  expect not is_allowed("ann", db => db.picks.put(("pool", 1), postdated))
+}
+
+// Adds an undo that's made on March 5, with none of the mutation's checks.
+fn force_undo(edit db: State, player_id: Str, day: Int) {
+  db.picks.insert(("pool", db.picks.count_under("pool")), undo(player_id, day, made_on: 5))
+}
+
+// Ann had March 10, and has just moved to March 11 and then to March 12.
+fn after_two_moves() -> State {
+  var db = sample()
+  for day in [11, 12] { force_pick(edit db, "ann", day) }
+  db
+}
+
+test "an undo goes back to the day that the player's latest move left, and only once" {
+  var before = after_two_moves()
+  day = each(10, 11, 12, 13)
+  expect is_allowed("ann", before: before, db => force_undo(edit db, "ann", day)) == (day == 11)
+  force_undo(edit before, "ann", 11)
+  expect not is_allowed("ann", before: before, db => force_undo(edit db, "ann", day))
+}
+
+test "only a move can be undone, and only by the player who made it" {
+  var before = after_two_moves()
+  expect not is_allowed("admin", Role.admin.rank(), before, db => force_undo(edit db, "ann", 11))
+  expect not is_allowed("bo", before: before, db => force_undo(edit db, "bo", 11))
+  force_pick(edit before, "bo", 20)
+  expect not is_allowed("bo", before: before, db => force_undo(edit db, "bo", 11))
+  expect is_allowed("ann", before: before, db => force_undo(edit db, "ann", 11))
+}
+
+test "an undo comes within five minutes of its move, even if its day has passed" {
+  (age, is_in_time) = each((-1us, false), (0s, true), (5m - 1us, true), (5m, false))
+  var before = sample()
+  before.picks.put(("pool", 0), pick("ann", 2))
+  before.picks.put(("pool", 1), Pick { ..pick("ann", 11), at: march(5).start_of_day() - age })
+  expect is_allowed("ann", before: before, db => force_undo(edit db, "ann", 2)) == is_in_time
+}
+
+test "an undo needs a free day, in a pool that's still open" {
+  var before = after_two_moves()
+  match each("taken", "decided", "called off") {
+    "taken" => force_pick(edit before, "bo", 11)
+    "decided" => before.counts.insert(("pool", march(2)), Count { latest: entry(600) })
+    else => call_off(edit before)
+  }
+
+  expect not is_allowed("ann", before: before, db => force_undo(edit db, "ann", 11))
+}
+
+test "an undone move is one of a player's 366, and its undo isn't" {
+  var before = sample()
+  for _ in 0..365 {
+    force_pick(edit before, "ann", 11)
+    force_undo(edit before, "ann", 10)
+  }
+
+  expect is_allowed("ann", before: before, db => force_pick(edit db, "ann", 11))
+  force_pick(edit before, "ann", 11)
+  expect is_allowed("ann", before: before, db => force_undo(edit db, "ann", 10))
+  force_undo(edit before, "ann", 10)
+  expect not is_allowed("ann", before: before, db => force_pick(edit db, "ann", 11))
+}
+
 test "it's the station's date that says whether a day has begun" {
   // It's still March 4 in Honolulu.
   var before = sample()
   set_terms(edit before, Terms { ..steelhead(), zone: "Pacific/Honolulu" })
-  expect is_allowed(
-    "bo",
-    before: before,
-    db => db.picks.put(("pool", 1), pick("bo", 5, made_on: 4)),
-  )
+  expect is_allowed("bo", before: before, db => db.picks.put(("pool", 1), Pick {
+    ..pick("bo", 5, made_on: 5),
+    made_on: march(4),
+  }))
+
   expect not is_allowed("bo", before: before, db => force_pick(edit db, "bo", 6))
 
   (day, count) = (each(4, 5), Count { latest: entry(7) })

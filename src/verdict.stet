@@ -49,9 +49,15 @@ pub spec fn Ledger.day_of(self, player_id: Str) -> Date? {
   @picks_in_time().last_where(pick => pick.player_id == player_id)?.day
 }
 
-// The first claim is free.
+// The first claim is free, and so is a move that's undone.
 pub spec fn Ledger.moves_of(self, player_id: Str) -> Int {
-  @picks_in_time().count(pick => pick.player_id == player_id) - 1
+  @moves_used_by(player_id)
+    - @picks_in_time().count(pick => pick.player_id == player_id and pick.is_undo)
+}
+
+// This includes those that were undone.
+pub spec fn Ledger.moves_used_by(self, player_id: Str) -> Int {
+  @picks_in_time().count(pick => pick.player_id == player_id and not pick.is_undo) - 1
 }
 
 pub spec fn halved(points: Int, times: Int) -> Int {
