@@ -7,9 +7,10 @@ import ./counts
 import ./imports
 import ./main { play }
 import ./people { invited }
-import ./picks { claiming, open_pool }
+import ./picks { claiming, moving, open_pool }
 import ./pools { march }
 import ./preview { Preview }
+import ./undos { undoing }
 
 // Everyone at a station shares its pools, so this is about roles. It fails if a player can use
 // what's only for technicians, or a technician what's only for admins. It finds each export by
@@ -60,6 +61,8 @@ fn set_up_users(name: Str) -> Customer {
   (leaver, leaver_id) = invited("left-{name}", :technician)
   admin.send(Server.people.set_disabled(leaver_id, true))
   user.send(claiming(id, 10))
+  user.send(moving(id, 10, 11))
+  user.send(undoing(id, 1))
   Customer {
     people: [user],
     staff: [admin, copy technician],

@@ -13,6 +13,7 @@ import ./reports
 import ./reset
 import ./standings
 import ./state { database }
+import ./undos
 
 // To keep one user from filling the server, add `calls_per_tenant` (`stet doc OVERLOAD`).
 pub fn config() -> http.Config {
@@ -33,6 +34,7 @@ pub fn add(edit router: backend.Router) {
   reports.add_routes(edit router)
   reset.add_routes(edit router)
   standings.add_routes(edit router)
+  undos.add_routes(edit router)
 
   // A save sends its preview back, with every count that differs, which can be several megabytes.
   // This is as much as the store saves in one change.
