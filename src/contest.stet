@@ -93,6 +93,12 @@ table phase_of(is_called_off: Bool, is_reached: Bool, has_ended: Bool) -> Phase 
   _    | _    | _    => :open
 }
 
+pub fn Contest.undos_set_aside(self) -> Int {
+  claim result == @ledger().undos_set_aside()
+
+  @picks[@picks_in_time..].count(pick => pick.is_undo)
+}
+
 pub fn Contest.offer_to(self, player_id: Str) -> Offer {
   claim result.agrees_with(@ledger(), player_id)
 

@@ -10,18 +10,21 @@ import ./state { Revision, State }
 pub type Deed =
   | claimed(day: Date)
   | moved(from: Date, to: Date)
+  | undid(back_to: Date)
   | counted(day: Date, fish: Int)
   | corrected(day: Date, from: Int, to: Int)
   | edited(from: Terms, to: Terms)
   | called_off
 
-// A pick is set aside if it was made on or after the target's day.
+// A pick is set aside if it was made on or after the target's day. A move isn't undone if it stands
+// because its undo was set aside.
 pub data Event {
   key id: Text,
   at: Moment,
   name: Text,
   deed: Deed,
   is_set_aside: Bool = false,
+  is_undone: Bool = false,
   is_from_sheet: Bool = false,
 }
 
@@ -35,21 +38,26 @@ export query of_pool(user: User, db: State, now: Now, id: Text) -> List<Event> {
 }
 
 fn pick_events(db: State, contest: Contest) -> List<Event> {
-  var events = List<Event>(), held = Map<Text, Date>()
+  var events = List<Event>(), latest = Map<Text, Int>()  // each player's latest pick, by its number
   for number, pick in contest.picks {
+    (previous, is_set_aside) = (latest.get(pick.player_id), number >= contest.picks_in_time)
     events.push(Event {
       id: "pick {number}",
       at: pick.at,
       name: account.name_of(db, pick.player_id),
-      deed: if held.get(pick.player_id) is some(from) {
-        :moved(from, pick.day)
-      } else {
-        :claimed(pick.day)
+      deed: match previous {
+        none => :claimed(pick.day)
+        some(_) if pick.is_undo => :undid(pick.day)
+        some(left) => :moved(contest.picks[left].day, pick.day)
       },
-      is_set_aside: number >= contest.picks_in_time,
+      is_set_aside,
     })
 
-    held[pick.player_id] = pick.day
+    if pick.is_undo and previous is some(moved) {
+      events[moved].is_undone = events[moved].is_set_aside == is_set_aside
+    }
+
+    latest[pick.player_id] = number
   }
 
   events

@@ -1,6 +1,6 @@
 import calls { Edit }
 import tasks
-import test_tabs { BrowserTab }
+import test_tabs { BrowserTab, css }
 import server/scenarios { kill, start, wait }
 import ./account { joined }
 import ./counts
@@ -11,6 +11,7 @@ import ./picks { claiming, moving, open_pool }
 import ./pools
 import ./pools { coho, march }
 import ./reports { mid_run, table_rows }
+import ./undos { before_a_slip, undoing, undone_after_midnight }
 
 // What was done, and by whom.
 pub fn deeds(tab: BrowserTab) -> List<Text> {
@@ -42,6 +43,51 @@ test "the history has each claim, move, count and correction, newest first"
       "Claimed Mar 2 | cy",
       "Claimed Mar 20 | bo",
       "Claimed Mar 6 | ann",
+    ]
+  })
+}
+
+test "the history marks just the move that was undone, and lists its undo"
+    with scenarios, test_tabs {
+  play(() => {
+    scene = before_a_slip()
+    scene.ann.send(moving(scene.id, 10, 20))
+    scene.ann.send(moving(scene.id, 20, 22, points: 25))
+    scene.bo.send(moving(scene.id, 16, 17))
+    wait(2m)
+    scene.ann.send(undoing(scene.id, 3))
+    scene.ann.send(moving(scene.id, 20, 23, points: 25))
+
+    tab = scene.bo.open_tab("/pools/{scene.id}?show=history")
+    expect table_rows(tab)[1].contains("| Mar 5, 2027, 12:02")
+    expect deeds(tab) == [
+      "Moved from Mar 20 to Mar 23 | ann",
+      "Undid a move, and went back to Mar 20 | ann",
+      "Moved from Mar 16 to Mar 17 | bo",
+      "Moved from Mar 20 to Mar 22 (undone) | ann",
+      "Moved from Mar 10 to Mar 20 | ann",
+      "Claimed Mar 16 | bo",
+      "Claimed Mar 10 | ann",
+    ]
+  })
+}
+
+const aside = " (set aside, since it wasn't made before the target's day)"
+
+test "an undo that's set aside is counted apart, and a move that stands isn't marked undone"
+    with scenarios, test_tabs {
+  (reached_on, mark, warning) = each(
+    (9, " (undone){aside}", "1 claim or move and 1 undo were set aside."),
+    (10, "", "1 undo was set aside."),
+  )
+  play(() => {
+    scene = undone_after_midnight(9)
+    scene.admin.send(Server.counts.enter(scene.id, march(reached_on), 1000))
+    tab = scene.bo.open_tab("/pools/{scene.id}?show=history")
+    expect tab.texts(css(".alert"))[0].starts_with(warning)
+    expect deeds(tab)[1..3] == [
+      "Undid a move, and went back to Mar 10{aside} | ann",
+      "Moved from Mar 10 to Mar 31{mark} | ann",
     ]
   })
 }

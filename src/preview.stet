@@ -29,7 +29,13 @@ pub data Difference { day: Date, saved: Int, figure: Int, is_replaced: Bool }
 
 pub Difference is fields.Fields
 
-pub data Outcome { phase: Phase, target_day: Date?, winner: Winner?, picks_set_aside: Int }
+pub data Outcome {
+  phase: Phase,
+  target_day: Date?,
+  winner: Winner?,
+  picks_set_aside: Int,
+  undos_set_aside: Int = 0,  // which are among those picks
+}
 
 pub data Winner { name: Text, points: Int }
 
@@ -127,6 +133,7 @@ fn outcome_of(db: State, contest: Contest) -> Outcome {
       points: scoring.points(contest.terms.prize, contest.board.guesses[id].moves),
     }),
     picks_set_aside: contest.picks.size - contest.picks_in_time,
+    undos_set_aside: contest.undos_set_aside(),
   }
 }
 
@@ -178,6 +185,7 @@ spec fn PoolPreview.lists_each_replacement(self, before: State, after: State) ->
 spec fn Outcome.agrees_with(self, ledger: Ledger, db: State) -> Bool {
   @target_day == ledger.target_day()
     and @picks_set_aside == ledger.picks.size - ledger.picks_in_time().size
+    and @undos_set_aside == ledger.undos_set_aside()
     and (@winner is none) == (every id: Text { not ledger.has_won(id) })
     and every id: Text {
       if ledger.has_won(id) {

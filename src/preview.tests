@@ -11,6 +11,7 @@ import ./pools
 import ./pools { march, steelhead }
 import ./sheet { daily_ones, sheet_s, sheet_s_with_tabs, six_mistakes }
 import ./standings
+import ./undos { undoing }
 
 // Opens Tess's page, and previews a sheet there.
 fn previewing(scene: Weir, text: Str) -> BrowserTab {
@@ -308,5 +309,18 @@ test "a player isn't offered the import" with scenarios, test_tabs {
     expect tab.is_visible("Pools") and not tab.is_visible("Import counts")
     tab.visit("/pools/import")
     expect tab.is_visible("Only a technician or an admin can import counts.")
+  })
+}
+
+test "a preview counts the undos that would be set aside apart from the moves"
+    with scenarios, test_tabs {
+  set_time_limit(2m)
+  play(() => {
+    scene = weir()
+    scene.ann.send(moving(scene.coho, 4, 20))
+    scene.ann.send(undoing(scene.coho, 2))
+    scene.ann.send(moving(scene.coho, 4, 21))
+    expect card(previewing(scene, sheet_s), 1)[4]
+      .ends_with("ann wins 100 points. 2 claims or moves and 1 undo are set aside.")
   })
 }

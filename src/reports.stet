@@ -42,6 +42,7 @@ pub data PoolReport {
   winner: Player?,
   me: Player?,
   picks_set_aside: Int,
+  undos_set_aside: Int,  // which are among those picks
 
   // What the user's next pick would mean, and why they can't make one, if they can't.
   offer: Offer,
@@ -114,6 +115,7 @@ fn report(db: State, contest: Contest, user: User) -> PoolReport {
     me: players.first_where(player => player.is_me),
     players,
     picks_set_aside: contest.picks.size - contest.picks_in_time,
+    undos_set_aside: contest.undos_set_aside(),
     offer: contest.offer_to(user.id),
     refusal: access.pick_refusal(contest, user.id),
     may_manage: access.may_manage(user, contest),
@@ -172,6 +174,7 @@ spec fn PoolReport.agrees_with(self, ledger: Ledger, user_id: Str) -> Bool {
     and @counts == ledger.counts
     and @target_day == ledger.target_day()
     and @picks_set_aside == ledger.picks.size - ledger.picks_in_time().size
+    and @undos_set_aside == ledger.undos_set_aside()
     and lists_everyone(@players, ledger, user_id)
     and (every id: Text { (@winner?.id == id) == ledger.has_won(id) })
     and (@winner is not some(winner) or winner.agrees_with(ledger, user_id))

@@ -44,6 +44,10 @@ pub spec fn Ledger.picks_in_time(self) -> [Pick] {
   @picks[..(@picks.find_last_where(pick => pick.made_on < day) else -1) + 1]
 }
 
+pub spec fn Ledger.undos_set_aside(self) -> Int {
+  @picks[@picks_in_time().size..].count(pick => pick.is_undo)
+}
+
 // This is none for someone who isn't playing.
 pub spec fn Ledger.day_of(self, player_id: Str) -> Date? {
   @picks_in_time().last_where(pick => pick.player_id == player_id)?.day

@@ -31,9 +31,10 @@ pub view Banner(pool: PoolReport, on.choose) {
 fn caveats(pool: PoolReport) -> List<Text> {
   var found = List<Text>()
   if pool.target_day is some(day) and pool.picks_set_aside > 0 {
-    picks = pool.picks_set_aside.with_noun("claim or move was", "claims or moves were")
+    picks = wording.picks(pool.picks_set_aside, pool.undos_set_aside)
+    were = if pool.picks_set_aside == 1 { "was" } else { "were" }
     found.push(
-      "{picks} set aside. The target was reached on {wording.day(day)}, so the guesses count as they stood at the end of the day before."
+      "{picks} {were} set aside. The target was reached on {wording.day(day)}, so the guesses count as they stood at the end of the day before."
     )
   }
 

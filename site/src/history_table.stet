@@ -1,4 +1,4 @@
-// Every claim, move, count, correction and edit in a pool.
+// Every claim, move, undo, count, correction and edit in a pool.
 import fields
 import locale
 import time { Date }
@@ -14,15 +14,17 @@ data Line { id: Text, at: Moment, name: Text, deed: Text, is_set_aside: Bool }
 Line is fields.Fields
 
 fn Line.new(event: Event) -> Line {
-  Event { id, at, name, deed, is_set_aside, is_from_sheet } = event
+  Event { id, at, name, deed, is_set_aside, is_undone, is_from_sheet } = event
   source = if is_from_sheet { ", from a sheet" } else { "" }
-  Line { id, at, name, deed: describe(deed) + source, is_set_aside }
+  mark = if is_undone { " (undone)" } else { "" }
+  Line { id, at, name, deed: describe(deed) + source + mark, is_set_aside }
 }
 
 fn describe(deed: Deed) -> Text {
   match deed {
     :claimed(date) => "Claimed {day(date)}"
     :moved(from, to) => "Moved from {day(from)} to {day(to)}"
+    :undid(date) => "Undid a move, and went back to {day(date)}"
     :counted(date, fish) => "Counted {fish.with_commas()} fish for {day(date)}"
     :corrected(date, from, to) =>
       "Corrected {day(date)} from {from.with_commas()} to {to.with_commas()} fish"

@@ -82,8 +82,9 @@ fn describe(outcome: Outcome) -> Text {
     }
 
   win = outcome.winner.map(it => "{it.name} wins {wording.points(it.points)}") else "Nobody wins"
-  set_aside = outcome.picks_set_aside.with_noun("claim or move is", "claims or moves are")
-  "Target reached on {wording.day(day)}. {win}. {set_aside} set aside."
+  picks = wording.picks(outcome.picks_set_aside, outcome.undos_set_aside)
+  are = if outcome.picks_set_aside == 1 { "is" } else { "are" }
+  "Target reached on {wording.day(day)}. {win}. {picks} {are} set aside."
 }
 
 view Differences(days: List<Difference>) {

@@ -15,6 +15,14 @@ pub fn stretch(range: Stretch) -> Text { days(range.first, range.last) }
 
 pub fn points(amount: Int) -> Text { amount.with_noun("point", "points") }
 
+// As in "2 claims or moves and 1 undo". `undos` says how many of the picks are undos.
+pub fn picks(count: Int, undos: Int) -> Text {
+  others = (count - undos).with_noun("claim or move", "claims or moves")
+  if undos == 0 { return others }
+  undone = undos.with_noun("undo", "undos")
+  if undos == count { undone } else { "{others} and {undone}" }
+}
+
 // For a space that's too small for a whole name.
 pub fn short_name(player: Player) -> Text {
   if player.is_me { "You" } else { player.name.trim().cut(' ').0 }
