@@ -11,6 +11,8 @@ import ./contest { Contest, Offer, Phase }
 import ./scoring
 import ./scoring { Stretch }
 import ./state { State }
+import ./undos
+import ./undos { UndoOffer }
 import ./verdict { Ledger, saved_ledger }
 
 // A player has been `passed` if the counts have gone by their stretch, and they could still move.
@@ -47,6 +49,7 @@ pub data PoolReport {
   // What the user's next pick would mean, and why they can't make one, if they can't.
   offer: Offer,
   refusal: Text?,
+  undo: UndoOffer?,
   may_manage: Bool,
 }
 
@@ -54,7 +57,7 @@ export query pool(user: User, db: State, now: Now, id: Text) -> PoolReport {
   claim succeeds == (db.pools.row(id) is not none)
   claim if succeeds { result.id == id and result.follows_from_saved(db, user.id) }
 
-  report(db, access.contest(db, user, id, now), user)
+  report(db, access.contest(db, user, id, now), user, now)
 }
 
 // Gives the pool that starts latest first.
@@ -64,7 +67,7 @@ export query all_pools(user: User, db: State, now: Now) -> List<PoolReport> {
     db.pools.row(id) is none or any shown in result { shown.id == id }
   }
 
-  access.contests(db, user, now).reversed().map(contest => report(db, contest, user))
+  access.contests(db, user, now).reversed().map(contest => report(db, contest, user, now))
 }
 
 // The same species' run in an earlier season. Its counts are moved to the same dates of this one,
@@ -100,7 +103,7 @@ fn years_later(counts: [DailyCount], years: Int) -> List<DailyCount> {
   counts.filter_map(count => DailyCount { ..count, day: try count.day.plus_months(12 * years) })
 }
 
-fn report(db: State, contest: Contest, user: User) -> PoolReport {
+fn report(db: State, contest: Contest, user: User, now: Moment) -> PoolReport {
   claim result.id == contest.id and result.agrees_with(contest.ledger(), user.id)
 
   players = players_in(db, contest, user.id)
@@ -118,6 +121,7 @@ fn report(db: State, contest: Contest, user: User) -> PoolReport {
     undos_set_aside: contest.undos_set_aside(),
     offer: contest.offer_to(user.id),
     refusal: access.pick_refusal(contest, user.id),
+    undo: undos.offer_to(db, contest, user.id, now),
     may_manage: access.may_manage(user, contest),
   }
 }

@@ -1,17 +1,22 @@
 import calls { Edit, ExportCall, Seen }
 import tasks
-import server/scenarios { TestClient, anonymous, checkpoint, kill, move_clock, start }
+import test_tabs { BrowserTab, css }
+import server/scenarios {
+  TestClient, anonymous, becomes_true, checkpoint, kill, move_clock, start, wait,
+}
 import ../share/terms { Prize, Terms }
 import ./account { joined }
 import ./contest { Offer }
 import ./counts
 import ./history
+import ./history { deeds }
 import ./main { play }
 import ./people { invited }
 import ./picks { claiming, moving, open_pool }
 import ./pools
 import ./pools { coho, march }
 import ./reports
+import ./reports { table_rows }
 import ./standings
 
 pub data Slip { id: Text, admin: TestClient, ann: TestClient, bo: TestClient }
@@ -271,5 +276,192 @@ test "a move that arrives again after its undo isn't made again" with scenarios 
     scene.ann.send(undoing(scene.id, 2))
     same_call.send(moving(scene.id, 10, 20))
     expect scene.anns_guess() == (10, 100, 0)
+  })
+}
+
+// ## Through the page
+
+const undo_button = "Undo my move"
+
+fn Slip.open(self, player: TestClient, show: Str = "calendar") -> BrowserTab {
+  player.open_tab("/pools/{@id}?show={show}")
+}
+
+fn move_by_page(tab: BrowserTab, day: Str) {
+  tab.click(day)
+  tab.click("Move my guess")
+}
+
+fn offer_on(tab: BrowserTab) -> List<Text> { tab.texts(css(".undo > *")) }
+
+fn is_told(tab: BrowserTab, reason: Str) -> Bool {
+  tab.texts(css("[role=alert]")).any(text => text.contains(reason))
+}
+
+const back_to_march_10 =
+  "You moved to Mar 20. For five minutes, you can go back to Mar 10 and 100 points."
+
+test "a move is undone at 4:59, after a restart and a reload, and everyone sees it"
+    with scenarios, test_tabs {
+  set_time_limit(2m)
+  play(() => {
+    scene = before_a_slip()
+    (tab, watching) = (scene.open(scene.ann), scene.open(scene.bo, "players"))
+    set_clock(5, 12h)
+    move_by_page(tab, "Mar 20")
+    expect scene.anns_guess() == (20, 50, 1)
+    kill()
+    start([])
+    tab.reload()
+    expect offer_on(tab) == [back_to_march_10, undo_button]
+    wait(5s)
+    set_clock(5, 12h + 4m + 59s)
+    expect table_rows(watching)[1].contains("Mar 20") and offer_on(watching) == []
+    tab.click(undo_button)
+    expect tab.is_visible("You're back on Mar 10.") and tab.is_visible("Your day is Mar 10")
+
+    for is_restarted in [false, true] {
+      if is_restarted {
+        kill()
+        start([])
+        tab.reload()
+        watching.reload()
+      }
+
+      wait(3s)
+      expect offer_on(tab) == []
+      expect table_rows(watching) == [
+        "a ann | Mar 10 | Mar 1 – Mar 13 | 0 | 100 points | In the running",
+        "b bo | Mar 16 | Mar 14 – Mar 31 | 0 | 100 points | In the running",
+      ]
+      tab.click("History")
+      expect deeds(tab)[..3] == [
+        "Undid a move, and went back to Mar 10 | ann",
+        "Moved from Mar 10 to Mar 20 (undone) | ann",
+        "Claimed Mar 16 | bo",
+      ]
+    }
+
+    scene.bo.send(moving(scene.id, 16, 20))
+  })
+}
+
+test "the offer goes from an open page at five minutes, even if it's offline"
+    with scenarios, test_tabs {
+  play(() => {
+    scene = before_a_slip()
+    tab = scene.open(scene.ann)
+    move_by_page(tab, "Mar 20")
+    wait(4m)
+    if each(true, false) { tab.set_network(:offline) }
+    wait(59s)
+    expect tab.is_visible(undo_button)
+    wait(1s)
+    expect offer_on(tab) == [] and scene.refusal(scene.ann, 2) == too_late
+    expect scene.anns_guess() == (20, 50, 1)
+  })
+}
+
+test "each move has its own five minutes, by the server's clock" with scenarios, test_tabs {
+  play(() => {
+    scene = before_a_slip()
+    tab = scene.open(scene.ann)
+    move_by_page(tab, "Mar 20")
+    wait(4m)
+    move_by_page(tab, "Mar 22")
+    wait(4m)
+    expect tab.is_visible(undo_button)
+    move_clock(1m)
+    expect becomes_true(3s, () => offer_on(tab) == [])
+  })
+}
+
+test "a page that shows an earlier move can't undo a later one, and is told why"
+    with scenarios, test_tabs {
+  play(() => {
+    scene = before_a_slip()
+    tab = scene.open(scene.ann)
+    move_by_page(tab, "Mar 20")
+    wait(1m)
+    tab.set_network(:late_request(3s))
+    tab.click(undo_button)
+    scene.ann.send(moving(scene.id, 20, 22, points: 25))
+    wait(5s)
+    tab.set_network(:ok)
+    expect is_told(tab, moved_since) and scene.anns_guess() == (22, 25, 2)
+
+    wait(1m)
+    expect offer_on(tab)[0]
+      == "You moved to Mar 22. For five minutes, you can go back to Mar 20 and 50 points."
+    tab.click(undo_button)
+    expect offer_on(tab) == [] and scene.anns_guess() == (20, 50, 1)
+  })
+}
+
+test "an undo that arrives too late says why, though its offer has gone" with scenarios, test_tabs {
+  play(() => {
+    scene = before_a_slip()
+    tab = scene.open(scene.ann)
+    move_by_page(tab, "Mar 20")
+    wait(4m + 58s)
+    tab.set_network(:late_request(4s))
+    tab.click(undo_button)
+    wait(6s)
+    expect is_told(tab, too_late) and offer_on(tab) == []
+  })
+}
+
+test "a claim brings no offer, and a move's confirmation mentions the five minutes"
+    with scenarios, test_tabs {
+  play(() => {
+    scene = before_a_slip()
+    tab = scene.open(joined("cy"))
+    tab.click("Mar 25")
+    tab.click("Claim this day")
+    expect tab.is_visible("Your day is Mar 25") and offer_on(tab) == []
+    tab.click("Mar 26")
+    expect tab.texts(css("dialog p")) == [
+      "You'll play for 50 points instead of 100, and give up Mar 25. It won't count if the target is reached today. You can undo it within five minutes, if Mar 25 is still free.",
+    ]
+  })
+}
+
+test "an undo is made once, whatever the network does, and the player can then move"
+    with scenarios, test_tabs {
+  play(() => {
+    scene = before_a_slip()
+    tab = scene.open(scene.ann)
+    move_by_page(tab, "Mar 20")
+    tab.set_network(each(:ok, :lost_request(1), :lost_reply(1), :repeat(5s)), only: "undo_move")
+    tab.click(undo_button)
+    wait(45s)
+    expect scene.anns_guess() == (10, 100, 0) and not is_told(tab, "undo")
+    move_by_page(tab, "Mar 21")
+    expect scene.anns_guess() == (21, 50, 1)
+    tab.click("History")
+    expect deeds(tab).count(deed => deed.starts_with("Undid")) == 1
+  })
+}
+
+test "the offer follows what happens in the five minutes" with scenarios, test_tabs {
+  play(() => {
+    scene = before_a_slip()
+    set_clock(5, 23h + 58m)
+    scene.ann.send(moving(scene.id, 10, 20))
+    tab = scene.open(scene.ann)
+    scene.bo.send(moving(scene.id, 16, 10))
+    wait(3s)
+    expect offer_on(tab) == ["bo now has the day that you left, so your move can't be undone."]
+    scene.bo.send(moving(scene.id, 10, 11, points: 25))
+    wait(2m)
+    expect offer_on(tab)
+      == ["{back_to_march_10} An undo won't count if the target is reached today.", undo_button]
+    if each(true, false) {
+      scene.admin.send(Server.counts.enter(scene.id, march(6), 1000))
+    } else {
+      scene.admin.send(Server.pools.call_off(scene.id))
+    }
+
+    expect becomes_true(3s, () => offer_on(tab) == [])
   })
 }

@@ -44,7 +44,7 @@ fn confirm_pick(pool: PoolReport, day: Date) -> Bool {
     from = wording.day(me.day)
     await dialog.confirm(
       "Move from {from} to {to}?",
-      detail: "You'll play for {points} instead of {me.points.with_commas()}, and give up {from}. This can't be undone. {cutoff}",
+      detail: "You'll play for {points} instead of {me.points.with_commas()}, and give up {from}. {cutoff} You can undo it within five minutes, if {from} is still free.",
       accept: "Move my guess",
     )
   } else {

@@ -14,6 +14,7 @@ import ./phase_badge { PhaseBadge }
 import ./player_table { PlayerTable }
 import ./run_chart { RunChart }
 import ./run_stats { RunStats }
+import ./undo_bar { UndoBar }
 import ./wording
 
 table Detail | label: Str {
@@ -50,6 +51,9 @@ view PoolScreen(id: Text, edit show: Detail = :calendar) at "/pools/{id}" in She
       Window.focus("calendar")
     }
   />
+  if @pool.undo is some(offer) {
+    <UndoBar pool_id={id} today={@pool.today} offer={offer}/>
+  }
   <RunStats pool={@pool} earlier={@earlier}/>
   <RunChart pool={@pool} earlier={@earlier}/>
   <tabs.Tabs
