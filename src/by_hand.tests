@@ -6,7 +6,9 @@ import ./pools { march }
 
 pub fn date(day: Int) -> Date { march(1).plus_days(day - 1) else panic("it's near March") }
 
-data Slip { player: Text, day: Int, made_on: Int }
+// A slip says what its player holds from then on. A move's also says what they gave up, which an
+// undo's copies back. `minute` is how far into the day's play it was made.
+pub data Slip { holding: Holding, made_on: Int, minute: Int, gave_up: Holding? = none, is_undo: Bool = false }
 
 // `points` are what the player would win.
 pub data Holding { player: Text, day: Int, moves: Int, points: Int }
@@ -33,18 +35,13 @@ fn HandPool.is_late(self, slip: Slip) -> Bool { @target_day() is some(day) and s
 
 pub fn HandPool.set_aside(self) -> Int { @slips.count(slip => @is_late(slip)) }
 
+pub fn HandPool.undos_set_aside(self) -> Int { @slips.count(slip => slip.is_undo and @is_late(slip)) }
+
 // Who holds each day, earliest first.
 pub fn HandPool.calendar(self) -> List<Holding> {
   var held = Map<Text, Holding>()
   for slip in @slips {
-    if @is_late(slip) { continue }
-    (moves, points) = if held.get(slip.player) is some(was) {
-      (was.moves + 1, was.points / 2)
-    } else {
-      (0, Int(@terms.prize))
-    }
-
-    held[slip.player] = Holding { player: slip.player, day: slip.day, moves, points }
+    if not @is_late(slip) { held[slip.holding.player] = slip.holding }
   }
 
   held.values().sorted_by(it => it.day)
@@ -76,16 +73,42 @@ pub fn HandPool.share_of(self, column: Map<Int, Int>) -> List<(Int, Int)> {
   column.map((day, fish) => (day, fish)).filter(((day, _)) => @is_in_season(day)).sorted()
 }
 
+pub fn HandPool.latest_slip_of(self, player: Str) -> Int? {
+  @slips.find_last_where(slip => slip.holding.player == player)
+}
+
+// What the player would hold if they undid this slip now, or none if they can't.
+pub fn HandPool.after_undo(self, player: Str, number: Int, today: Int, minute: Int) -> Holding? {
+  if @is_called_off or @target_day() is not none or @latest_slip_of(player) != number { return none }
+  slip = @slips[number]
+  was = try slip.gave_up
+  if slip.made_on != today or minute >= slip.minute + 5 { return none }
+  if @calendar().any(it => it.day == was.day) { none } else { was }
+}
+
 // Each of these returns false, and changes nothing, if it's against the rules.
 
-pub fn HandPool.take_day(edit self, player: Str, day: Int, today: Int) -> Bool {
+pub fn HandPool.take_day(edit self, player: Str, day: Int, today: Int, minute: Int) -> Bool {
   if @is_called_off or @target_day() is not none { return false }
   if day <= today or not @is_in_season(day) or @calendar().any(it => it.day == day) { return false }
   if @holding(player) is none and @terms.last_day_to_join is some(last) and date(today) > last {
     return false
   }
 
-  @slips.push(Slip { player, day, made_on: today })
+  gave_up = @holding(player)
+  holding = if gave_up is some(was) {
+    Holding { player, day, moves: was.moves + 1, points: was.points / 2 }
+  } else {
+    Holding { player, day, moves: 0, points: @terms.prize }
+  }
+
+  @slips.push(Slip { holding, made_on: today, minute, gave_up })
+  true
+}
+
+pub fn HandPool.undo(edit self, player: Str, number: Int, today: Int, minute: Int) -> Bool {
+  holding = @after_undo(player, number, today, minute) else return false
+  @slips.push(Slip { holding, made_on: today, minute, is_undo: true })
   true
 }
 

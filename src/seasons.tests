@@ -17,6 +17,7 @@ import ./pools { steelhead }
 import ./preview { Difference, Outcome, PoolPreview, Preview, Winner }
 import ./reports
 import ./standings
+import ./undos { undoing }
 
 type Run = steelhead | coho
 type Who = ann | bo | cy
@@ -35,19 +36,25 @@ type Change =
 type Days = Int where -1 <= it <= 4
 type Hundreds = Int where 0 <= it <= 9
 
+type Minutes = Int where 0 <= it <= 5
+type PicksBack = Int where 0 <= it <= 2
+
 // A sheet for four days, latest first. Each line's figures are by Run.
 data Paste { ago: Days, lines: [[Hundreds?; 2]; 4], should_replace: Bool }
 
 // A count corrects any that its day has already. `retract` corrects the count for the target's day
-// to 0, since few generated counts happen to reopen a pool.
+// to 0, since few generated counts happen to reopen a pool. An undo is for the player's latest
+// pick, or one that's some way before it, whoever made that.
 type Step =
   | pick(Run, Who, ahead: Days)
+  | undo(Run, Who, PicksBack)
   | count(Run, ago: Days, Hundreds)
   | retract(Run)
   | paste(Paste)
   | change(Run, Change)
   | call_off(Run)
   | crash
+  | pause(Minutes)
   | next_day
 
 data Station {
@@ -56,6 +63,7 @@ data Station {
   ids: List<Text>,            // by Run
   by_hand: List<HandPool>,    // by Run
   utc_day: Int = 1,
+  minute: Int = 0,  // after 09:00 UTC
 }
 
 // The coho differ from the steelhead in their season, their stakes and their station's date.
@@ -81,7 +89,7 @@ fn Station.new() -> Station {
   }
 }
 
-// It's always just after 09:00 UTC, which is 23:00 on the day before in Honolulu.
+// It's always in the hour after 09:00 UTC, which is 23:00 on the day before in Honolulu.
 fn Station.today(self, run: Run) -> Int {
   if run is :coho { @utc_day - 1 } else { @utc_day }
 }
@@ -118,10 +126,23 @@ fn offer_by_hand(pool: HandPool, who: Who) -> Offer {
 }
 
 fn Station.take_day(edit self, run: Run, who: Who, day: Int) {
-  (id, today) = (@ids[Int(run)], @today(run))
+  (id, today, minute) = (@ids[Int(run)], @today(run), @minute)
   edit pool = @by_hand[Int(run)]
   call = Server.picks.take_day(id, date(day), Seen.of(offer_by_hand(pool, who)))
-  expect is_accepted(@players[Int(who)], call) == pool.take_day(who.name, day, today)
+  expect is_accepted(@players[Int(who)], call) == pool.take_day(who.name, day, today, minute)
+}
+
+fn Station.undo(edit self, run: Run, who: Who, back: Int) {
+  (id, today, minute) = (@ids[Int(run)], @today(run), @minute)
+  edit pool = @by_hand[Int(run)]
+  number = (pool.latest_slip_of(who.name) else 0) - back
+  if pool.slips.get(number)?.holding.player != who.name {
+    expect @players[Int(who)].send(undoing(id, number)) fails e and e.kind is :forbidden
+    return
+  }
+
+  expect is_accepted(@players[Int(who)], undoing(id, number))
+    == pool.undo(who.name, number, today, minute)
 }
 
 fn Station.enter_count(edit self, run: Run, day: Int, fish: Int) {
@@ -142,6 +163,7 @@ fn outcome_by_hand(pool: HandPool, today: Int) -> Outcome {
     target_day: pool.target_day().map(date),
     winner: pool.winner().map(it => Winner { name: it.player, points: it.points }),
     picks_set_aside: pool.set_aside(),
+    undos_set_aside: pool.undos_set_aside(),
   }
 }
 
@@ -211,6 +233,7 @@ fn Station.paste(edit self, sheet: Paste) {
 fn Station.take_step(edit self, step: Step) {
   match step {
     :pick(run, who, ahead) => @take_day(run, who, @today(run) + ahead)
+    :undo(run, who, back) => @undo(run, who, back)
     :count(run, ago, hundreds) => @enter_count(run, @today(run) - ago, 100 * hundreds)
     :retract(run) => if @by_hand[Int(run)].target_day() is some(day) { @enter_count(run, day, 0) }
     :paste(sheet) => @paste(sheet)
@@ -225,9 +248,14 @@ fn Station.take_step(edit self, step: Step) {
       kill()
       start([])
     }
+    :pause(minutes) => {
+      move_clock(1m * minutes)
+      @minute += minutes
+    }
     :next_day => {
-      move_clock(24h)
+      move_clock(24h - 1m * @minute)
       @utc_day += 1
+      @minute = 0
     }
   }
 
@@ -252,11 +280,17 @@ fn Station.compare_pools(self) {
       == pool.fish.map((day, fish) => (date(day), fish)).sorted()
     expect shown.target_day == pool.target_day().map(date)
     expect shown.picks_set_aside == pool.set_aside()
+    expect shown.undos_set_aside == pool.undos_set_aside()
     expect shown.players.map(it => (it.name, it.day, it.moves, it.points))
       == pool.calendar().map(it => (it.player, date(it.day), it.moves, it.points))
     expect shown.winner.map(it => (it.name, it.points))
       == pool.winner().map(it => (it.player, it.points))
     expect shown.offer == offer_by_hand(pool, :ann)
+    latest = pool.latest_slip_of("ann") else 0
+    usable = if shown.undo?.obstacle is none { shown.undo } else { none }
+    expect usable.map(it => (Int(it.latest.number), it.latest.from, it.points))
+      == pool.after_undo("ann", latest, @today(run), @minute)
+        .map(it => (latest, date(it.day), it.points))
   }
 }
 
@@ -369,6 +403,37 @@ test "generated sheets preview and save just what retyping them would" (
     if call_off is some((on, run)) and on == number { steps.push(:call_off(run)) }
     for (run, who, ahead) in day.picks { steps.push(:pick(run, who, ahead)) }
     steps.extend([:count(day.count.0, day.count.1, day.count.2), :paste(day.sheet), :next_day])
+  }
+
+  play(() => {
+    var station = Station()
+    station.take_steps(steps)
+  })
+}
+
+// Someone picks, perhaps someone else does, some minutes pass, and the first tries to undo.
+data Regret { who: Who, ahead: Days, rival: (Who, Days)?, pause: Minutes, first_try: PicksBack }
+
+data RegretDay { regrets: [Regret; 4], count: (Days, Hundreds), should_retract: Bool }
+
+test "generated undos give back just what pools that are kept by hand do" (
+  run: Run,
+  days: [RegretDay; 5],
+  crash_on: DayNumber,
+) with scenarios {
+  set_time_limit(2m)
+  var steps = List<Step>()
+  for number, day in days {
+    if day.should_retract { steps.push(:retract(run)) }
+    for regret in day.regrets {
+      steps.push(:pick(run, regret.who, regret.ahead))
+      if regret.rival is some((who, ahead)) { steps.push(:pick(run, who, ahead)) }
+      steps.extend([:pause(regret.pause), :undo(run, regret.who, regret.first_try)])
+      steps.push(:undo(run, regret.who, 0))
+    }
+
+    if crash_on == number { steps.push(:crash) }
+    steps.extend([:count(run, day.count.0, day.count.1), :next_day])
   }
 
   play(() => {
