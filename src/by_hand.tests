@@ -8,7 +8,13 @@ pub fn date(day: Int) -> Date { march(1).plus_days(day - 1) else panic("it's nea
 
 // A slip says what its player holds from then on. A move's also says what they gave up, which an
 // undo's copies back. `minute` is how far into the day's play it was made.
-pub data Slip { holding: Holding, made_on: Int, minute: Int, gave_up: Holding? = none, is_undo: Bool = false }
+pub data Slip {
+  holding: Holding,
+  made_on: Int,
+  minute: Int,
+  gave_up: Holding? = none,
+  is_undo: Bool = false,
+}
 
 // `points` are what the player would win.
 pub data Holding { player: Text, day: Int, moves: Int, points: Int }
@@ -35,7 +41,9 @@ fn HandPool.is_late(self, slip: Slip) -> Bool { @target_day() is some(day) and s
 
 pub fn HandPool.set_aside(self) -> Int { @slips.count(slip => @is_late(slip)) }
 
-pub fn HandPool.undos_set_aside(self) -> Int { @slips.count(slip => slip.is_undo and @is_late(slip)) }
+pub fn HandPool.undos_set_aside(self) -> Int {
+  @slips.count(slip => slip.is_undo and @is_late(slip))
+}
 
 // Who holds each day, earliest first.
 pub fn HandPool.calendar(self) -> List<Holding> {
@@ -79,7 +87,10 @@ pub fn HandPool.latest_slip_of(self, player: Str) -> Int? {
 
 // What the player would hold if they undid this slip now, or none if they can't.
 pub fn HandPool.after_undo(self, player: Str, number: Int, today: Int, minute: Int) -> Holding? {
-  if @is_called_off or @target_day() is not none or @latest_slip_of(player) != number { return none }
+  if @is_called_off or @target_day() is not none or @latest_slip_of(player) != number {
+    return none
+  }
+
   slip = @slips[number]
   was = try slip.gave_up
   if slip.made_on != today or minute >= slip.minute + 5 { return none }

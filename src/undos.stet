@@ -8,10 +8,26 @@ import ./board { Pick }
 import ./contest { Contest, Move }
 import ./scoring
 import ./state { State }
+import ./verdict { Ledger, saved_ledger }
 
 // `number` is that of the move that the page showed. So a screen that's out of date can't undo a
 // later one.
 export mutation undo_move(user: User, edit db: State, edit tx: Tx, pool_id: Text, number: Int) {
+  // The rules would all hold if every undo were refused, so this says just when one is accepted.
+  claim succeeds
+    == (saved_ledger(old db, pool_id) is some(ledger)
+      and may_undo(ledger, tx.user_id, number, tx.now))
+
+  // It saves one pick, which gives back what the move took, and takes nothing from anyone else.
+  spec key = (pool_id, (old db).picks.count_under(pool_id))
+  claim if succeeds { db.picks.differs_only_at((old db).picks, key) }
+  claim if succeeds {
+    saved_ledger(old db, pool_id) is some(was)
+      and db.picks.row(key) is some(saved)
+      and saved.player_id == tx.user_id
+      and gives_back(was, number, saved)
+  }
+
   contest = access.contest(db, user, pool_id, tx.now)
   latest = access.move_to_undo(contest, tx.user_id, number)
   if latest.time_left_to_undo(tx.now) is none {
@@ -19,6 +35,10 @@ export mutation undo_move(user: User, edit db: State, edit tx: Tx, pool_id: Text
   }
 
   if obstacle_to(db, contest, latest) is some(reason) { fail calls.invalid(reason) }
+  if not contest.terms.covers(latest.from) {
+    panic("only a guess that's in the season can be saved")
+  }
+
   undo = Pick {
     player_id: tx.user_id,
     day: latest.from,
@@ -27,6 +47,7 @@ export mutation undo_move(user: User, edit db: State, edit tx: Tx, pool_id: Text
     is_undo: true,
   }
 
+  proof an_undo_cancels_its_move(contest.ledger(), number, undo)
   db.picks.insert((pool_id, db.picks.count_under(pool_id)), undo)
 }
 
@@ -36,6 +57,18 @@ pub data UndoOffer { latest: Move, points: Int, time_left: time.Milliseconds, ob
 
 // Returns none unless the pool is open, and this player has a move that's still in time to undo.
 pub fn offer_to(db: State, contest: Contest, player_id: Str, now: Moment) -> UndoOffer? {
+  // The page offers just the undo that the server would accept.
+  claim every number: Int {
+    may_undo(contest.ledger(), player_id, number, now)
+      == (result is some(offer) and offer.latest.number == number and offer.obstacle is none)
+  }
+
+  // It names the day and the points that the player had before the move.
+  claim if result is some(offer) {
+    contest.ledger().before_pick(offer.latest.number).day_of(player_id) == offer.latest.from
+      and contest.ledger().before_pick(offer.latest.number).playing_for(player_id) == offer.points
+  }
+
   if contest.phase is :decided | :called_off { return none }
   latest = try contest.latest_move(player_id)
   time_left = try latest.time_left_to_undo(now)
@@ -52,4 +85,44 @@ fn obstacle_to(db: State, contest: Contest, latest: Move) -> Text? {
 
   owner_id = try contest.board.owner_of(latest.from)
   "{account.name_of(db, owner_id)} now has the day that you left, so your move can't be undone."
+}
+
+// ## What an undo has to do
+
+spec fn may_undo(ledger: Ledger, player_id: Str, number: Int, now: Moment) -> Bool {
+  not ledger.is_called_off
+    and ledger.target_day() is none
+    and ledger.picks.get(number) is some(pick)
+    and pick.player_id == player_id
+    and not pick.is_undo
+    and (every later in number + 1..ledger.picks.size {
+      ledger.picks[later].player_id != player_id
+    })
+    and pick.at <= now
+    and now - pick.at < 5m
+    and ledger.before_pick(number).day_of(player_id) is some(left)
+    and every anyone: Text { ledger.day_of(anyone) != left }
+}
+
+// With the undo, its player stands just as they did before the move, and the others as they do now.
+spec fn gives_back(was: Ledger, number: Int, undo: Pick) -> Bool {
+  ledger = Ledger { ..was, picks: was.picks + [undo] }
+  has_same_guess(ledger, was.before_pick(number), undo.player_id) and every other: Text {
+    other == undo.player_id or has_same_guess(ledger, was, other)
+  }
+}
+
+spec fn has_same_guess(one: Ledger, other: Ledger, player_id: Str) -> Bool {
+  one.day_of(player_id) == other.day_of(player_id)
+    and one.moves_of(player_id) == other.moves_of(player_id)
+    and one.playing_for(player_id) == other.playing_for(player_id)
+}
+
+proof fn an_undo_cancels_its_move(was: Ledger, number: Int, undo: Pick) {
+  require may_undo(was, undo.player_id, number, undo.at)
+  require undo.is_undo and undo.day == was.before_pick(number).day_of(undo.player_id)
+
+  claim gives_back(was, number, undo)
+
+  prove identical(was.picks, was.picks[..number] + [was.picks[number]] + was.picks[number + 1..])
 }

@@ -64,6 +64,11 @@ pub spec fn Ledger.moves_used_by(self, player_id: Str) -> Int {
   @picks_in_time().count(pick => pick.player_id == player_id and not pick.is_undo) - 1
 }
 
+// The pool with just the picks that came before this one.
+pub spec fn Ledger.before_pick(self, number: Int) -> Ledger {
+  Ledger { ..self, picks: @picks[..number] }
+}
+
 pub spec fn halved(points: Int, times: Int) -> Int {
   claim if points >= 0 and times >= 0 { result == points / (1 << times) }
 
