@@ -1,6 +1,6 @@
 # Thousandth Salmon Pool
 
-A counting station's pool on the day that the season's thousandth fish passes. Each player claims a day, and a technician enters the daily counts. The chart shows the running total above the days on which each player would be nearest, with a forecast and the previous season. A player can move to a free day, but each move halves their points. The winners' points build into standings across seasons and species.
+A counting station's pool on the day that the season's thousandth fish passes. Each player claims a day, and a technician enters the daily counts. The chart shows the running total above the days on which each player would be nearest, with a forecast and the previous season. A player can move to a free day, but each move halves their points. A move that was a slip can be undone for five minutes, if the day that it left is still free. The winners' points build into standings across seasons and species.
 
 [NOTES.md](NOTES.md) has the rules, and the questions that are still open.
 
@@ -28,17 +28,20 @@ A technician or an admin chooses "Import counts" on the Pools screen, pastes the
 `stet prove --thorough` proves the following, taking Stet's store, its time zones and the machine's clock on trust.
 
 **What can be saved.** These hold for every mutation, and are also checked at every write.
-- No claim or move is for a day that someone holds, for a day that has begun or is outside the season, for another player, or after the entered counts have reached the target. No first claim comes after the last day to join, and nobody moves more than 366 times in a pool.
-- No claim, move or counted figure is erased. After the first claim, the target, the prize and the time zone don't change, the season can only grow, and the last day to join isn't moved from or to a day that has passed.
+- No claim or move is for a day that someone holds, for a day that has begun or is outside the season, for another player, or after the entered counts have reached the target. No first claim comes after the last day to join, and nobody moves more than 366 times in a pool, counting the moves that they've undone.
+- An undo is the player's own, and follows a move that's the last thing they did in that pool, by less than five minutes. It's for the day that the move left, which nobody holds, and it comes before the entered counts have reached the target. That its day is in the season is checked on every call.
+- No claim, move, undo or counted figure is erased. After the first claim, the target, the prize and the time zone don't change, the season can only grow, and the last day to join isn't moved from or to a day that has passed.
 - A season lasts up to 366 days. A count is for a day of it that has begun.
 - Every edit of a pool's terms, and its calling off, is recorded with who made it and when. No such record is made up, changed or erased.
 - Nobody is given a name that another account has, unless it's their own respelled.
 - Only a technician or an admin changes pools, counts or someone else's name. Only an admin calls a pool off, while the entered counts are under its target, and nothing in it changes after that.
 
-**What follows from it.** These compare the server's answers with the saved rows, mostly by src/verdict.stet, which works a pool out from them.
+**What follows from it.** These compare the server's answers with the saved rows, mostly by src/verdict.stet, which works a pool out from them. A pick is a claim, a move or an undo.
 - A claim or a move is accepted just when those rules allow it and the player agreed to its true price. It saves one pick, for the day that they asked for.
+- An undo is accepted just when those rules allow it and it names that move. It saves one pick. With that, the player has the day, the moves and the points that they had before the move, and nobody else's change.
+- The undo that's worked out for a player's page is just the one that would be accepted, and names that day and those points. Putting it in their report, and how long it's said to have left, are only tested.
 - The target's day is the first on which the total reaches the target. Every pick that was made before that day counts. Those from that day or later are set aside, and don't change who wins or how much, unless the clock then goes back and another is made in time.
-- Each player is listed once, on the last day that they picked in time. They have one move for each such pick after their first, and the prize halved that many times, rounded down.
+- Each player is listed once, on the last day that they picked in time. They have one move for each move that they made in time, less one for each undo that they made in time, and the prize halved that many times, rounded down.
 - A player's stretch is just the days of the season on which they'd win.
 - The winner is the nearest guess, and a tie goes to the earlier date. A pool pays one player at most, and never more than its prize. One that's called off has no winner.
 - In the standings, each player's points and wins are the sum over the pools that were asked for, and equal points share a rank.
@@ -50,28 +53,30 @@ A technician or an admin chooses "Import counts" on the Pools screen, pastes the
 - The preview that they agreed to is true of what's saved. That covers each pool's target, new days, listed differences and total, and its target's day, winner, points and picks set aside, before and after. No pool that it leaves out changes, and no count is replaced that it didn't list.
 - That a save is all or nothing, even in a crash, is the store's promise for any one change. That no figure is for a day that hasn't begun is checked on every call.
 
-**Where the proofs stop.** They begin once Stet has said who's calling, and end at what a query returns. They don't cover a call that panics, as a query would if a pool's picks had a gap, clashed or lay outside its season. The rules keep such picks from being saved, and a start checks stored picks for gaps and for their season.
+**Where the proofs stop.** They begin once Stet has said who's calling, and end at what a query returns. They don't cover a call that panics, as a query would if a pool's picks had a gap, clashed, undid a move that wasn't made, or lay outside its season. The rules keep such picks from being saved, and a start checks stored picks for gaps and for their season.
 
 These are only tested, by `stet test --thorough --scripts`:
 - That valid counts, corrections, edits and call-offs are accepted and saved as they were sent, and whether a pool is open or has fallen short. Generated seasons of two pools are played through the server, and compared at each step with pools that are kept by hand.
 - That a sheet is accepted unless its preview has changed, that a preview saves nothing, and the rest of a preview: its titles, ignored columns, skipped figures, days that are the same, whether it lists every difference that stays, and whether a pool is open. Generated sheets are compared with the same pools that are kept by hand, and test/largest_sheet.py saves the fullest one that's allowed.
 - That a sheet is saved once and nobody sees part of it, despite a race, a lost reply or a crash.
-- That a move is charged once, despite a race, a lost reply or a crash, and that the loser of a race for a name or an edit is refused. Each race is tried in about ten orders.
+- That a move is charged once and an undo is saved once, despite a race, a lost reply or a crash, and that the loser of a race for a name or an edit is refused. Each race is tried in about ten orders.
 - Three things that the claims share with the code: each role's rank, which species' names and a sheet's headings are the same, and which people's.
+- The reason that a refused undo gives. Generated undos are compared with the pools that are kept by hand.
 - The date and the status that a page is sent, and whether it's told that the reader may pick or manage.
 - That a free name is saved as it was sent, and which one a new admin gets.
-- The names that a page is sent, who has been passed by, the standings' moves and average miss, the history's order, its picks and counts and their marks, the forecast and the previous season.
-- Everything that the page does with the server's answers, including its warnings about days with no count, and keeping up when it's left open for days.
+- The names that a page is sent, who has been passed by, the standings' moves and average miss, the history's order, its picks and counts and their marks, such as "undone", the forecast and the previous season.
+- Everything that the page does with the server's answers, including its warnings about days with no count, withdrawing an undo's offer on time, and keeping up when it's left open for days.
 - That visitors can't join and see no pools, and players no email addresses. No table is private, since every player may see all of the app's own rows.
 
 ## Reading the code
 - src/state.stet is what's saved, src/rules.stet is how it may change, and src/access.stet says who may do what. After changing a saved type, run `stet accept`.
 - src/contest.stet works out how a pool stands, with src/board.stet, src/scoring.stet and share/run.stet.
 - src/verdict.stet says how it should stand, for the proofs, and src/by_hand.tests does that for the tests. Keep both apart from the code that they check.
+- src/picks.stet saves a claim or a move, and src/undos.stet an undo, which is one more pick.
 - src/sheet.stet reads a station's sheet, src/imports.stet saves it, and src/preview.stet says what that would do.
 - site/src/app.stet starts the page.
 
-The page uses Stet's look, tables, tabs, dialogs, menus, toasts, combobox, file button and code field, which numbers a sheet's lines. A sheet's file is read in the page so that it can be mended, and so doesn't use the upload queue. There's no part for a chart or a calendar, so those are drawn here. The chart leaves out extra/zoomable, since a season fits its width and zooming would push the names out of view. It leaves out tooltips too, since a line above the chart can follow the pointer without covering anything.
+The page uses Stet's look, tables, tabs, dialogs, menus, toasts, combobox, file button and code field, which numbers a sheet's lines. A sheet's file is read in the page so that it can be mended, and so doesn't use the upload queue. The offer to undo is a bar and not a toast, since it comes from the server and has to outlast a reload. There's no part for a chart or a calendar, so those are drawn here. The chart leaves out extra/zoomable, since a season fits its width and zooming would push the names out of view. It leaves out tooltips too, since a line above the chart can follow the pointer without covering anything.
 
 ## Putting it online
 Stet's pages are experimental, and `stet doc KNOWN.pages` lists their known bugs.
