@@ -2,7 +2,7 @@
 
 A counting station's pool on the day that the season's thousandth fish passes. Each player claims a day, and a technician enters the daily counts. The chart shows the running total above the days on which each player would be nearest, with a forecast and the previous season. A player can move to a free day, but each move halves their points. A move that was a slip can be undone for five minutes, if the day that it left is still free. The winners' points build into standings across seasons and species.
 
-[NOTES.md](NOTES.md) has the rules, and the questions that are still open.
+[NOTES.md](NOTES.md) has the rules, and the questions that are still open. [REVIEWS.md](REVIEWS.md) has what reviews have found.
 
 ## Starting it
     ADMIN_EMAIL=you@example.com ADMIN_PASSWORD=a-long-password stet run --watch
@@ -27,44 +27,49 @@ A technician or an admin chooses "Import counts" on the Pools screen, pastes the
 ## What's proved, and what's tested
 `stet prove --thorough` proves the following, taking Stet's store, its time zones and the machine's clock on trust.
 
-**What can be saved.** These hold for every mutation, and are also checked at every write.
-- No claim or move is for a day that someone holds, for a day that has begun or is outside the season, for another player, or after the entered counts have reached the target. No first claim comes after the last day to join, and nobody moves more than 366 times in a pool, counting the moves that they've undone.
-- An undo is the player's own, and follows a move that's the last thing they did in that pool, by less than five minutes. It's for the day that the move left, which nobody holds, and it comes before the entered counts have reached the target. That its day is in the season is checked on every call.
-- No claim, move, undo or counted figure is erased. After the first claim, the target, the prize and the time zone don't change, the season can only grow, and the last day to join isn't moved from or to a day that has passed.
-- A season lasts up to 366 days. A count is for a day of it that has begun.
+**What can be saved.** These hold for every change that the server makes, and are checked again as each is saved.
+- Nobody claims, moves or undoes for another player, or once the entered counts have reached the target.
+- A claim or a move is for a free day of the season that hasn't begun. No first claim comes after the last day to join, and nobody moves more than 366 times in a pool, counting the moves that they've undone.
+- Only a player's latest move can be undone, once, and within five minutes. The undo goes back to the day that the move left, which has to be free. That this day is in the season is checked on every call.
+- No claim, move, undo or counted figure is erased.
+- After the first claim, the target, the prize and the time zone don't change, the season can only grow, and the last day to join isn't moved from or to a day that has passed.
+- A season lasts up to 366 days. A count is only entered for a day of it that has begun.
 - Every edit of a pool's terms, and its calling off, is recorded with who made it and when. No such record is made up, changed or erased.
-- Nobody is given a name that another account has, unless it's their own respelled.
+- Nobody is given a name that another account has, unless it's their own respelled. Which names count as the same is only tested, and REVIEWS.md has some that get through.
 - Only a technician or an admin changes pools, counts or someone else's name. Only an admin calls a pool off, while the entered counts are under its target, and nothing in it changes after that.
 
-**What follows from it.** These compare the server's answers with the saved rows, mostly by src/verdict.stet, which works a pool out from them. A pick is a claim, a move or an undo.
-- A claim or a move is accepted just when those rules allow it and the player agreed to its true price. It saves one pick, for the day that they asked for.
-- An undo is accepted just when those rules allow it and it names that move. It saves one pick. With that, the player has the day, the moves and the points that they had before the move, and nobody else's change.
-- The undo that's worked out for a player's page is just the one that would be accepted, and names that day and those points. Putting it in their report, and how long it's said to have left, are only tested.
-- The target's day is the first on which the total reaches the target. Every pick that was made before that day counts. Those from that day or later are set aside, and don't change who wins or how much, unless the clock then goes back and another is made in time.
-- Each player is listed once, on the last day that they picked in time. They have one move for each move that they made in time, less one for each undo that they made in time, and the prize halved that many times, rounded down.
-- A player's stretch is just the days of the season on which they'd win.
+**What follows from it.** These compare the server's answers with what's saved. A *pick* is a claim, a move or an undo.
+- A claim or a move is accepted just when those rules allow it and the request names its true price. It saves one pick, for the day that was asked for.
+- An undo is accepted just when those rules allow it and the request names the player's latest move. It gives back the day, the moves and the points that they had before that move, and changes nobody else's. Like any pick, it can later be set aside, and then the move may stand.
+- An undo is offered just when it would be accepted, with the right day and points. Sending the offer to the page, and the time that it's said to have left, are only tested.
+- The target's day is the first on which the total reaches the target. Every pick that was made before that day counts. Those made on it or later are set aside, and don't change who wins or how much. The exception is if the server's clock is put back: a pick that counts makes all those saved before it count too.
+- Each player is listed once, on the day of their latest pick that counts. They play for the prize, halved and rounded down for each move that counts and isn't undone.
+- A player's stretch is just the days of the season on which they'd win, as the guesses stand.
 - The winner is the nearest guess, and a tie goes to the earlier date. A pool pays one player at most, and never more than its prize. One that's called off has no winner.
-- In the standings, each player's points and wins are the sum over the pools that were asked for, and equal points share a rank.
-- A pool's history has each recorded edit, with its old and new terms, and its calling off, each with who and when.
+- In the standings, each player's points and wins are the sum over the pools of the chosen season and species, and equal points share a rank.
+- A pool's history leaves out no recorded edit or calling off. Each has its author and time, and an edit has its old and new terms. The rest of the history is only tested.
 
 **Saving a sheet.** These begin with the figures that were read from its text. Reading them, and finding its mistakes, is only tested.
-- A sheet in which a mistake was found isn't saved. In one that is, each figure goes to every pool of its species whose season has that day, unless the pool is called off, and nothing else changes. Each is saved with the technician, the time and its mark.
+- A sheet in which a mistake was found isn't saved. In one that is, each figure goes to every pool of its species whose season has that day, unless the pool is called off, and nothing else changes. Each count that it saves has the technician, the time and the mark "from a sheet".
 - No count is erased. One is replaced only if the technician asked and the figure differs, and it keeps the old figure.
 - The preview that they agreed to is true of what's saved. That covers each pool's target, new days, listed differences and total, and its target's day, winner, points and picks set aside, before and after. No pool that it leaves out changes, and no count is replaced that it didn't list.
 - That a save is all or nothing, even in a crash, is the store's promise for any one change. That no figure is for a day that hasn't begun is checked on every call.
 
-**Where the proofs stop.** They begin once Stet has said who's calling, and end at what a query returns. They don't cover a call that panics, as a query would if a pool's picks had a gap, clashed, undid a move that wasn't made, or lay outside its season. The rules keep such picks from being saved, and a start checks stored picks for gaps and for their season.
+**Where the proofs stop.** They begin when a request reaches the server and Stet has said who sent it, and end at the server's answer. So they don't show that the page sends what someone chose, or tells them truly what happened, and REVIEWS.md has a case where it doesn't. They go by accounts, so the name that's shown for a winner, a player or an author is only tested.
+
+Nor do they cover a call that panics, as one would if a pool's saved picks were damaged. The rules keep such picks from being saved, and at start-up the server checks that they have no gaps and are in their season.
 
 These are only tested, by `stet test --thorough --scripts`:
 - That valid counts, corrections, edits and call-offs are accepted and saved as they were sent, and whether a pool is open or has fallen short. Generated seasons of two pools are played through the server, and compared at each step with pools that are kept by hand.
 - That a sheet is accepted unless its preview has changed, that a preview saves nothing, and the rest of a preview: its titles, ignored columns, skipped figures, days that are the same, whether it lists every difference that stays, and whether a pool is open. Generated sheets are compared with the same pools that are kept by hand, and test/largest_sheet.py saves the fullest one that's allowed.
 - That a sheet is saved once and nobody sees part of it, despite a race, a lost reply or a crash.
 - That a move is charged once and an undo is saved once, despite a race, a lost reply or a crash, and that the loser of a race for a name or an edit is refused. Each race is tried in about ten orders.
-- Three things that the claims share with the code: each role's rank, which species' names and a sheet's headings are the same, and which people's.
+- Which role outranks which, and who may invite people, disable them or give them a role.
+- Which names count as the same species, in the standings and in a sheet's headings.
 - The reason that a refused undo gives. Generated undos are compared with the pools that are kept by hand.
 - The date and the status that a page is sent, and whether it's told that the reader may pick or manage.
 - That a free name is saved as it was sent, and which one a new admin gets.
-- The names that a page is sent, who has been passed by, the standings' moves and average miss, the history's order, its picks and counts and their marks, such as "undone", the forecast and the previous season.
+- Who has been passed by, the standings' moves and average miss, the history's order, its picks and counts and their marks, such as "undone", the forecast and the previous season.
 - Everything that the page does with the server's answers, including its warnings about days with no count, withdrawing an undo's offer on time, and keeping up when it's left open for days.
 - That visitors can't join and see no pools, and players no email addresses. No table is private, since every player may see all of the app's own rows.
 
