@@ -1,5 +1,43 @@
 # Reviews
 
+## 2027-01-09, a second review, at 0bca841
+The code is the same as in the review below, whose two bugs are still open. This one looked where that didn't: at accounts, the technicians' forms, the standings and the saved data. Two bugs were found, and neither miscounts a result. All was tried on the built server, and the page in Chromium.
+
+### Bugs, worst first
+**1. After lost replies, the page can say that a sheet, an invitation or a disabling was saved when it wasn't.** The review below saw this with a move, but it isn't only moves. In each case, a proxy let the first request through and dropped its replies for 50 seconds, so it was saved, and the page said "This may or may not have been saved." The page wasn't reloaded afterwards.
+- Input, a sheet: Jan 7 has 100 fish. An admin saves `Date,Coho` and `2027-01-07,900` with "Replace counts that differ", and the replies are lost. A technician puts the count back to 100. The admin presses Preview, which says that 100 will be replaced by 900, and then "Save 1 count".
+  - Right answer: Jan 7 has 900. NOTES.md says that a sheet is saved just as its preview showed, and that I'm told if it isn't.
+  - What it did: it said "Saved 1 count." and went to the Pools screen. Jan 7 still had 100.
+- Input, an invitation: an admin invites Di, and the replies are lost. They choose "Withdraw the invitation", which works, and invite her again with the same name, address and role. This takes nobody else.
+  - Right answer: Di is listed, and is mailed a link that works, since her first one has been withdrawn.
+  - What it did: it said "The invitation is on its way." Di wasn't listed, and no mail was sent.
+- Input, a disabling: an admin disables Cy, and the replies are lost. A technician enables him, and the admin, whose list shows that, chooses Disable again.
+  - Right answer: Cy is disabled.
+  - What it did: Cy stayed enabled, and signed in.
+- Each time, the page also said "That was the same as your earlier try, so it's been saved only once." Inviting or disabling once more did work. It didn't happen when the same page reversed a disabling or a correction, and then made it again.
+
+**2. A no-break space splits one species in two.**
+- Input: open a pool for "King Salmon" in January 2026, and one for January 2027 whose name has U+00A0 in place of the space, as a name that's pasted from a document may. Import `Date,King Salmon` with 1,000 fish for Jan 5 of each year.
+- Right answer: they're one species. NOTES.md says that species are the same if their names differ only in case or spacing, and the sheet did fill both pools from its one column.
+- What it did: the standings offered "King Salmon" twice, and the 2027 pool had no 2026 run or "Target, in 2026". U+3000 does the same. With two plain spaces, they're one species.
+
+### For the owner to decide
+None of these breaks a written rule, but each could hurt someone. All were tried.
+- **An admin who's removed can get back in.** Eve invites a second address of hers as an admin, and is then disabled. The link still works, so she signs in by it and disables the admin who removed her. People lists the invitation, but not who sent it. Should disabling someone end the invitations that they sent?
+- **A technician who plays can lock a rival out, and the history doesn't show it.** Ann moves by mistake, and Tess disables her. Ann can't sign in or undo until she's enabled again.
+- **A technician can make their entries read as someone else's.** Tess enters a count, and renames herself "Аdmin", with a Cyrillic "А". The history then gives that name for her count, and doesn't list the renaming. A player can pass as "ann" in the same way, by U+202E followed by "nna".
+- **Typing MST as the time zone, and pressing Enter, chooses Europe/Amsterdam.** EST chooses America/Creston, though MST and EST are both in the list. The field shows the change, but a second Enter opens the pool, whose page doesn't name its zone. After the first claim, it can't be changed.
+- **A start that's moved back over New Year changes the season for good.** Once someone has claimed, changing Jan 1, 2027 to Dec 31, 2026 turns Coho 2027 into Coho 2026, with no warning. Changing it back is refused.
+- **A species with a spring and a fall run is compared with the wrong one.** With Chinook pools for January to March 2026 and for September to November, a pool for January 2027 says "Target, in 2026: Oct 3", though the matching run reached it on Feb 1. Both past pools are titled "Chinook 2026".
+- **Someone else's day can be labeled "You".** The calendar, and the chart on a phone, show only a name's first word. So You Chen is "You" to everyone, and only the color tells that day from the reader's own.
+- **An invitation that can't be mailed is still accepted.** With a relay that takes only ASCII addresses, zoë@example.com got no mail, and only the server's log said so.
+
+### What else was tried, and held
+- **Accounts:** withdrawing or inviting again someone who has accepted, or who outranks the caller; a disabled invitee's link; odd and malformed addresses; restarting with ADMIN_EMAIL set to a player, an invitee, or a demoted or disabled admin; old sessions and links after a change of password; and signing out with a second tab open, and then going Back.
+- **Saved data:** data from three earlier commits, including 371ef83, opened unchanged, and its moves could be undone. A journal that was halved or emptied was refused, and so were a second server on the same folder and DATA_THERE with no data.
+- **Size:** with 100 pools of a year's counts, and 4,400 picks in one more, each query that was timed took under 0.1 s. So did sheets of 200,000 quotes or combining marks. A visitor's or a player's 60 MB sheet was refused at once.
+- **The page:** a count's form after Cancel, Escape, a reload or Back; figures such as 1.200 and 12,5; jumping to another pool with a dialog open; a double click or a held Enter on a day; a half-erased last day to join; the same file chosen again after it changed; species with &, + or # in the standings' address; five other languages; and a lost reply to opening a pool.
+
 ## 2027-01-09, at 615f3d1
 Two bugs were found. Neither loses saved data, or miscounts a result.
 
