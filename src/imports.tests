@@ -4,16 +4,17 @@ import test_tabs { css }
 import server/scenarios { TestClient, checkpoint, kill, move_clock, start }
 import ../share/terms { Terms }
 import ./account { joined, signed_in }
+import ./contest { Offer }
 import ./counts
 import ./history
 import ./main { play }
 import ./people { invited }
-import ./picks { claiming, moving }
+import ./picks { claiming, moving, open_pool }
 import ./pools
 import ./pools { march, steelhead }
 import ./preview { Outcome, Winner }
 import ./reports
-import ./sheet { daily_ones, sheet_s, six_mistakes }
+import ./sheet { daily_ones, sheet_s, six_mistakes, with_dittos }
 
 // The first three are pools' ids.
 pub data Weir {
@@ -195,6 +196,24 @@ test "a sheet that spans two seasons fills both, and the later one shows the ear
     expect earlier?.season == 2025 and earlier?.counts.size == 90
     line = scene.ann.open_tab("/pools/{ids[1]}").attribute(css(".earlier"), "points")
     expect line.map(points => points.split(' ').list().size) == 90
+  })
+}
+
+test "ditto marks in a sheet's notes don't change who wins" with scenarios {
+  play(() => {
+    (admin, id) = open_pool(Terms { ..steelhead(), species: "Coho", target: 600 })
+    free_claim = Seen.of(Offer { held_day: none, points: 100, target: 600 })
+    joined("Ann").send(Server.picks.take_day(id, march(3), free_claim))
+    joined("Bo").send(Server.picks.take_day(id, march(4), free_claim))
+    skip_to(5, 12h)
+    :ready(shown) =
+      admin.send(Server.imports.review(with_dittos, false)) else panic("the sheet has mistakes")
+    expect shown.pools.map(it => (it.new_days, it.total)) == [(4, 1000)]
+
+    admin.send(Server.imports.save(with_dittos, false, Seen.of(shown)))
+    saved = admin.send(Server.reports.pool(id))
+    expect saved.target_day == march(3) and saved.winner?.name == "Ann"
+    expect saved.winner?.points == 100
   })
 }
 

@@ -30,6 +30,14 @@ pub const six_mistakes = """
   2027-03-04,1,200,5
   """
 
+pub const with_dittos = """
+  Date,Coho,Notes
+  2027-03-01,100,High water
+  2027-03-02,200,"
+  2027-03-03,300,"
+  2027-03-04,400,
+  """
+
 // A line for each of these many days, with one fish on each.
 pub fn daily_ones(species: Str, first: Date, days: Int) -> Text {
   last = first.plus_days(days - 1) else panic("it's near 2027")
@@ -161,6 +169,43 @@ test "a sheet has up to 2,000 lines" {
   expect mistakes_in(daily_ones("Coho", first, 1999) + "\n,\n") == []
   expect mistakes_in(daily_ones("Coho", first, 2000))
     == ["2001 -: A sheet can have up to 2,000 lines."]
+}
+
+// ## Quotes and ditto marks
+
+// The days and figures of a sheet that has no mistakes.
+fn figures_in(text: Str) -> List<(Int, Int)> {
+  expect mistakes_in(text) == []
+  on_march_9(text).figures.map((key, fish) => (Int(key.1.day), Int(fish)))
+}
+
+test "a ditto mark is ordinary text" {
+  (text, figures) = each(
+    (with_dittos, [(1, 100), (2, 200), (3, 300), (4, 400)][..]),
+    ("Date,Crew,Weather,Coho,Notes\n2027-03-01,\",\",200,5", [(1, 200)][..]),
+    ("Date,Coho,Notes\n2027-03-01,100,\"", [(1, 100)][..]),
+  )
+  expect figures_in(text.replace(",", each(",", "\t")).replace("\"", each("\"", "  \" ")))
+    == figures
+}
+
+test "a ditto mark isn't a figure or a date" {
+  expect mistakes_in("Date,Coho\n2027-03-01,\"")
+    == ["2 Coho: This isn't a whole number from 0 to 10,000,000."]
+  expect mistakes_in("Date,Coho\n\",5\n\",6").map(it => it.cut(':').0) == ["2 Date", "3 Date"]
+}
+
+test "any other opening quote runs to its closing one" {
+  text = """
+    Date,Notes,Coho
+    2027-03-01,"Weir open,","1,200"
+    2027-03-02,"Two
+    lines",5
+    2027-03-03,"\"\"",7
+    """
+  expect figures_in(text) == [(1, 1200), (2, 5), (3, 7)]
+  expect mistakes_in("Date,Notes,Coho\n2027-03-01,\"open,5")
+    == ["2 -: A quoted cell isn't closed properly."]
 }
 
 table Piece       | text: Str {
