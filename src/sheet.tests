@@ -208,6 +208,55 @@ test "any other opening quote runs to its closing one" {
     == ["2 -: A quoted cell isn't closed properly."]
 }
 
+// What a note may be made of.
+table Scrap  | text: Str {
+  word       | "weir"
+  dated_line | "\n2027-03-08,9,9,9,9"
+  comma      | ","
+  tab        | "\t"
+  line_break | "\n"
+  quote      | "\""
+  space      | " "
+}
+
+table Gap  | text: Str {
+  nothing  | ""
+  spaces   | "  "
+  no_break | "\u{a0}"
+}
+
+type Note = blank | ditto(Gap, Gap) | inches | quoted_word | quoted(is_padded: Bool, List<Scrap>)
+
+fn Note.written(self) -> Text {
+  match self {
+    :blank => ""
+    :ditto(before, after) => "{before.text}\"{after.text}"
+    :inches => "5\" of rain"
+    :quoted_word => "\"Big\" run"
+
+    // As README.md says, a quoted note can't begin with a separator or a line break.
+    :quoted(is_padded, scraps) => {
+      (gap, rest) = (if is_padded { " " } else { "" }, scraps.map(it => it.text).join(""))
+      "{gap}\"a{rest.replace("\"", "\"\"")}\"{gap}"
+    }
+  }
+}
+
+test "whatever its notes say, a sheet gives just the figures that were written in it" (
+  days: [(Fish, [Note; 3]); 5],
+) {
+  (separator, line_end) = (each(",", "\t"), each("\n", "\r\n"))
+  var lines: List<Text> = [["Crew", "Date", "Weather", "Coho", "Notes"].join(separator)]
+  for i, (fish, notes) in days {
+    written = notes.map(note => note.written())
+    cells: List<Text> = [written[0], "{march(i + 1)}", written[1], "{fish}", written[2]]
+    lines.push(cells.join(separator))
+  }
+
+  expect figures_in(lines.join(line_end) + each("", line_end))
+    == List.filled_by(5, i => (i + 1, Int(days[i].0)))
+}
+
 table Piece       | text: Str {
   date            | "Date"
   coho            | "Coho"
