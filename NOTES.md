@@ -29,6 +29,7 @@ Each says what the app does today.
 - Only a technician or an admin enters or imports counts, and only for a day of the season that has begun.
 - No claim, move, undo or count is ever erased. A correction keeps the figure that it replaces.
 - A sheet is saved whole, just as its preview showed, or not at all. Nobody ever sees part of one, even after a race or a crash.
+- A ditto mark in place of a note changes no count.
 - A sheet never erases a count, and replaces one only if I asked. It never opens a pool or changes its terms.
 - Once someone has claimed a day, the target, the prize and the time zone can't change.
 - Every change to a pool's terms is in its history, for good, and so is its calling off.

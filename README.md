@@ -19,6 +19,7 @@ A technician or an admin chooses "Import counts" on the Pools screen, pastes the
     2027-03-02,"1,200",,"High water, weir open"
 
 - A sheet has up to 2,000 lines and 200,000 characters. Cells are separated by tabs if the header has one, and otherwise by commas, and may be quoted. Blank lines, spaces around cells and a byte order mark are ignored.
+- **A ditto mark is ordinary text.** A cell that begins with `"`, with nothing but spaces after it before the next separator or the line's end, opens no quoted cell. The text can't always tell a ditto mark from a quote, so this has two limits. A quoted note can't begin with a separator or a line break, even after spaces. And any other opening quote, as in `" same`, runs to its closing one, even if that's a ditto mark on a later line.
 - The header has a Date column, and the others are matched to the pools' species, ignoring case and spacing. Any other column is ignored, and the preview names it, so look there for a misspelled species.
 - **Dates are written 2027-03-05,** in any order. Other forms are refused, since 03/05/2027 could be March 5 or May 3.
 - A figure is a whole number from 0 to 10,000,000, with or without thousands commas. Between commas, "1,200" needs its quotes, or it's two cells. A blank cell leaves its day as it is, and isn't a zero.
@@ -49,7 +50,7 @@ A technician or an admin chooses "Import counts" on the Pools screen, pastes the
 - In the standings, each player's points and wins are the sum over the pools of the chosen season and species, and equal points share a rank.
 - A pool's history leaves out no recorded edit or calling off. Each has its author and time, and an edit has its old and new terms. The rest of the history is only tested.
 
-**Saving a sheet.** These begin with the figures that were read from its text. Reading them, and finding its mistakes, is only tested.
+**Saving a sheet.** These begin with the figures that were read from its text. Reading them, and finding its mistakes, is only tested, as is that a ditto mark changes no count.
 - A sheet in which a mistake was found isn't saved. In one that is, each figure goes to every pool of its species whose season has that day, unless the pool is called off, and nothing else changes. Each count that it saves has the technician, the time and the mark "from a sheet".
 - No count is erased. One is replaced only if the technician asked and the figure differs, and it keeps the old figure.
 - The preview that they agreed to is true of what's saved. That covers each pool's target, new days, listed differences and total, and its target's day, winner, points and picks set aside, before and after. No pool that it leaves out changes, and no count is replaced that it didn't list.

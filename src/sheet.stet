@@ -101,8 +101,29 @@ fn split(text: Str) -> (List<Line>, Mistake?) {
 // A pasted note may have a quote that isn't doubled, as in `5" of rain`.
 const leniency = csv.Leniency { quotes: :allow_stray, trim_around_quotes: true }
 
+// Rewrites the text as strict CSV. A quote that's alone in its cell is a ditto mark, and opens no
+// quoted cell. Inside one, the same text is its closing quote.
+fn strict_csv(text: Str, separator: csv.Separator) -> Text {
+  var repairer = csv.Repairer(separator, leniency, text.size + 4), strict = List<u8>()
+  for number, line in text.split('\n') {
+    for at, piece in line.split(separator) {
+      if at > 0 {
+        repairer.add([separator], edit strict)
+      } else if number > 0 {
+        repairer.add("\n", edit strict)
+      }
+
+      is_ditto = unicode.trim(piece) == `"` and not repairer.is_in_quotes()
+      repairer.add(if is_ditto { `""""` } else { piece }, edit strict)
+    }
+  }
+
+  repairer.end(edit strict)
+  strict.utf8() else panic("a repair only adds or drops ASCII")
+}
+
 fn split_at(text: Str, separator: csv.Separator) -> (List<Line>, Mistake?) {
-  strict = csv.repair(text, separator, leniency)
+  strict = strict_csv(text, separator)
   var reader = csv.reader(strict, separator), lines = List<Line>()
   loop {
     has_row = reader.next() catch e {

@@ -277,3 +277,12 @@ test "any jumble is read, or refused with its mistakes in order" (pieces: List<P
   expect lines == lines.sorted()
   expect lines.all(line => 1 <= line <= sheet_text.plain(text).split('\n').list().size)
 }
+
+test "text that has no ditto mark is read as the CSV library reads it" (pieces: List<Piece>) {
+  (text, is_tabbed) = (sheet_text.plain(pieces.map(it => it.text).join("")), each(true, false))
+  separator: csv.Separator = if is_tabbed { '\t' } else { ',' }
+  cells = text.replace("\n", "{Char(separator)}").split(separator).list()
+  if cells.all(cell => unicode.trim(cell) != "\"") {
+    expect strict_csv(text, separator) == csv.repair(text, separator, leniency)
+  }
+}
