@@ -21,7 +21,7 @@ fn previewing(scene: Weir, text: Str) -> BrowserTab {
   tab
 }
 
-fn preview(tab: BrowserTab, text: Str) {
+pub fn preview(tab: BrowserTab, text: Str) {
   tab.type("Sheet", "")
   tab.paste("Sheet", text)
   tab.click("Preview")

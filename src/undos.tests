@@ -287,7 +287,7 @@ fn Slip.open(self, player: TestClient, show: Str = "calendar") -> BrowserTab {
   player.open_tab("/pools/{@id}?show={show}")
 }
 
-fn move_by_page(tab: BrowserTab, day: Str) {
+pub fn move_by_page(tab: BrowserTab, day: Str) {
   tab.click(day)
   tab.click("Move my guess")
 }
