@@ -3,7 +3,7 @@ import calls { Edit, Seen }
 import test_tabs { BrowserTab, css }
 import server/scenarios { TestClient, anonymous, checkpoint, wait }
 import ../share/terms { Terms }
-import ./account { joined, mailed_code }
+import ./account { joined, mailed_code, renaming }
 import ./contest { Offer }
 import ./counts
 import ./history
@@ -12,11 +12,12 @@ import ./people
 import ./people { id_of, invited }
 import ./picks
 import ./picks { open_pool }
+import ./pools
 import ./pools { march, steelhead }
 import ./preview { preview }
 import ./reports
 import ./reset
-import ./undos { move_by_page, set_clock }
+import ./undos { move_by_page, set_clock, undoing }
 
 data Creek { id: Text, admin: TestClient, tess: TestClient, ann: TestClient }
 
@@ -121,5 +122,202 @@ test "a disabling whose replies were lost can be reversed and made again"
     change_person(tab, "bo", "Disable")
     expect anonymous().send(Server.account.sign_in("bo@example.com", "a-password")) fails _
     expect tab.texts(css(".badge")) == ["Disabled"] and not says_saved_once(tab)
+  })
+}
+
+test "a move that stands is charged once, however late its request comes again"
+    with scenarios, test_tabs {
+  play(() => {
+    scene = creek()
+    if each(true, false) {
+      tab = scene.ann.open_tab("/pools/{scene.id}")
+      with_replies_lost(tab, "take_day", () => move_by_page(tab, "Mar 20"))
+    } else {
+      price = Seen.of(Offer { held_day: march(3), points: 50, target: 600 })
+      call = Server.picks.take_day(scene.id, march(20), price)
+      for _ in 0..2 {
+        scene.ann.with_header("idempotency-key", "move").send(call)
+        wait(50s)
+      }
+    }
+
+    expect scene.anns_guess() == (20, 50, 1, 1)
+  })
+}
+
+// ## Every save that can be reversed
+
+table Save   | mutation: Str {
+  move       | "take_day"
+  sheet      | "imports/save"
+  correction | "counts/correct"
+  opening    | "pools/open"
+  terms      | "pools/update"
+  invitation | "people/invite"
+  disabling  | "set_disabled"
+  role       | "set_role"
+  renaming   | "rename"
+}
+
+fn Creek.open_for(self, save: Save) -> BrowserTab {
+  @tess.send(Server.counts.enter(@id, march(2), 100))
+  match save {
+    :move => @ann.open_tab("/pools/{@id}")
+    :sheet => @admin.open_tab("/pools/import")
+    :correction => @admin.open_tab("/pools/{@id}?show=counts")
+    :opening => @admin.open_tab("/pools/new")
+    :terms => @admin.open_tab("/pools/{@id}/edit")
+    :invitation | :disabling | :role => @admin.open_tab("/people")
+    :renaming => @ann.open_tab("/account")
+  }
+}
+
+// This asks for just the same thing each time.
+fn Save.press(self, tab: BrowserTab) {
+  match self {
+    :move => move_by_page(tab, "Mar 20")
+    :sheet => {
+      if not tab.is_checked("Replace counts that differ") {
+        tab.click("Replace counts that differ")
+        preview(tab, "Date,Coho\n2027-03-02,900")
+      }
+
+      tab.click("Save 1 count")
+    }
+    :correction => {
+      if not tab.is_visible("Save the count") { tab.click("Correct Mar 2") }
+      tab.type("Fish that day", "900")
+      tab.click("Save the count")
+    }
+    :opening => {
+      tab.type("Species", "Pink")
+      for field in ["Counting starts", "Counting ends", "Last day to join"] {
+        tab.type(field, "2027-06-01")
+      }
+
+      tab.click("Open the pool")
+    }
+    :terms => {
+      tab.type("Species", "Pink ")
+      tab.click("Save")
+    }
+    :invitation => invite_di(tab)
+    :disabling => change_person(tab, "bo", "Disable")
+    :role => change_person(tab, "bo", "Make technician")
+    :renaming => {
+      tab.type("Name", "Annie")
+      tab.click("Change name")
+    }
+  }
+}
+
+// Puts things back, from another device.
+fn Creek.reverse(self, save: Save) {
+  match save {
+    :move => @ann.send(undoing(@id, 2))
+    :sheet | :correction => _ = @tess.send(Server.counts.correct(@id, march(2), Edit.of(900, 100)))
+    :opening => @admin.send(Server.pools.call_off(@pink_pools()[0]))
+    :terms => {
+      pink = Terms { ..creek_terms(), species: "Pink" }
+      _ = @tess.send(Server.pools.update(@id, Edit.of(pink, creek_terms())))
+    }
+    :invitation => @tess.send(Server.people.withdraw(id_of(@tess, "di")))
+    :disabling => @tess.send(Server.people.set_disabled(id_of(@tess, "bo"), false))
+    :role => @admin.send(Server.people.set_role(id_of(@tess, "bo"), :player))
+    :renaming => _ = @ann.send(renaming("Annie", "ann"))
+  }
+}
+
+fn Creek.pink_pools(self) -> List<Text> {
+  all = @ann.send(Server.reports.all_pools())
+  all.filter(it => it.terms.species == "Pink" and it.phase is :open).map(it => copy it.id)
+}
+
+fn Creek.has(self, save: Save) -> Bool {
+  everyone = @tess.send(Server.people.list())
+  match save {
+    :move => @anns_guess().0 == 20
+    :sheet | :correction => @counts() == [900]
+    :opening | :terms => @pink_pools().size == 1
+    :invitation => everyone.any(it => it.name == "Di")
+    :disabling => everyone.any(it => it.is_disabled)
+    :role => everyone.count(it => it.role is :technician) == 2
+    :renaming => everyone.any(it => it.name == "Annie")
+  }
+}
+
+// The first try never arrives.
+fn Save.press_in_vain(self, tab: BrowserTab) {
+  tab.set_network(:lost_request(100), only: @mutation)
+  @press(tab)
+  wait(50s)
+  tab.set_network(:ok)
+}
+
+test "whatever is saved unheard and then reversed is carried out when it's asked for again"
+    with scenarios, test_tabs {
+  set_time_limit(5m)
+  save = Save.all[each(0..9)]
+  play(() => {
+    scene = creek()
+    tab = scene.open_for(save)
+    with_replies_lost(tab, save.mutation, () => save.press(tab))
+    expect scene.has(save)
+    scene.reverse(save)
+    wait(3s)
+    save.press(tab)
+    expect scene.has(save) and not says_saved_once(tab)
+  })
+}
+
+// The page offers the others again only once they've been reversed.
+test "a form that's sent again while its change stands is saved once" with scenarios, test_tabs {
+  set_time_limit(5m)
+  save: Save = each(:sheet, :correction, :opening, :terms, :invitation, :renaming)
+  play(() => {
+    scene = creek()
+    tab = scene.open_for(save)
+    with_replies_lost(tab, save.mutation, () => save.press(tab))
+    (history, since) = (scene.ann.send(Server.history.of_pool(scene.id)), checkpoint())
+    save.press(tab)
+    wait(20s)
+    expect scene.has(save) and scene.ann.send(Server.history.of_pool(scene.id)) == history
+    expect since.outgoing_calls("MAIL") == []
+  })
+}
+
+test "one press saves once, even if it's reversed before its reply comes"
+    with scenarios, test_tabs {
+  set_time_limit(5m)
+  (save, follows_lost_try) = (Save.all[each(0..9)], each(true, false))
+  play(() => {
+    scene = creek()
+    tab = scene.open_for(save)
+    if follows_lost_try { save.press_in_vain(tab) }
+    tab.set_network(:lost_reply(1), only: save.mutation)
+    save.press(tab)
+    expect scene.has(save)
+    scene.reverse(save)
+    wait(20s)
+    expect not scene.has(save)
+  })
+}
+
+test "a count that's entered again after a correction isn't said to be saved"
+    with scenarios, test_tabs {
+  play(() => {
+    scene = creek()
+    tab = scene.admin.open_tab("/pools/{scene.id}")
+    tab.click("Enter a count")
+    tab.type("Fish that day", "90")
+    with_replies_lost(tab, "counts/enter", () => tab.click("Save the count"))
+    is_corrected = each(true, false)
+    if is_corrected {
+      _ = scene.tess.send(Server.counts.correct(scene.id, march(1), Edit.of(90, 10)))
+    }
+
+    tab.click("Save the count")
+    expect tab.is_visible("Saved 90 fish for Mar 1.") != is_corrected
+    expect tab.screen().contains("That day already has a count of 10.") == is_corrected
   })
 }
