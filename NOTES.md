@@ -19,6 +19,7 @@ Each says what the app does today.
 - If a pool has a last day to join, nobody makes a first claim after it. Once someone has claimed, no edit reopens it or moves it into the past.
 - My first claim is free, and every move halves the points that I could win, unless it's undone.
 - I never pay for a move that I didn't agree to, or pay twice for one.
+- The page never tells me that something was saved when it wasn't, and a lost reply never charges me twice.
 - An undo gives back exactly the day and the points that its move took, and never more.
 - Only I can undo my move, only once, and only within five minutes.
 - Nobody can claim, move or undo once the entered counts reach the target.
@@ -67,6 +68,7 @@ Each says what the app does today.
 - An admin who's added at start-up gets the first free name of "Admin", "Admin 2", "Admin 3" and so on.
 - A disabled player's guesses and points stay.
 - A page that's left open keeps up with other people's changes and with the station's date. It asks for a new sign-in 30 days after the last one.
+- If a save's replies were lost and I ask for the same thing again, it's saved only once while its change still stands. If that has been reversed or changed since, my request is carried out as a new one, or I'm told why not. A pool that I opened stands until it's called off, even if it's been edited.
 - The forecast carries on the pace of the seven days up to the latest count. It never affects a result.
 - The chart also shows the species' latest earlier season, and its scale ends at about twice the target, however large the run.
 - Each figure of a sheet goes to every pool of its species whose season has that day, unless the pool is called off. One that no pool takes is skipped. A blank or missing cell leaves its day as it is.

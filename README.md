@@ -56,7 +56,7 @@ A technician or an admin chooses "Import counts" on the Pools screen, pastes the
 - The preview that they agreed to is true of what's saved. That covers each pool's target, new days, listed differences and total, and its target's day, winner, points and picks set aside, before and after. No pool that it leaves out changes, and no count is replaced that it didn't list.
 - That a save is all or nothing, even in a crash, is the store's promise for any one change. That no figure is for a day that hasn't begun is checked on every call.
 
-**Where the proofs stop.** They begin when a request reaches the server and Stet has said who sent it, and end at the server's answer. So they don't show that the page sends what someone chose, or tells them truly what happened, and REVIEWS.md has a case where it doesn't. They go by accounts, so the name that's shown for a winner, a player or an author is only tested.
+**Where the proofs stop.** They begin when a request reaches the server and Stet has said who sent it, and end at the server's answer. So they don't show that the page sends what someone chose, or tells them truly what happened. They go by accounts, so the name that's shown for a winner, a player or an author is only tested.
 
 Nor do they cover a call that panics, as one would if a pool's saved picks were damaged. The rules keep such picks from being saved, and at start-up the server checks that they have no gaps and are in their season.
 
@@ -65,6 +65,7 @@ These are only tested, by `stet test --thorough --scripts`:
 - That a sheet is accepted unless its preview has changed, that a preview saves nothing, and the rest of a preview: its titles, ignored columns, skipped figures, days that are the same, whether it lists every difference that stays, and whether a pool is open. Generated sheets are compared with the same pools that are kept by hand, and test/largest_sheet.py saves the fullest one that's allowed.
 - That a sheet is saved once and nobody sees part of it, despite a race, a lost reply or a crash.
 - That a move is charged once and an undo is saved once, despite a race, a lost reply or a crash, and that the loser of a race for a name or an edit is refused. Each race is tried in about ten orders.
+- That a save whose replies were lost is carried out if it's reversed and asked for again, and is otherwise saved once. That's tried for each kind of save that can be reversed.
 - Which role outranks which, and who may invite people, disable them or give them a role.
 - Which names count as the same species, in the standings and in a sheet's headings.
 - The reason that a refused undo gives. Generated undos are compared with the pools that are kept by hand.
@@ -80,7 +81,7 @@ These are only tested, by `stet test --thorough --scripts`:
 - src/verdict.stet says how it should stand, for the proofs, and src/by_hand.tests does that for the tests. Keep both apart from the code that they check.
 - src/picks.stet saves a claim or a move, and src/undos.stet an undo, which is one more pick.
 - src/sheet.stet reads a station's sheet, src/imports.stet saves it, and src/preview.stet says what that would do.
-- site/src/app.stet starts the page.
+- site/src/app.stet starts the page. Send any change that can later be reversed through site/src/saving.stet, and add it to the table in src/saves.tests.
 
 The page uses Stet's look, tables, tabs, dialogs, menus, toasts, combobox, file button and code field, which numbers a sheet's lines. A sheet's file is read in the page so that it can be mended, and so doesn't use the upload queue. The offer to undo is a bar and not a toast, since it comes from the server and has to outlast a reload. There's no part for a chart or a calendar, so those are drawn here. The chart leaves out extra/zoomable, since a season fits its width and zooming would push the names out of view. It leaves out tooltips too, since a line above the chart can follow the pointer without covering anything.
 

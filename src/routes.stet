@@ -11,6 +11,7 @@ import ./picks
 import ./pools
 import ./reports
 import ./reset
+import ./saves
 import ./standings
 import ./state { database }
 import ./undos
@@ -33,6 +34,7 @@ pub fn add(edit router: backend.Router) {
   pools.add_routes(edit router)
   reports.add_routes(edit router)
   reset.add_routes(edit router)
+  saves.add_routes(edit router)
   standings.add_routes(edit router)
   undos.add_routes(edit router)
 

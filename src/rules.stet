@@ -11,9 +11,13 @@ pub State is saved_state.Stored {
   keeps_jobs = true
   staff_role = Role.technician.rank()  // The lowest rank for an export that takes `Staff`.
 
+  fn add_to_change(_before: State, edit after: State, edit tx: saved_state.Tx) {
+    after.save_counts.put(tx.user_id, (after.save_counts.get(tx.user_id) else 0) + 1)
+  }
+
   fn rules(before: State, after: State, edit tx: saved_state.Tx) {
     // A new table won't compile until it's listed here. Give it rules of its own.
-    State { names, pools, counts, picks, revisions } = after
+    State { names, pools, counts, picks, revisions, save_counts } = after
     is_technician = tx.role >= Role.technician.rank()
 
     kept_names = tx.keeps_rule(
@@ -166,6 +170,14 @@ pub State is saved_state.Stored {
       picks_precede_the_target(before, after),
     )
     proved require kept_closing
+
+    // A page that saw no rise would send its call again.
+    kept_save_counts = tx.keeps_rule(
+      "every change raises its own user's count of saves, and nobody else's",
+      (save_counts.get(tx.user_id) else 0) > (before.save_counts.get(tx.user_id) else 0)
+        and save_counts.all_changes(before.save_counts, (id, _, _) => id == tx.user_id),
+    )
+    proved require kept_save_counts
   }
 
   // These are true of all the rows, so they're also tested on those that another release saved.

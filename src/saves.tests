@@ -3,7 +3,7 @@ import calls { Edit, Seen }
 import test_tabs { BrowserTab, css }
 import server/scenarios { TestClient, anonymous, checkpoint, wait }
 import ../share/terms { Terms }
-import ./account { joined, mailed_code, renaming }
+import ./account { joined, mailed_code, renaming, sign_in_by_form, signed_in }
 import ./contest { Offer }
 import ./counts
 import ./history
@@ -17,6 +17,7 @@ import ./pools { march, steelhead }
 import ./preview { preview }
 import ./reports
 import ./reset
+import ./saves
 import ./undos { move_by_page, set_clock, undoing }
 
 data Creek { id: Text, admin: TestClient, tess: TestClient, ann: TestClient }
@@ -265,6 +266,12 @@ test "whatever is saved unheard and then reversed is carried out when it's asked
     expect scene.has(save)
     scene.reverse(save)
     wait(3s)
+    if save is :move {
+      // The calendar stops the first press after a guess has changed on another device.
+      save.press(tab)
+      expect tab.screen().contains("That wasn't saved, because this has changed")
+    }
+
     save.press(tab)
     expect scene.has(save) and not says_saved_once(tab)
   })
@@ -319,5 +326,42 @@ test "a count that's entered again after a correction isn't said to be saved"
     tab.click("Save the count")
     expect tab.is_visible("Saved 90 fish for Mar 1.") != is_corrected
     expect tab.screen().contains("That day already has a count of 10.") == is_corrected
+  })
+}
+
+// A change of password has no stored answer, so it doesn't go through `saving.carry_out`.
+test "a password that's changed unheard, and changed back, can be changed again"
+    with scenarios, test_tabs {
+  play(() => {
+    tab = signed_in("admin").open_tab("/account")
+    with_replies_lost(tab, "change_password", () => change_password(tab, "a", "b"))
+    phone = anonymous().open_tab("/account", browser: "phone")
+    sign_in_by_form(phone, "admin", "b-password")
+    change_password(phone, "b", "a")
+    sign_in_by_form(tab, "admin", "a-password")
+    change_password(tab, "a", "b")
+    expect anonymous().send(Server.account.sign_in("admin@example.com", "b-password")) succeeds
+  })
+}
+
+fn change_password(tab: BrowserTab, from: Str, to: Str) {
+  tab.type("Current password", "{from}-password")
+  tab.type("New password", "{to}-password")
+  tab.click("Change password")
+}
+
+test "a user's count of saves rises with their own changes, but not with a repeat or a refusal"
+    with scenarios {
+  play(() => {
+    (ann, bo) = (joined("ann"), joined("bo"))
+    before = ann.send(Server.saves.count())
+    _ = bo.send(renaming("bo", "Bob"))
+    expect ann.send(renaming("ann", "Bob")) fails _
+    expect ann.send(Server.saves.count()) == before
+    for _ in 0..2 {
+      _ = ann.with_header("idempotency-key", "name").send(renaming("ann", "Annie"))
+    }
+
+    expect ann.send(Server.saves.count()) == before + 1
   })
 }

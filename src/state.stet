@@ -60,6 +60,9 @@ pub type State {
 
   // Every change to a pool after it was opened, numbered in the same way.
   pub revisions: store.Table<(Text, Int), Revision> = store.Table(),
+
+  // How many changes each user has saved, by their id.
+  pub save_counts: store.Table<Text, Int> = store.Table(),
 }
 
 pub State is store.Tables

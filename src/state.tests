@@ -48,6 +48,13 @@ test "only a technician can set someone else's name" {
   expect is_allowed("bo", Role.technician.rank(), current => current.names.put("ann", "Ann"))
 }
 
+test "a change raises its own user's count of saves, and nobody else's" {
+  expect not is_allowed("ann", db => db.save_counts.put("bo", 1))
+  var before = sample()
+  before.save_counts.put("ann", 5)
+  expect not is_allowed("ann", before: before, db => db.save_counts.put("ann", 4))
+}
+
 test "only a technician opens or edits a pool" {
   (id, pool) = (each("pool", "new"), Pool { terms: Terms { ..steelhead(), species: "Coho" } })
   expect is_allowed("tess", technician, db => db.pools.put(id, pool))

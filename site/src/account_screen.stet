@@ -1,8 +1,11 @@
 // A user's own account.
+import calls { Edit }
 import editing { Draft }
+import form_state
 import widgets/toasts
 import ../../src/account
 import ./layout { Field, Shell }
+import ./saving
 
 view AccountScreen() at "/account" in Shell {
   live name = await Server.account.my_name()
@@ -21,13 +24,20 @@ view NameForm(name: Text) {
     edits={edit @draft}
     key={1}
     on.submit={
-      await Server.account.rename(form)
+      await rename(form)
       toasts.show("Your name has been changed.", kind: :success)
     }
   >
     <Field label="Name" value={edit @draft} required hint="The other players see this."/>
     <button>"Change name"</button>
   </form>
+}
+
+fn rename(change: Edit<Text>) {
+  await saving.carry_out(
+    () => await Server.account.rename(change),
+    stands: _ => await Server.account.my_name() == form_state.typed(change),
+  )
 }
 
 view PasswordForm() {

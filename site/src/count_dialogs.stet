@@ -1,13 +1,17 @@
 // The dialogs in which a technician enters a count, or corrects one.
+import calls { Edit }
 import editing { Draft }
+import form_state
 import time { Date }
 import widgets/dialog
 import widgets/toasts
 import ../../share/run
 import ../../share/run { DailyCount, Fish }
 import ../../src/counts
+import ../../src/reports
 import ../../src/reports { PoolReport }
 import ./layout { Field }
+import ./saving
 import ./wording
 
 fn uncounted_days(pool: PoolReport) -> List<Date> {
@@ -20,11 +24,18 @@ pub fn next_to_count(pool: PoolReport) -> Date? {
   days.first_where(day => pool.counts.all(it => it.day < day)) else days.last()
 }
 
+fn has_count(pool_id: Text, count: DailyCount) -> Bool {
+  (await Server.reports.pool(pool_id)).counts.has(count)
+}
+
 pub view EnterCount(pool: PoolReport, day: Date, on.close) {
   var draft = Draft<DailyCount>.blank().preset((edit count) => count.day.set(day))
 
   fn save(count: DailyCount) {
-    await Server.counts.enter(pool.id, count.day, count.fish)
+    await saving.carry_out(
+      () => await Server.counts.enter(pool.id, count.day, count.fish),
+      stands: _ => await has_count(pool.id, count),
+    )
     toasts.show(
       "Saved {count.fish.with_commas()} fish for {wording.day(count.day)}.",
       kind: :success,
@@ -54,12 +65,20 @@ pub view EnterCount(pool: PoolReport, day: Date, on.close) {
 pub view CorrectCount(pool: PoolReport, saved: DailyCount, on.close) {
   var draft = Draft.of(saved.fish)
 
+  fn save(change: Edit<Fish>) {
+    count = DailyCount { day: saved.day, fish: form_state.typed(change) }
+    await saving.carry_out(
+      () => await Server.counts.correct(pool.id, count.day, change),
+      stands: _ => await has_count(pool.id, count),
+    )
+  }
+
   <dialog.Dialog aria-label="Correction" on.close={on.close()}>
     <form
       edits={edit @draft}
       key={"{saved.day}"}
       on.submit={
-        await Server.counts.correct(pool.id, saved.day, form)
+        await save(form)
         await on.close()
       }
     >

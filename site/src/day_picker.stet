@@ -1,12 +1,16 @@
 // The season's calendar, which shows who has each day. Pressing a free one claims it or moves
 // there.
 import calls
+import calls { Seen }
 import locale
 import time { Date, YearMonth }
 import widgets/dialog
 import widgets/toasts
+import ../../src/contest { Offer }
 import ../../src/picks
+import ../../src/reports
 import ../../src/reports { PoolReport }
+import ./saving
 import ./wording
 
 pub view DayPicker(pool: PoolReport) {
@@ -21,13 +25,20 @@ pub view DayPicker(pool: PoolReport) {
         month={month}
         on.choose={
           if await confirm_pick(pool, value) {
-            await Server.picks.take_day(pool.id, value, @decision.seen)
+            await take_day(pool.id, value, @decision.seen)
             toasts.show("{wording.day(value)} is yours.", kind: :success)
           }
         }
       />
     }
   </div>
+}
+
+fn take_day(pool_id: Text, day: Date, seen: Seen<Offer>) {
+  await saving.carry_out(
+    () => await Server.picks.take_day(pool_id, day, seen),
+    stands: _ => (await Server.reports.pool(pool_id)).me?.day == day,
+  )
 }
 
 fn advice(pool: PoolReport) -> Text {

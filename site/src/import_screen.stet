@@ -12,6 +12,7 @@ import ../../src/imports
 import ../../src/imports { Review }
 import ../../src/preview { Preview }
 import ./layout { Shell }
+import ./saving
 import ./sheet_file
 import ./sheet_review { Mistakes, SheetPreview, counts_to_save }
 
@@ -29,6 +30,15 @@ view ImportScreen() at "/pools/import" in Shell {
 // What the server was asked, and what it said. This doesn't follow other people's changes, so a
 // preview never changes under its reader without their being told.
 data Checked { text: SheetText, should_replace: Bool, review: Review }
+
+fn save_sheet(asked: Checked, shown: Preview) {
+  await saving.carry_out(
+    // allow(unchecked-edit): the preview is kept in a var, which no refresh changes
+    () => await Server.imports.save(asked.text, asked.should_replace, Seen.of(shown)),
+    stands: _ => await Server.imports.review(asked.text, asked.should_replace) is :ready(now)
+      and counts_to_save(now) == 0,
+  )
+}
 
 view Importer() {
   var text = ""
@@ -64,8 +74,7 @@ view Importer() {
   action save(asked: Checked, shown: Preview) {
     skip if running
 
-    // allow(unchecked-edit): the preview is kept in a var, which no refresh changes
-    await Server.imports.save(asked.text, asked.should_replace, Seen.of(shown)) catch e {
+    await save_sheet(asked, shown) catch e {
       if e.code != "changed_elsewhere" { fail e }
       @checked = none
       check(reason: e.message)

@@ -7,6 +7,7 @@ import ../../src/account
 import ../../src/people { Person }
 import ../../src/roles { Role }
 import ./layout { Field, Shell }
+import ./saving
 
 view PeopleScreen() at "/people" in Shell {
   live everyone = await Server.people.list()
@@ -53,11 +54,9 @@ view PersonMenu(person: Person, is_admin: Bool) {
   <menus.Menu class="ghost icon small" aria-label="Change {person.email}">
     view label() { <Icon name={icons.ellipsis}/> }
     for role in Role.all.filter(it => is_admin and it != person.role) key role {
-      <menus.MenuItem on.click={await Server.people.set_role(person.id, role)}>
-        "Make {role.name}"
-      </menus.MenuItem>
+      <menus.MenuItem on.click={await set_role(person.id, role)}>"Make {role.name}"</menus.MenuItem>
     }
-    <menus.MenuItem on.click={await Server.people.set_disabled(person.id, not person.is_disabled)}>
+    <menus.MenuItem on.click={await set_disabled(person.id, not person.is_disabled)}>
       if person.is_disabled { "Enable" } else { "Disable" }
     </menus.MenuItem>
     if person.is_invited {
@@ -68,11 +67,37 @@ view PersonMenu(person: Person, is_admin: Bool) {
   </menus.Menu>
 }
 
+fn set_role(id: Text, role: Role) {
+  await saving.carry_out(
+    () => await Server.people.set_role(id, role),
+    stands: _ => (await Server.people.list()).any(it => it.id == id and it.role == role),
+  )
+}
+
+fn set_disabled(id: Text, is_disabled: Bool) {
+  await saving.carry_out(
+    () => await Server.people.set_disabled(id, is_disabled),
+    stands: _ => (await Server.people.list()).any(
+      it => it.id == id and it.is_disabled == is_disabled
+    ),
+  )
+}
+
+fn invite(name: account.UserName, email: Text, role: Role) {
+  await saving.carry_out(
+    () => await Server.people.invite(name, email, role),
+    stands: _ => (await Server.people.list()).any(it => {
+      it.email.equals_no_case_ascii(email)
+        and (it.name, it.role, it.is_disabled) == (name, role, false)
+    }),
+  )
+}
+
 view InvitationForm(is_admin: Bool) {
   <form
     class="short-form"
     on.submit={
-      await Server.people.invite(form)
+      await invite(form)
       form.reset()
       toasts.show("The invitation is on its way.", kind: :success)
     }

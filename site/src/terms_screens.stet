@@ -1,8 +1,11 @@
 // The forms in which a technician opens a pool, or changes its terms.
+import calls { Edit }
 import editing { Draft }
+import form_state
 import locale
 import router
 import text_search
+import unicode
 import widgets/combobox
 import widgets/dialog
 import ../../share/terms { Terms }
@@ -10,6 +13,7 @@ import ../../src/account
 import ../../src/pools
 import ../../src/reports
 import ./layout { Field, Shell }
+import ./saving
 
 view NewPoolScreen() at "/pools/new" in Shell {
   live zones = await Server.pools.zones()
@@ -22,7 +26,7 @@ view NewPoolScreen() at "/pools/new" in Shell {
     edits={edit @draft}
     key={1}
     on.submit={
-      id = await Server.pools.open(form)
+      id = await open_pool(form)
       router.push("/pools/{id}")
     }
   >
@@ -32,6 +36,14 @@ view NewPoolScreen() at "/pools/new" in Shell {
       <button class="primary">"Open the pool"</button>
     </footer>
   </form>
+}
+
+// A pool that has only been edited since is still the one that was asked for.
+fn open_pool(terms: Terms) -> Text {
+  await saving.carry_out(
+    () => await Server.pools.open(terms),
+    stands: id => (await Server.reports.pool(id)).phase is not :called_off,
+  )
 }
 
 fn suggest(edit terms: Draft<Terms>) {
@@ -53,7 +65,7 @@ view EditPoolScreen(id: Text) at "/pools/{id}/edit" in Shell {
     edits={edit @draft}
     key={id}
     on.submit={
-      await Server.pools.update(id, form)
+      await update_pool(id, form)
       router.push("/pools/{id}")
     }
   >
@@ -70,6 +82,15 @@ view EditPoolScreen(id: Text) at "/pools/{id}/edit" in Shell {
   if @is_admin and @pool.phase is :open | :fell_short {
     <CallOff id={id} title={@pool.terms.title()}/>
   }
+}
+
+fn update_pool(id: Text, change: Edit<Terms>) {
+  typed = form_state.typed(change)
+  terms = Terms { ..typed, species: unicode.trim(typed.species) }
+  await saving.carry_out(
+    () => await Server.pools.update(id, change),
+    stands: _ => (await Server.reports.pool(id)).terms == terms,
+  )
 }
 
 view CallOff(id: Text, title: Text) {

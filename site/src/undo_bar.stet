@@ -2,8 +2,11 @@
 import icons { Icon }
 import time { Date }
 import widgets/toasts
+import ../../src/contest { Move }
+import ../../src/reports
 import ../../src/undos
 import ../../src/undos { UndoOffer }
+import ./saving
 import ./wording
 
 pub view UndoBar(pool_id: Text, today: Date, offer: UndoOffer) {
@@ -25,7 +28,7 @@ pub view UndoBar(pool_id: Text, today: Date, offer: UndoOffer) {
       <button
         on.click={
           back_on = wording.day(offer.latest.from)
-          await Server.undos.undo_move(pool_id, offer.latest.number)
+          await undo(pool_id, offer.latest)
           toasts.show("You're back on {back_on}.", kind: :success)
         }
       >
@@ -33,6 +36,13 @@ pub view UndoBar(pool_id: Text, today: Date, offer: UndoOffer) {
       </button>
     }
   </div>
+}
+
+fn undo(pool_id: Text, latest: Move) {
+  await saving.carry_out(
+    () => await Server.undos.undo_move(pool_id, latest.number),
+    stands: _ => (await Server.reports.pool(pool_id)).me?.day == latest.from,
+  )
 }
 
 fn describe(offer: UndoOffer, today: Date) -> Text {
