@@ -1,5 +1,5 @@
 import test_tabs { open_tab }
-import server/scenarios { TestClient, anonymous, checkpoint, consistently, start }
+import server/scenarios { TestClient, anonymous, checkpoint, consistently, kill, start }
 import ./account { joined, mailed_code, name_refusal, renaming, signed_in }
 import ./main { play }
 import ./people
@@ -104,5 +104,63 @@ test "an admin who's added at start-up gets the first free name" with scenarios 
       admin = signed_in(address)
       expect admin.send(Server.account.my_name()) == name and admin.send(Server.account.is_admin())
     }
+  })
+}
+
+// ## Invitations whose sender is removed
+
+// Returns the code in the link that's mailed.
+fn invite_as(sender: TestClient, name: Str, role: Role = :player) -> Text {
+  since = checkpoint()
+  sender.send(Server.people.invite(name, "{name}@example.com", role))
+  mailed_code(name, since)
+}
+
+fn accepts(code: Str) -> Bool {
+  anonymous().post_call(Server.reset.set_password(code, "a-password")).status() == 200
+}
+
+fn listed_names(staff: TestClient) -> List<Text> {
+  staff.send(Server.people.list()).map(it => it.name).sorted()
+}
+
+test "disabling or demoting an admin withdraws the invitations that she was the last to send"
+    with scenarios {
+  is_disabled = each(true, false)
+  play(() => {
+    (admin, (eve, eve_id)) = (signed_in("admin"), invited("eve", :admin))
+    fays_code = invite_as(eve, "fay", :admin)
+    expect accepts(invite_as(eve, "gus"))
+    _ = invite_as(eve, "hal")
+    hals_code = invite_as(admin, "hal")
+    kill()
+    start([])
+
+    for is_removed in [true, false] {
+      if is_disabled {
+        admin.send(Server.people.set_disabled(eve_id, is_removed))
+      } else {
+        admin.send(Server.people.set_role(eve_id, if is_removed { :technician } else { :admin }))
+      }
+
+      expect not accepts(fays_code)
+      expect listed_names(admin) == ["Admin", "eve", "gus", "hal"]
+      since = checkpoint()
+      anonymous().send(Server.reset.send_link("fay@example.com"))
+      expect consistently(20s, () => since.outgoing_calls("MAIL").is_empty())
+    }
+
+    expect signed_in("gus").send(renaming("gus", "Fay")) == "Fay"
+    expect admin.send(Server.people.invite("Faye", "fay@example.com", :player)) succeeds
+    expect accepts(hals_code)
+  })
+}
+
+test "a promotion withdraws nothing" with scenarios {
+  play(() => {
+    (tess, tess_id) = invited("tess", :technician)
+    code = invite_as(tess, "ivy")
+    signed_in("admin").send(Server.people.set_role(tess_id, :admin))
+    expect accepts(code)
   })
 }
