@@ -1,3 +1,4 @@
+import tasks
 import test_tabs { open_tab }
 import server/scenarios { TestClient, anonymous, checkpoint, consistently, kill, start }
 import ./account { joined, mailed_code, name_refusal, renaming, signed_in }
@@ -162,5 +163,105 @@ test "a promotion withdraws nothing" with scenarios {
     code = invite_as(tess, "ivy")
     signed_in("admin").send(Server.people.set_role(tess_id, :admin))
     expect accepts(code)
+  })
+}
+
+type Sender = eve | tom
+type Guest = fay | gus | hal
+
+// Eve and Tom begin as admins, and it's the first admin who changes them.
+type Event =
+  | invite(Sender, Guest, is_as_admin: Bool)
+  | accept(Guest)
+  | withdraw(Guest)
+  | set_disabled(Sender, Bool)
+  | set_role(Sender, Role)
+  | restart
+
+// The accounts, as they're kept by hand from the rules in NOTES.md.
+data Office {
+  admin: TestClient,
+  roles: List<Role> = [:admin, :admin],      // by Sender
+  is_disabled: List<Bool> = [false, false],  // by Sender
+  waiting: Map<Guest, (Sender, Role)> = Map(),
+  joined: Set<Guest> = Set(),
+  codes: Map<Guest, Text> = Map(),  // the latest that each was mailed
+}
+
+fn Office.take(edit self, event: Event) {
+  match event {
+    :invite(sender, guest, is_as_admin) => {
+      role = @roles[Int(sender)]
+      if @is_disabled[Int(sender)] or role is :player or @joined.has(guest) { return }
+      if role is :technician and @waiting.get(guest)?.1 == Role.admin { return }
+      given: Role = if is_as_admin and role is :admin { :admin } else { :player }
+      @codes[guest] = invite_as(signed_in(sender.name), guest.name, given)
+      @waiting[guest] = (sender, given)
+    }
+    :accept(guest) => if @codes.get(guest) is some(code) {
+      expect accepts(code) == @waiting.has(guest)
+      if @waiting.swap_remove(guest) is not none { _ = @joined.add(guest) }
+    }
+    :withdraw(guest) => if @waiting.swap_remove(guest) is not none {
+      @admin.send(Server.people.withdraw(id_of(@admin, guest.name)))
+    }
+    :set_disabled(sender, is_disabled) => {
+      @admin.send(Server.people.set_disabled(id_of(@admin, sender.name), is_disabled))
+      if is_disabled { @waiting.retain((_, sent) => sent.0 != sender) }
+      @is_disabled[Int(sender)] = is_disabled
+    }
+    :set_role(sender, role) => {
+      @admin.send(Server.people.set_role(id_of(@admin, sender.name), role))
+      if Int(role) < Int(@roles[Int(sender)]) { @waiting.retain((_, sent) => sent.0 != sender) }
+      @roles[Int(sender)] = role
+    }
+    :restart => {
+      kill()
+      start([])
+    }
+  }
+
+  guests = Guest.all.filter(it => @waiting.has(it) or @joined.has(it)).map(it => Text(it.name))
+  expect listed_names(@admin) == (guests + ["Admin", "eve", "tom"]).sorted()
+}
+
+test "a link works just until it's used or withdrawn, or its last sender is disabled or demoted" (
+  rounds: [(Sender, Guest, Bool, [Event; 3]); 4],
+) with scenarios {
+  set_time_limit(2m)
+  play(() => {
+    for sender in Sender.all { _ = invited(sender.name, :admin) }
+    var office = Office { admin: signed_in("admin") }
+    for (sender, guest, is_as_admin, events) in rounds {
+      office.take(:invite(sender, guest, is_as_admin))
+      for event in events { office.take(event) }
+    }
+
+    for guest in Guest.all { office.take(:accept(guest)) }
+  })
+}
+
+test "no invitation outlasts its sender, though it's sent or accepted as she's removed"
+    with scenarios {
+  is_disabled = each(true, false)
+  play(() => {
+    simulate(only: [], () => {
+      (admin, (eve, eve_id)) = (signed_in("admin"), invited("eve", :admin))
+      code = invite_as(eve, "gus")
+      (_, has_joined, _) = tasks.all(
+        () => eve.post_call(Server.people.invite("fay", "fay@example.com", :admin)),
+        () => accepts(code),
+        () => admin.send(
+          if is_disabled {
+            Server.people.set_disabled(eve_id, true)
+          } else {
+            Server.people.set_role(eve_id, :technician)
+          }
+        ),
+      )
+
+      expect listed_names(admin).filter(name => name != "gus") == ["Admin", "eve"]
+      expect listed_names(admin).has("gus") == has_joined
+    })
   })
 }
