@@ -36,6 +36,7 @@ Each says what the app does today.
 - Every change to a pool's terms is in its history, for good, and so is its calling off.
 - Nobody takes a name that someone else has, even when two ask at once.
 - People join only by invitation.
+- Nobody joins by an invitation whose recorded sender has since been disabled or demoted.
 
 ## Other rules
 - Claims, moves and undos are accepted and shown as usual until the entered counts reach the target. Those from the target's day on are then set aside, and the guesses count as they stood at the end of the day before.

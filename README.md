@@ -11,6 +11,8 @@ Open http://127.0.0.1:8081, sign in, and open a pool. The server starts without 
 
 People join by invitation only. A technician or an admin invites them under People, and they choose a password by a mailed link, which `stet run` prints. An admin makes someone a technician there too. Admins can demote or disable each other.
 
+Disabling or demoting someone withdraws each unaccepted invitation that they were the last to send, and restoring them doesn't bring those back. Accepted invitations stay. So do those whose sender was never recorded, because an earlier version sent them, so look for those under People when you remove someone.
+
 ## Importing counts
 A technician or an admin chooses "Import counts" on the Pools screen, pastes the station's sheet or chooses its file, checks the preview, and saves.
 
@@ -67,6 +69,7 @@ These are only tested, by `stet test --thorough --scripts`:
 - That a move is charged once and an undo is saved once, despite a race, a lost reply or a crash, and that the loser of a race for a name or an edit is refused. Each race is tried in about ten orders.
 - That a save whose replies were lost is carried out if it's reversed and asked for again, and is otherwise saved once. That's tried for each kind of save that can be reversed.
 - Which role outranks which, and who may invite people, disable them or give them a role.
+- That an invitation's sender is recorded, and that disabling or demoting them withdraws it. Generated invitations are compared with accounts that are kept by hand.
 - Which names count as the same species, in the standings and in a sheet's headings.
 - The reason that a refused undo gives. Generated undos are compared with the pools that are kept by hand.
 - The date and the status that a page is sent, and whether it's told that the reader may pick or manage.

@@ -157,6 +157,18 @@ test "disabling or demoting an admin withdraws the invitations that she was the 
   })
 }
 
+test "an invitation is withdrawn with its sender, even if it has been disabled or promoted"
+    with scenarios {
+  play(() => {
+    (admin, (tess, tess_id)) = (signed_in("admin"), invited("tess", :technician))
+    for name in ["fay", "gus"] { _ = invite_as(tess, name) }
+    admin.send(Server.people.set_disabled(id_of(admin, "fay"), true))
+    admin.send(Server.people.set_role(id_of(admin, "gus"), :admin))
+    admin.send(Server.people.set_role(tess_id, :player))
+    expect listed_names(admin) == ["Admin", "tess"]
+  })
+}
+
 test "a promotion withdraws nothing" with scenarios {
   play(() => {
     (tess, tess_id) = invited("tess", :technician)

@@ -17,7 +17,7 @@ pub State is saved_state.Stored {
 
   fn rules(before: State, after: State, edit tx: saved_state.Tx) {
     // A new table won't compile until it's listed here. Give it rules of its own.
-    State { names, pools, counts, picks, revisions, save_counts } = after
+    State { names, pools, counts, picks, revisions, inviters, save_counts } = after
     is_technician = tx.role >= Role.technician.rank()
 
     kept_names = tx.keeps_rule(
@@ -29,6 +29,14 @@ pub State is saved_state.Stored {
     kept_differences =
       tx.keeps_rule("nobody takes a name that someone else has", new_names_differ(before, after))
     proved require kept_differences
+
+    kept_inviters = tx.keeps_rule(
+      "only a technician sends or withdraws an invitation, and it's sent in their own name",
+      inviters.all_changes(before.inviters, (_, _, sender_id) => {
+        is_technician and (sender_id is none or sender_id == tx.user_id)
+      }),
+    )
+    proved require kept_inviters
 
     kept_managers = tx.keeps_rule(
       "only a technician opens or edits a pool",

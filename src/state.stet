@@ -61,6 +61,10 @@ pub type State {
   // Every change to a pool after it was opened, numbered in the same way.
   pub revisions: store.Table<(Text, Int), Revision> = store.Table(),
 
+  // Who last sent each invitation, by the invited user's id. The oldest invitations have no row,
+  // and a row may be for one that has since been accepted.
+  pub inviters: store.Table<Text, Text> = store.Table(),
+
   // How many changes each user has saved, by their id.
   pub save_counts: store.Table<Text, Int> = store.Table(),
 }

@@ -48,6 +48,17 @@ test "only a technician can set someone else's name" {
   expect is_allowed("bo", Role.technician.rank(), current => current.names.put("ann", "Ann"))
 }
 
+test "only a technician sends or withdraws an invitation, and it's sent in their own name" {
+  expect is_allowed("tess", technician, db => db.inviters.put("di", "tess"))
+  expect not is_allowed("tess", technician, db => db.inviters.put("di", "tom"))
+  expect not is_allowed("ann", db => db.inviters.put("di", "ann"))
+
+  var before = sample()
+  before.inviters.put("di", "tom")
+  expect is_allowed("tess", technician, before, db => db.inviters.remove("di"))
+  expect not is_allowed("ann", before: before, db => db.inviters.remove("di"))
+}
+
 test "a change raises its own user's count of saves, and nobody else's" {
   expect not is_allowed("ann", db => db.save_counts.put("bo", 1))
   var before = sample()
