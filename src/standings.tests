@@ -10,6 +10,7 @@ import ./people
 import ./people { invited }
 import ./picks { claiming, moving, open_pool }
 import ./pools { march, steelhead }
+import ./reports
 import ./reports { Scene, mid_run, table_rows }
 
 // Three pools reach their targets on March 6, and a fourth is still open. Ann wins this season's
@@ -70,6 +71,23 @@ test "the standings can be narrowed to a season, a species or both" with scenari
       == ["1 b bo | 50 | 1 | 1 | 1 | 2.0 days", "2 a ann | 0 | 0 | 1 | 0 | 4.0 days"]
     tab.type("Species", "Coho")
     expect tab.is_visible("No pool has been won yet.")
+  })
+}
+
+test "a species is the same whatever kind of space its name has" with scenarios {
+  space = each("\u{a0}", "\u{3000}")
+  play(() => {
+    ids = [("King Salmon", 2026), ("King{space}Salmon", 2027)].map(((species, year)) => {
+      (first_day, last_day) = (Date { ..march(1), year }, Date { ..march(31), year })
+      (admin, id) = open_pool(Terms { ..steelhead(), species, first_day, last_day })
+      admin.send(Server.counts.enter(id, first_day, 1000))
+      id
+    })
+
+    ann = joined("ann")
+    expect ann.send(Server.standings.of(none, none)).species == ["King Salmon"]
+    earlier = ann.send(Server.reports.earlier_run(ids[1]))
+    expect earlier?.season == 2026 and earlier?.counts.size == 1
   })
 }
 
