@@ -6,8 +6,11 @@ import unicode
 pub type Species = Text
   where not it.is_blank() and it.char_count() <= 40, "Name a species, in up to 40 characters."
 
-// Two pools are for the same species if their keys are equal.
-pub fn species_key(name: Str) -> Text { unicode.name_key(name).replace(" ", "") }
+// Two pools or headings are for the same species if their keys are equal. A pasted name may have a
+// no-break space, and a spreadsheet may wrap a heading.
+pub fn species_key(name: Str) -> Text {
+  unicode.name_key(unicode.split_where(name, c => c.is_space()).join(""))
+}
 
 pub type Target = Int where 1 <= it <= 100_000_000, "Enter a target from 1 to 100,000,000 fish."
 pub type Prize = Int where 1 <= it <= 1_000_000, "Enter a prize from 1 to 1,000,000 points."

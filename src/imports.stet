@@ -5,9 +5,10 @@ import tzdata
 import server/backend { Now, Staff, Tx }
 import ../share/run { DailyCount, Fish }
 import ../share/sheet_text { SheetText }
+import ../share/terms { species_key }
 import ./access
 import ./preview { PoolPreview, Preview, is_listed_or_unchanged, preview_of }
-import ./sheet { Mistake, Sheet, heading_key, read_sheet }
+import ./sheet { Mistake, Sheet, read_sheet }
 import ./state { Count, Entry, Pool, State }
 
 // A sheet that's refused lists its first mistakes, and says how many it has in all.
@@ -153,7 +154,7 @@ fn figures_in(pool: Pool, sheet: Sheet, now: Moment) -> List<DailyCount> {
   }
 
   if pool.is_called_off { return [] }
-  (species, today) = (heading_key(pool.terms.species), pool.today(now))
+  (species, today) = (species_key(pool.terms.species), pool.today(now))
   figures = pool.terms.first_day.through(pool.terms.last_day)
     .filter_map(day => DailyCount { day, fish: try sheet.figures.get((species, day)) })
   if figures.any(it => it.day > today) {
@@ -208,7 +209,7 @@ spec fn figure_for(db: State, sheet: Sheet, pool_id: Str, day: Date) -> Fish? {
 
 spec fn figure_in(pool: Pool, sheet: Sheet, day: Date) -> Fish? {
   if pool.is_called_off or day < pool.terms.first_day or day > pool.terms.last_day { return none }
-  sheet.figures.get((heading_key(pool.terms.species), day))
+  sheet.figures.get((species_key(pool.terms.species), day))
 }
 
 spec fn takes_only_begun_days(db: State, sheet: Sheet, now: Moment) -> Bool {

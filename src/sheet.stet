@@ -12,7 +12,7 @@ const most_mistakes_listed = 20
 
 pub data Mistake { line: Int, column: Text? = none, reason: Text }
 
-// The figures are by `heading_key` and day. None of them may be used if there's any mistake.
+// The figures are by `species_key` and day. None of them may be used if there's any mistake.
 pub data Sheet {
   figures: Map<(Text, Date), Fish> = Map(),
   skipped_count: Int = 0,  // how many of them no pool takes
@@ -25,11 +25,6 @@ fn Sheet.add_mistake(edit self, line: Int, reason: Str, column: Str? = none) {
   @mistake_count += 1
   if @mistakes.size == most_mistakes_listed { return }
   @mistakes.push(Mistake { line, column: column.map(it => Text(it)), reason })
-}
-
-// A spreadsheet may wrap a heading, or put a no-break space in it.
-pub fn heading_key(name: Str) -> Text {
-  species_key(unicode.split_where(name, c => c.is_space()).join(""))
 }
 
 // A pool that takes figures, and the date at its station.
@@ -75,7 +70,7 @@ pub fn read_sheet(text: Str, pools: [Pool], now: Moment) -> Sheet {
 fn takers_by_species(pools: [Pool], now: Moment) -> Map<Text, List<Taker>> {
   var found = Map<Text, List<Taker>>()
   for pool in pools {
-    edit takers = found.get_or_insert(heading_key(pool.terms.species), [])
+    edit takers = found.get_or_insert(species_key(pool.terms.species), [])
     if not pool.is_called_off {
       takers.push(Taker { terms: pool.terms, today: pool.today(now) })
     }
@@ -149,7 +144,7 @@ const no_date_column = "The header has no Date column."
 fn Sheet.read_header(edit self, header: Line, takers: Map<Text, List<Taker>>) -> List<Column> {
   var columns = List<Column>(), keys = Set<Text>()
   for at, heading in header.cells {
-    key = heading_key(heading)
+    key = species_key(heading)
     if key != "date" and not takers.has(key) {
       @ignored_columns.push(if heading.is_empty() { "column {at + 1}" } else { heading })
     } else if keys.add(key) {
