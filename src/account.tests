@@ -92,9 +92,9 @@ test "someone changes their name, but not to a blank" with scenarios, test_tabs 
   play(() => {
     admin = signed_in("admin")
     tab = admin.open_tab("/account")
-    tab.type("Name", " ")
+    tab.type("Name", each(" ", "\u{2800}"))
     tab.click("Change name")
-    expect tab.is_visible("Enter a name of up to 100 characters.")
+    expect tab.is_visible(blank_refusal)
     tab.type("Name", "Marta")
     tab.click("Change name")
     expect admin.send(Server.account.my_name()) == "Marta"
@@ -106,6 +106,7 @@ pub fn renaming(from: Str, to: Str) -> ExportCall<Text> {
 }
 
 pub const name_refusal = "Someone already has that name."
+const blank_refusal = "Enter a name of up to 100 characters."
 
 test "a name is refused if another account has it, even a disabled or an invited one"
     with scenarios, test_tabs {
@@ -128,6 +129,21 @@ test "a name is refused if another account has it, even a disabled or an invited
     // A name that's given up is free.
     _ = admin.send(renaming("Admin", "Marta"))
     expect ann.send(renaming("ANN", "admin")) == "admin"
+  })
+}
+
+test "nobody takes a name by adding an invisible character, or has only that" with scenarios {
+  hidden = each("\u{fffc}", "\u{fff9}", "\u{2800}", "\u{1}", "\u{7f}")
+  play(() => {
+    (admin, _, bo) = (signed_in("admin"), joined("Ann"), joined("Bo"))
+    for (name, refusal) in [("Ann{hidden}", name_refusal), (Text(hidden), blank_refusal)] {
+      expect bo.send(renaming("Bo", name)) fails e and e.message == refusal
+      expect admin.send(Server.people.invite(name, "cy@example.com", :player)) fails e
+        and e.message == refusal
+    }
+
+    // This begins with a Cyrillic letter.
+    expect bo.send(renaming("Bo", "\u{410}nn")) succeeds
   })
 }
 
