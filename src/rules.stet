@@ -30,6 +30,12 @@ pub State is saved_state.Stored {
       tx.keeps_rule("nobody takes a name that someone else has", new_names_differ(before, after))
     proved require kept_differences
 
+    kept_visible = tx.keeps_rule(
+      "nobody is given a name that's only spaces and invisible characters",
+      names.all_new_values(before.names, name => name, name => name_key(name) != ""),
+    )
+    proved require kept_visible
+
     kept_inviters = tx.keeps_rule(
       "only a technician sends or withdraws an invitation, and it's sent in their own name",
       inviters.all_changes(before.inviters, (_, _, sender_id) => {

@@ -1,5 +1,6 @@
 // These tests break each rule in `State.rules` on purpose. The mutations never do, so nothing else
 // would notice if a rule were weakened or removed.
+import ../share/terms { characters_in }
 import ./board { pick, undo }
 import ./pools { march, steelhead }
 
@@ -396,6 +397,26 @@ test "names are the same if they differ only in case, spacing or invisible chara
   expect name_key(respelled) == name_key("Ann Lee")
   expect name_key("Åse") == name_key("a\u{30a}SE") and name_key("Åse") != name_key("Ase")
   expect name_key("Ann") != name_key("Anne") and name_key("Admin") != name_key("Admin 2")
+}
+
+// As README.md lists them.
+fn invisible_characters() -> List<Char> {
+  kinds = ["White_Space", "Default_Ignorable_Code_Point", "Control", "Format"]
+  kinds.flat_map(kind => characters_in(kind)) + ['\u{fffc}', '\u{2800}']
+}
+
+test "no invisible character makes a new name, wherever it's put, or is a name by itself" {
+  var before = sample()
+  before.names.put("ann", "Åse")
+  for hidden in invisible_characters() {
+    for name in ["{hidden}Åse", "A{hidden}\u{30a}se", "Åse{hidden}{hidden}", "\u{ad}{hidden}"] {
+      expect not is_allowed("bo", before: before, db => db.names.put("bo", name))
+    }
+  }
+}
+
+test "any other character does make a new name" (other: Char) {
+  expect (name_key("Ann{other}") == name_key("Ann")) == invisible_characters().has(other)
 }
 
 test "nobody takes a name that someone else has, but those who share one can keep it" {
