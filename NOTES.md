@@ -63,7 +63,7 @@ Each says what the app does today.
 - A pool can be called off until the entered counts reach its target. That's final, and nobody scores.
 - Players with equal points share a rank.
 - Species are the same if their names differ only in case or spacing, whatever kind of space is used.
-- Names are the same if they differ only in case, spacing or invisible characters. Disabled and invited accounts hold theirs too. A name that only looks like another, such as "Admin" with a Cyrillic "А", is allowed.
+- Names are the same if they differ only in case, spacing or invisible characters. A name that's only spaces and invisible characters is refused as a blank one is, but anyone who already has one keeps it. Disabled and invited accounts hold theirs too. A name that only looks like another, such as "Admin" with a Cyrillic "А", is allowed.
 - The history shows today's names, and a name that's given up is free at once.
 - I may respell my own name, and so may an invitation that's sent again. Accounts that already share a name keep it, until they change it.
 - An admin who's added at start-up gets the first free name of "Admin", "Admin 2", "Admin 3" and so on.

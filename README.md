@@ -13,6 +13,8 @@ People join by invitation only. A technician or an admin invites them under Peop
 
 Disabling or demoting someone withdraws each unaccepted invitation that they were the last to send, and restoring them doesn't bring those back. Accepted invitations stay. So do those whose sender was never recorded, because an earlier version sent them, so look for those under People when you remove someone.
 
+No two people can take names that differ only in case, spacing or invisible characters. What shows depends on the font, so these are the characters that count as invisible: all control and format characters, those that Unicode calls default ignorable, U+FFFC and U+2800. Any other makes a different name, even if some font draws nothing for it. Names that were saved earlier stay as they are.
+
 ## Importing counts
 A technician or an admin chooses "Import counts" on the Pools screen, pastes the station's sheet or chooses its file, checks the preview, and saves.
 
@@ -38,7 +40,7 @@ A technician or an admin chooses "Import counts" on the Pools screen, pastes the
 - After the first claim, the target, the prize and the time zone don't change, the season can only grow, and the last day to join isn't moved from or to a day that has passed.
 - A season lasts up to 366 days. A count is only entered for a day of it that has begun.
 - Every edit of a pool's terms, and its calling off, is recorded with who made it and when. No such record is made up, changed or erased.
-- Nobody is given a name that another account has, unless it's their own respelled. Which names count as the same is only tested, and REVIEWS.md has some that get through.
+- Nobody is given a name that another account has, unless it's their own respelled, or a name that's only spaces and invisible characters. Which names count as the same, and which characters as invisible, is only tested.
 - Only a technician or an admin changes pools, counts or someone else's name. Only an admin calls a pool off, while the entered counts are under its target, and nothing in it changes after that.
 
 **What follows from it.** These compare the server's answers with what's saved. A *pick* is a claim, a move or an undo.

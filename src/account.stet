@@ -11,12 +11,15 @@ pub type UserName = state.UserName
 
 pub fn name_of(db: State, user_id: Str) -> Text { db.names.get(user_id) else "" }
 
-// Whether this user may go by this name. They can always respell their own.
+// Whether this user may be given this name. They can respell their own, if it has something to see.
 pub fn may_have_name(db: State, user_id: Str, name: Str) -> Bool {
   // The rules would hold if every name were refused, so this says just when one is allowed.
-  claim result == (goes_by(db, user_id, name) or every id: Text { not goes_by(db, id, name) })
+  claim result
+    == (name_key(name) != ""
+      and (goes_by(db, user_id, name) or every id: Text { not goes_by(db, id, name) }))
 
   wanted = name_key(name)
+  if wanted == "" { return false }
   spec holders = db.names.rows_with(it => it.name_key, wanted)
   prove holders.size() == 0 or goes_by(db, holders.keys()[0], name)
   (db.names.get(user_id) is some(own) and name_key(own) == wanted)
@@ -24,8 +27,10 @@ pub fn may_have_name(db: State, user_id: Str, name: Str) -> Bool {
 }
 
 const name_is_taken = "Someone already has that name."
+const name_is_needed = "Enter a name of up to 100 characters."
 
 pub fn set_name(edit db: State, user_id: Str, name: UserName) {
+  if name_key(name) == "" { fail calls.invalid(name_is_needed) }
   if not may_have_name(db, user_id, name) { fail calls.invalid(name_is_taken) }
   db.names.put(user_id, name)
 }
@@ -55,6 +60,7 @@ export mutation join(
   if not anyone_may_join { fail calls.forbidden("You need an invitation to join.") }
   account_mail.check_can_send()
   backend.sign_up_with_code(edit session, email, password, code, database, (draft, user) => {
+    if name_key(name) == "" { fail error.bad_request(name_is_needed) }
     set_name(edit draft.state, user.id, name) catch _ { fail error.bad_request(name_is_taken) }
   })
 }
@@ -66,8 +72,7 @@ export mutation sign_in(edit session: Session, email: Text, password: Password) 
 }
 
 export mutation rename(_: User, edit db: State, edit tx: Tx, change: Edit<Text>) -> Text {
-  name = UserName.of(change.over(name_of(db, tx.user_id)))
-    else fail calls.invalid("Enter a name of up to 100 characters.")
+  name = UserName.of(change.over(name_of(db, tx.user_id))) else fail calls.invalid(name_is_needed)
 
   set_name(edit db, tx.user_id, name)
   name

@@ -14,14 +14,23 @@ import ../share/terms { Terms }
 import ./board { Board, Pick }
 import ./roles { Role }
 
-// A form shows the message that follows each `where`.
+// A form shows the message that follows each `where`. A name that's only invisible characters fits
+// this type, since one may have been saved, but nobody is given one now.
 pub type UserName = Text
   where not it.is_blank() and it.char_count() <= 100, "Enter a name of up to 100 characters."
 
 // Two names are the same if their keys are equal. An invisible character can't tell them apart.
 pub fn name_key(name: Str) -> Text {
-  pieces = unicode.split_where(name, c => c.is_space() or unicode.is_default_ignorable(c))
-  unicode.name_key(pieces.join(""))
+  unicode.name_key(unicode.split_where(name, c => is_invisible(c)).join(""))
+}
+
+// What shows depends on the font, so this can't be every such character. The last two are the
+// object replacement character and the blank Braille pattern.
+fn is_invisible(c: Char) -> Bool {
+  c.is_space()
+    or unicode.is_default_ignorable(c)
+    or unicode.category(c) is :control | :format
+    or c is '\u{fffc}' | '\u{2800}'
 }
 
 // This isn't unique, since accounts that shared a name before names had to differ still do.

@@ -415,6 +415,19 @@ test "no invisible character makes a new name, wherever it's put, or is a name b
   }
 }
 
+test "a name that was saved with a hidden character still fits, and its owner can play on" {
+  saved = [("ann", "Ann"), ("bo", "Ann\u{fffc}"), ("cy", "\u{2800}")]
+  var before = sample()
+  for (id, name) in saved {
+    before.names.put(id, UserName.of(name) else panic("it has to open"))
+  }
+
+  for (id, _) in saved {
+    expect is_allowed(id, before: before, db => force_pick(edit db, id, 11))
+    expect is_allowed(id, before: before, db => db.names.put(id, "Robin"))
+  }
+}
+
 test "any other character does make a new name" (other: Char) {
   expect (name_key("Ann{other}") == name_key("Ann")) == invisible_characters().has(other)
 }
