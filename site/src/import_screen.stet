@@ -32,9 +32,10 @@ view ImportScreen() at "/pools/import" in Shell {
 data Checked { text: SheetText, should_replace: Bool, review: Review }
 
 fn save_sheet(asked: Checked, shown: Preview) {
+  // allow(unchecked-edit): the preview is kept in a var, which no refresh changes
+  seen = Seen.of(shown)
   await saving.carry_out(
-    // allow(unchecked-edit): the preview is kept in a var, which no refresh changes
-    () => await Server.imports.save(asked.text, asked.should_replace, Seen.of(shown)),
+    () => await Server.imports.save(asked.text, asked.should_replace, seen),
     stands: _ => await Server.imports.review(asked.text, asked.should_replace) is :ready(now)
       and counts_to_save(now) == 0,
   )
