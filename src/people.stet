@@ -98,6 +98,12 @@ fn remove_invited(staff: Staff, edit db: State, edit tx: Tx, id: Str) {
 
 // Otherwise someone who's removed could get back in by a link that they'd sent to themselves.
 fn withdraw_sent_by(staff: Staff, edit db: State, edit tx: Tx, sender_id: Str) {
+  // It takes away only the names of those whom this person was the last to invite.
+  claim every id: Text {
+    db.names.row(id) == (old db).names.row(id)
+      or (db.names.row(id) is none and (old db).inviters.row(id) == sender_id)
+  }
+
   for (id, inviter_id) in db.inviters.all().to_list() {
     if inviter_id == sender_id and tx.members.get(id)?.invited == true {
       remove_invited(staff, edit db, edit tx, id)
