@@ -1,10 +1,7 @@
 # Notes
 
 ## Open questions
-Each says what the app does today.
-
-- **Should the day that I left be kept for me during the five minutes?** It isn't. It's free at once, as it always was, and a day has only one owner. So my undo is refused while someone else holds it, and I'm told who.
-- **Should an undo get past the target?** It doesn't, since it changes my guess as a move does. It's refused once the entered counts reach the target, and set aside if it was made on or after the target's day. So if I move at 23:58, undo it at 00:01, and the target is reached on that new day, the move stands, at its price.
+There are none.
 
 ## Who may do what
 - **A visitor** can sign in, and sees nothing else. Their page says to ask the station for an invitation.
@@ -49,6 +46,8 @@ Each says what the app does today.
 - Halves round down, so 25 points become 12, and 1 becomes 0. A player with no points left can still move and still win.
 - A player can move up to 366 times in a pool, so that nobody can fill the server with moves that cost nothing. An undone move still uses one up, and its undo doesn't, so the last can be undone too.
 - A day that someone leaves, by a move or an undo, is free at once. Going back to it is another move, unless it's by an undo.
+- The day that I left isn't kept for me during the five minutes. My undo is refused while someone else holds it, and I'm told who.
+- An undo doesn't get past the target. It's refused once the entered counts reach it, and set aside if it was made on or after the target's day. So if I move at 23:58, undo it at 00:01, and the target is reached on that new day, the move stands, at its price.
 - For five minutes after I move, the pool's page offers me "Undo my move", even after a reload or a restart, and the move's confirmation says so. The offer goes from an open page when time is up, or the pool is decided or called off. While someone else holds the day that I left, it says so in place of the button.
 - The five minutes go by the server's clock, and exactly five is too late. If that clock is put back to before the move, they begin when it gets there again.
 - Only my latest move in a pool can be undone, and undoing it doesn't offer the one before. A first claim can't be undone, and nor can an undo.

@@ -2,7 +2,7 @@
 
 A counting station's pool on the day that the season's thousandth fish passes. Each player claims a day, and a technician enters the daily counts. The chart shows the running total above the days on which each player would be nearest, with a forecast and the previous season. A player can move to a free day, but each move halves their points. A move that was a slip can be undone for five minutes, if the day that it left is still free. The winners' points build into standings across seasons and species.
 
-[NOTES.md](NOTES.md) has the rules, and the questions that are still open. [REVIEWS.md](REVIEWS.md) has what reviews have found.
+[NOTES.md](NOTES.md) has the rules. [REVIEWS.md](REVIEWS.md) has what reviews have found.
 
 ## Starting it
     ADMIN_EMAIL=you@example.com ADMIN_PASSWORD=a-long-password stet run --watch

@@ -1,4 +1,5 @@
 # Reviews
+The bugs below have since been fixed, and so have the cases of the removed admin and the ditto marks. The two questions that they cite from NOTES.md are now rules. The other cases for the owner stand.
 
 ## 2027-01-09, a second review, at 0bca841
 The code is the same as in the review below, whose two bugs are still open. This one looked where that didn't: at accounts, the technicians' forms, the standings and the saved data. Two bugs were found, and neither miscounts a result. All was tried on the built server, and the page in Chromium.
