@@ -329,6 +329,35 @@ test "a count that's entered again after a correction isn't said to be saved"
   })
 }
 
+test "a sheet that's sent again after its new day was corrected isn't said to be saved"
+    with scenarios, test_tabs {
+  set_time_limit(2m)
+  play(() => {
+    scene = creek()
+    tab = scene.admin.open_tab("/pools/import")
+    preview(tab, "Date,Coho\n2027-03-02,900")
+    with_replies_lost(tab, "imports/save", () => tab.click("Save 1 count"))
+    _ = scene.tess.send(Server.counts.correct(scene.id, march(2), Edit.of(900, 100)))
+    tab.click("Save 1 count")
+    expect tab.is_visible("Nothing was saved, since the preview has changed. Check it again.")
+    expect scene.counts() == [100] and not says_saved_once(tab)
+  })
+}
+
+test "after an undo whose replies were lost, the next move can be undone"
+    with scenarios, test_tabs {
+  play(() => {
+    scene = creek()
+    tab = scene.ann.open_tab("/pools/{scene.id}")
+    move_by_page(tab, "Mar 20")
+    with_replies_lost(tab, "undo_move", () => tab.click("Undo my move"))
+    move_by_page(tab, "Mar 20")
+    expect scene.anns_guess() == (20, 50, 1, 2)
+    tab.click("Undo my move")
+    expect scene.anns_guess() == (3, 100, 0, 2)
+  })
+}
+
 // A change of password has no stored answer, so it doesn't go through `saving.carry_out`.
 test "a password that's changed unheard, and changed back, can be changed again"
     with scenarios, test_tabs {

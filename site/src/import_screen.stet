@@ -37,9 +37,12 @@ fn save_sheet(asked: Checked, shown: Preview) {
   await saving.carry_out(
     () => await Server.imports.save(asked.text, asked.should_replace, seen),
     stands: _ => await Server.imports.review(asked.text, asked.should_replace) is :ready(now)
-      and counts_to_save(now) == 0,
+      and counts_to_save(now) == 0
+      and same_days(now) == same_days(shown) + counts_to_save(shown),
   )
 }
+
+fn same_days(shown: Preview) -> Int { shown.pools.sum(pool => pool.same_days) }
 
 view Importer() {
   var text = ""
