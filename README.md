@@ -40,7 +40,7 @@ A technician or an admin chooses "Import counts" on the Pools screen, pastes the
 - After the first claim, the target, the prize and the time zone don't change, the season can only grow, and the last day to join isn't moved from or to a day that has passed.
 - A season lasts up to 366 days. A count is only entered for a day of it that has begun.
 - Every edit of a pool's terms, and its calling off, is recorded with who made it and when. No such record is made up, changed or erased.
-- Nobody is given a name that another account has, unless it's their own respelled, or a name that's only spaces and invisible characters. Which names count as the same, and which characters as invisible, is only tested.
+- Nobody is given a name that another account has, unless it's their own respelled. Nor is anyone given a name that's only spaces and invisible characters. Which names count as the same, and which characters as invisible, is only tested.
 - Only a technician or an admin changes pools, counts or someone else's name. Only an admin calls a pool off, while the entered counts are under its target, and nothing in it changes after that.
 
 **What follows from it.** These compare the server's answers with what's saved. A *pick* is a claim, a move or an undo.
