@@ -28,4 +28,3 @@ tr:has(.is-me) { --row-background: color-mix(in srgb, var(--salmon) 10%, var(--b
 .sign-in-again[open] { display: grid; gap: 1rem }
 .sign-in-again > .row { order: -1 }
 .sign-in-again::backdrop { background: var(--background) }
-fieldset[name=code] { display: contents }

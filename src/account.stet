@@ -1,9 +1,7 @@
-// Joining, signing in, and a user's own account.
+// Signing in, and a user's own account. People join only by invitation: people.stet sends one, and
+// reset.stet takes the password that they choose by its link.
 import calls { Edit }
-import error
 import server/backend { Password, Session, Tx, User }
-import ../share/joining { anyone_may_join }
-import ./account_mail
 import ./roles { Role }
 import ./state { database, name_key, State }
 
@@ -44,12 +42,9 @@ export query my_name(user: User, db: State) -> Text { name_of(db, user.id) }
 export query is_technician(user: User) -> Bool { user.role >= Role.technician.rank() }
 export query is_admin(user: User) -> Bool { user.role >= Role.admin.rank() }
 
-// The page calls this twice: the first call mails a code, and the second brings it. Without that, a
-// stranger could take someone's address, and be given their records by staff who go by it. The
-// function that's passed last runs in the transaction that adds the user. It can refuse them or
-// save rows.
+// The page doesn't call this. It's here to tell anyone who asks to join what they need instead.
 export mutation join(
-  edit session: Session,
+  edit _: Session,
   name: UserName,
   email: Text,
   password: Password,
@@ -57,12 +52,9 @@ export mutation join(
 ) by anyone {
   safe to repeat
 
-  if not anyone_may_join { fail calls.forbidden("You need an invitation to join.") }
-  account_mail.check_can_send()
-  backend.sign_up_with_code(edit session, email, password, code, database, (draft, user) => {
-    if name_key(name) == "" { fail error.bad_request(name_is_needed) }
-    set_name(edit draft.state, user.id, name) catch _ { fail error.bad_request(name_is_taken) }
-  })
+  // Without these parameters, a request would be refused for its unknown fields instead.
+  _ = (name, email, password, code)
+  fail calls.forbidden("You need an invitation to join.")
 }
 
 export mutation sign_in(edit session: Session, email: Text, password: Password) by anyone {
