@@ -8,9 +8,9 @@ import ./imports
 import ./main { play }
 import ./people { invited }
 import ./picks { claiming, moving, open_pool }
-import ./pools { march }
 import ./preview { Preview }
 import ./undos { undoing }
+import ./helpers/samples { march }
 
 // Everyone at a station shares its pools, so this is about roles. It fails if a player can use
 // what's only for technicians, or a technician what's only for admins. It finds each export by

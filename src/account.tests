@@ -9,8 +9,8 @@ import ./main { play }
 import ./people
 import ./people { invited }
 import ./picks { open_pool }
-import ./pools { coho }
 import ./reset
+import ./helpers/samples { coho }
 
 // `Server.FILE.NAME(…)` makes the call that the page would. A client's `send` sends it and returns
 // the result, or fails as it would on the page. `post_call` returns the whole reply.

@@ -1,12 +1,4 @@
-import ./pools { march }
-
-pub fn pick(player_id: Str, day: Int, made_on: Int = 1) -> Pick {
-  Pick { player_id, day: march(day), made_on: march(made_on), at: march(made_on).start_of_day() }
-}
-
-pub fn undo(player_id: Str, day: Int, made_on: Int = 1) -> Pick {
-  Pick { ..pick(player_id, day, made_on), is_undo: true }
-}
+import ./helpers/samples { march, pick, undo }
 
 test "an undo takes back one move, and frees that move's day" {
   board =

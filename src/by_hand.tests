@@ -2,7 +2,7 @@
 // none of the program's code. Its days are numbered so that 1 is March 1, 2027.
 import time { Date }
 import ../share/terms { Terms }
-import ./pools { march }
+import ./helpers/samples { march }
 
 pub fn date(day: Int) -> Date { march(1).plus_days(day - 1) else panic("it's near March") }
 

@@ -1,7 +1,6 @@
 // Plays generated seasons, and compares the result with a pool that's kept by hand on a calendar.
-import ./board { pick }
-import ./pools { march, steelhead }
 import ./state { Count, Entry }
+import ./helpers/samples { march, pick, steelhead }
 
 type Day = Int where 1 <= it <= 12
 type PlayerNumber = Int where 0 <= it <= 3

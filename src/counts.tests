@@ -4,8 +4,8 @@ import ../share/terms { Terms }
 import ./account { joined, signed_in }
 import ./main { play }
 import ./pools
-import ./pools { march, steelhead }
 import ./reports { mid_run, table_rows }
+import ./helpers/samples { march, steelhead }
 
 test "a count is for a day of the season that has begun at the station" with scenarios {
   play(() => {

@@ -9,9 +9,9 @@ import ./main { play }
 import ./people { invited }
 import ./picks { claiming, moving, open_pool }
 import ./pools
-import ./pools { coho, march }
 import ./reports { mid_run, table_rows }
 import ./undos { before_a_slip, undoing, undone_after_midnight }
+import ./helpers/samples { coho, march }
 
 // What was done, and by whom.
 pub fn deeds(tab: BrowserTab) -> List<Text> {

@@ -11,10 +11,10 @@ import ./main { play }
 import ./people { invited }
 import ./picks { claiming, moving, open_pool }
 import ./pools
-import ./pools { march, steelhead }
 import ./preview { Outcome, Winner }
 import ./reports
-import ./sheet { daily_ones, sheet_s, six_mistakes, with_dittos }
+import ./helpers/samples { march, steelhead }
+import ./helpers/sheets { daily_ones, march_sheet, six_mistakes, with_dittos }
 
 // The first three are pools' ids.
 pub data Weir {
@@ -78,7 +78,8 @@ pub fn Weir.counts(self) -> List<List<(Int, Int)>> {
   })
 }
 
-pub const counts_of_s: List<List<(Int, Int)>> = [
+// What `Weir.counts` gives once `march_sheet` is saved.
+pub const march_sheet_counts: List<List<(Int, Int)>> = [
   [(1, 300), (2, 300), (3, 300), (5, 100)],
   [(1, 300), (2, 300), (3, 300), (5, 100)],
   [(1, 0), (3, 40), (5, 1200)],
@@ -102,7 +103,7 @@ fn won_on_march_5(name: Text?, picks_set_aside: Int = 0) -> Outcome {
 test "a preview says what a sheet would do to each pool, and saves nothing" with scenarios {
   play(() => {
     scene = weir()
-    shown = scene.preview(sheet_s)
+    shown = scene.preview(march_sheet)
     expect shown.ignored_columns == ["Notes"] and shown.skipped_count == 1
     expect shown.pools.map(it => (it.title, it.target, it.new_days, it.same_days, it.total)) == [
       ("Coho 2027", 1000, 4, 0, 1000), ("Coho 2027", 2000, 4, 0, 1000),
@@ -126,11 +127,11 @@ test "a sheet is saved in each pool that takes it, and then has nothing more to 
     with scenarios {
   play(() => {
     scene = weir()
-    scene.save(sheet_s)
-    expect scene.counts() == counts_of_s
-    expect scene.preview(sheet_s).pools.map(it => (it.new_days, it.same_days))
+    scene.save(march_sheet)
+    expect scene.counts() == march_sheet_counts
+    expect scene.preview(march_sheet).pools.map(it => (it.new_days, it.same_days))
       == [(0, 4), (0, 4), (0, 3)]
-    scene.save(sheet_s, should_replace: true)
+    scene.save(march_sheet, should_replace: true)
     expect scene.entries() == 11
   })
 }
@@ -142,8 +143,8 @@ test "a move is set aside in the preview just as it is once the sheet is saved" 
     skip_to(moved_on, 12h)
     scene.ann.send(moving(scene.coho, 4, 20))
     skip_to(9, 12h)
-    expect scene.preview(sheet_s).pools[0].after == won_on_march_5(winner, set_aside)
-    scene.save(sheet_s)
+    expect scene.preview(march_sheet).pools[0].after == won_on_march_5(winner, set_aside)
+    scene.save(march_sheet)
     saved = scene.ann.send(Server.reports.pool(scene.coho))
     expect saved.winner?.name == winner and saved.winner?.points == 100
     expect saved.picks_set_aside == set_aside
@@ -170,8 +171,9 @@ test "a figure has to wait for its day at each station that would take it" with 
 test "a player is refused both a preview and a save" with scenarios {
   play(() => {
     scene = weir()
-    expect scene.ann.send(Server.imports.review(sheet_s, false)) fails e and e.kind is :forbidden
-    expect scene.ann.send(scene.saving(sheet_s)) fails e and e.kind is :forbidden
+    expect scene.ann.send(Server.imports.review(march_sheet, false)) fails e
+      and e.kind is :forbidden
+    expect scene.ann.send(scene.saving(march_sheet)) fails e and e.kind is :forbidden
   })
 }
 
@@ -259,11 +261,11 @@ test "a save is stopped by just the changes that would show in its preview" with
   meanwhile = Meanwhile.all[each(0..10)]
   play(() => {
     scene = weir()
-    call = scene.saving(sheet_s)
+    call = scene.saving(march_sheet)
     scene.change(meanwhile)
     if meanwhile is :count_in_chum | :rename_loser | :raise_unwon_prize {
       scene.tess.send(call)
-      expect scene.counts() == counts_of_s
+      expect scene.counts() == march_sheet_counts
     } else {
       counts = scene.counts()
       expect scene.tess.send(call) fails e and e.message == out_of_date
@@ -275,10 +277,10 @@ test "a save is stopped by just the changes that would show in its preview" with
 test "a save can't replace counts that its preview said would stay" with scenarios {
   play(() => {
     (scene, text) = (weir(), "Date,Pink\n2027-03-01,40\n2027-03-03,0")
-    scene.save(sheet_s)
+    scene.save(march_sheet)
     expect scene.tess.send(Server.imports.save(text, true, Seen.of(scene.preview(text)))) fails e
       and e.message == out_of_date
-    expect scene.counts() == counts_of_s
+    expect scene.counts() == march_sheet_counts
   })
 }
 
@@ -290,7 +292,7 @@ test "when two people save a sheet at once, it's saved once, and nobody sees par
   play(() => {
     simulate(only: [], () => {
       scene = weir()
-      (call, savers) = (scene.saving(sheet_s), [scene.tess, scene.admin])
+      (call, savers) = (scene.saving(march_sheet), [scene.tess, scene.admin])
       statuses = tasks.map_index(3, i => {
         if i < 2 { return savers[i].post_call(call).status() }
         counts_seen = scene.ann.send(Server.reports.all_pools()).sum(pool => pool.counts.size)
@@ -299,7 +301,7 @@ test "when two people save a sheet at once, it's saved once, and nobody sees par
       })
 
       expect statuses.count(it => it == 200) == 1
-      expect scene.counts() == counts_of_s and scene.entries() == 11
+      expect scene.counts() == march_sheet_counts and scene.entries() == 11
     })
   })
 }
@@ -308,12 +310,13 @@ test "a crash leaves all of a sheet or none, and sending it again saves it once"
   set_time_limit(2m)
   play(() => {
     scene = weir()
-    (call, same_call) = (scene.saving(sheet_s), scene.tess.with_header("idempotency-key", "sheet"))
+    (call, same_call) =
+      (scene.saving(march_sheet), scene.tess.with_header("idempotency-key", "sheet"))
     _ = simulate(() => same_call.post_call(call))
-    expect scene.counts() == [[], [], []] or scene.counts() == counts_of_s
+    expect scene.counts() == [[], [], []] or scene.counts() == march_sheet_counts
     same_call.send(call)
     kill()
     start([])
-    expect scene.counts() == counts_of_s and scene.entries() == 11
+    expect scene.counts() == march_sheet_counts and scene.entries() == 11
   })
 }

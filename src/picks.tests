@@ -11,9 +11,9 @@ import ./history
 import ./main { play }
 import ./people { invited }
 import ./pools
-import ./pools { coho, march, steelhead }
 import ./reports
 import ./reports { mid_run, table_rows }
+import ./helpers/samples { coho, march, steelhead }
 
 // Returns the admin, and the id of the pool that they've opened.
 pub fn open_pool(terms: Terms = steelhead()) -> (TestClient, Text) {

@@ -7,26 +7,7 @@ import ./people { invited }
 import ./picks { claiming, moving, open_pool }
 import ./reports
 import ./reports { mid_run }
-
-// Scenes start on March 1, 2027, at 09:00 UTC.
-pub fn march(day: Int) -> Date { Date.of(2027, 3, day) else panic("March has 31 days") }
-
-// A pool for the whole of that March.
-pub fn steelhead() -> Terms {
-  Terms {
-    species: "Steelhead",
-    target: 1000,
-    prize: 100,
-    first_day: march(1),
-    last_day: march(31),
-    zone: "UTC",
-  }
-}
-
-// The same, but nobody can join after March 2.
-pub fn coho() -> Terms {
-  Terms { ..steelhead(), species: "Coho", last_day_to_join: march(2) }
-}
+import ./helpers/samples { coho, march, steelhead }
 
 test "only a technician or an admin opens a pool" with scenarios {
   play(() => {

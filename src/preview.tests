@@ -4,14 +4,14 @@ import server/scenarios { becomes_true, kill, start, wait }
 import ../share/terms { Terms }
 import ./counts
 import ./history { deeds }
-import ./imports { Weir, counts_of_s, weir }
+import ./imports { Weir, march_sheet_counts, weir }
 import ./main { play }
 import ./picks { moving }
 import ./pools
-import ./pools { march, steelhead }
-import ./sheet { daily_ones, sheet_s, sheet_s_with_tabs, six_mistakes }
 import ./standings
 import ./undos { undoing }
+import ./helpers/samples { march, steelhead }
+import ./helpers/sheets { daily_ones, march_sheet, march_sheet_with_tabs, six_mistakes }
 
 // Opens Tess's page, and previews a sheet there.
 fn previewing(scene: Weir, text: Str) -> BrowserTab {
@@ -48,7 +48,7 @@ test "a technician previews a sheet and saves it, and a player then sees the res
   play(() => {
     scene = weir()
     watching = scene.ann.open_tab("/pools/{scene.coho}?show=history")
-    tab = previewing(scene, sheet_s)
+    tab = previewing(scene, march_sheet)
     expect tab.texts(css(".left-out p"))
       == ["Ignored columns: Notes", "1 figure that no pool takes is skipped."]
     four_new = "4 days are new, and 0 are the same. The total will be 1,000."
@@ -87,7 +87,7 @@ test "a technician previews a sheet and saves it, and a player then sees the res
         "Counted 300 fish for Mar 1, from a sheet | tess",
         "Claimed Mar 6 | bo",
       ]
-      expect scene.counts() == counts_of_s
+      expect scene.counts() == march_sheet_counts
       kill()
       start([])
       watching.reload()
@@ -100,14 +100,14 @@ test "the same sheet has nothing more to save, as a file or with tabs" with scen
   is_file = each(true, false)
   play(() => {
     scene = weir()
-    scene.save(sheet_s)
+    scene.save(march_sheet)
     tab = scene.tess.open_tab("/pools/import")
     if is_file {
-      tab.add_file("s.csv", "text/csv", "\u{feff}" + sheet_s.replace("\n", "\r\n"))
+      tab.add_file("s.csv", "text/csv", "\u{feff}" + march_sheet.replace("\n", "\r\n"))
       tab.type(css("input[type=file]"), "s.csv")
-      expect becomes_true(1s, () => tab.value("Sheet") == sheet_s)
+      expect becomes_true(1s, () => tab.value("Sheet") == march_sheet)
     } else {
-      preview(tab, sheet_s_with_tabs)
+      preview(tab, march_sheet_with_tabs)
     }
 
     expect becomes_true(1s, () => tab.is_visible(nothing_to_save)) and not offers_save(tab)
@@ -125,7 +125,7 @@ test "a count that differs stays, unless the box is ticked" with scenarios, test
   set_time_limit(2m)
   play(() => {
     scene = weir()
-    scene.save(sheet_s)
+    scene.save(march_sheet)
     tab = previewing(scene, later_sheet)
     expect not tab.is_checked(replace) and tab.is_visible("No figures are skipped.")
     expect differences(tab) == ["Mar 5, 2027", "100", "50", "Stays as it is"]
@@ -165,7 +165,7 @@ test "a count that's replaced is a correction, and can change the winner"
   set_time_limit(2m)
   play(() => {
     scene = weir()
-    scene.save(sheet_s)
+    scene.save(march_sheet)
     wait(1m)
     tab = previewing(scene, later_sheet)
     tab.click(replace)
@@ -192,7 +192,7 @@ test "the box starts unticked, even when a sheet was left unsaved" with scenario
   set_time_limit(2m)
   is_reloaded = each(true, false)
   play(() => {
-    tab = previewing(weir(), sheet_s)
+    tab = previewing(weir(), march_sheet)
     tab.click(replace)
     if is_reloaded {
       tab.reload()
@@ -238,11 +238,11 @@ test "a sheet that's too long is refused, as text or as a file" with scenarios, 
     preview(tab, "Date,".pad_end(200_001, 'x'))
     expect tab.texts(css("main .alert")) == ["A sheet can have up to 200,000 characters."]
 
-    preview(tab, sheet_s)
+    preview(tab, march_sheet)
     tab.add_file("big.csv", "text/csv", "x".repeat(1_000_000))
     tab.type(css("input[type=file]"), "big.csv")
     expect tab.texts(css("main .alert")) == ["A sheet can have up to 200,000 characters."]
-    expect tab.value("Sheet") == sheet_s and not offers_save(tab)
+    expect tab.value("Sheet") == march_sheet and not offers_save(tab)
   })
 }
 
@@ -250,7 +250,7 @@ test "a preview isn't offered for saving once its text or its box has changed"
     with scenarios, test_tabs {
   set_time_limit(2m)
   play(() => {
-    tab = previewing(weir(), sheet_s)
+    tab = previewing(weir(), march_sheet)
     tab.type("Sheet", later_sheet)
     expect not offers_save(tab)
     tab.click("Preview")
@@ -266,7 +266,7 @@ test "a save that's overtaken saves nothing, and shows the new preview" with sce
   cause = each(0..3)
   play(() => {
     scene = weir()
-    tab = previewing(scene, sheet_s)
+    tab = previewing(scene, march_sheet)
     tab.set_network(:late_request(1s), only: "save")
     tab.click("Save 11 counts")
     match cause {
@@ -286,7 +286,7 @@ test "a save that's overtaken saves nothing, and shows the new preview" with sce
     }
 
     tab.click(css("button.primary"))
-    expect tab.address() == "/" and scene.counts()[0] == counts_of_s[0]
+    expect tab.address() == "/" and scene.counts()[0] == march_sheet_counts[0]
   })
 }
 
@@ -294,7 +294,7 @@ test "a sheet is saved once, though its request or its reply is lost" with scena
   set_time_limit(2m)
   play(() => {
     scene = weir()
-    tab = previewing(scene, sheet_s)
+    tab = previewing(scene, march_sheet)
     tab.set_network(each(:lost_request(1), :lost_reply(1), :repeat(5s)), only: "save")
     tab.click("Save 11 counts")
     wait(45s)
@@ -320,7 +320,7 @@ test "a preview counts the undos that would be set aside apart from the moves"
     scene.ann.send(moving(scene.coho, 4, 20))
     scene.ann.send(undoing(scene.coho, 2))
     scene.ann.send(moving(scene.coho, 4, 21))
-    expect card(previewing(scene, sheet_s), 1)[4]
+    expect card(previewing(scene, march_sheet), 1)[4]
       .ends_with("ann wins 100 points. 2 claims or moves and 1 undo are set aside.")
   })
 }

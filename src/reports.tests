@@ -8,7 +8,7 @@ import ./counts
 import ./main { play }
 import ./picks { claiming, moving, open_pool }
 import ./pools
-import ./pools { coho, march, steelhead }
+import ./helpers/samples { coho, march, steelhead }
 
 pub data Scene { id: Text, admin: TestClient, ann: TestClient, bo: TestClient, cy: TestClient }
 

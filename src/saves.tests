@@ -13,12 +13,12 @@ import ./people { id_of, invited }
 import ./picks
 import ./picks { open_pool }
 import ./pools
-import ./pools { march, steelhead }
 import ./preview { preview }
 import ./reports
 import ./reset
 import ./saves
 import ./undos { move_by_page, set_clock, undoing }
+import ./helpers/samples { march, steelhead }
 
 data Creek { id: Text, admin: TestClient, tess: TestClient, ann: TestClient }
 

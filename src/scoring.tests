@@ -1,5 +1,4 @@
-import ./board { pick }
-import ./pools { march }
+import ./helpers/samples { march, pick }
 
 test "halving rounds down" {
   expect [0, 1, 2, 3, 6, 7, 64].map(moves => points(100, moves)) == [100, 50, 25, 12, 1, 0, 0]

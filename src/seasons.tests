@@ -13,11 +13,11 @@ import ./imports
 import ./main { play }
 import ./picks
 import ./pools
-import ./pools { steelhead }
 import ./preview { Difference, Outcome, PoolPreview, Preview, Winner }
 import ./reports
 import ./standings
 import ./undos { undoing }
+import ./helpers/samples { pick, steelhead, undo }
 
 type Run = steelhead | coho
 type Who = ann | bo | cy

@@ -1,47 +1,6 @@
-import ./pools { march, steelhead }
-
-pub const sheet_s = """
-  Date,coho,Pink,Notes
-  2027-03-01,300,0,
-  2027-03-02,300,,"High water, weir open"
-  2027-03-03,300,40
-  2027-03-05,100,"1,200",
-  2027-04-02,,,
-  2027-02-28,7,,
-  """
-
-pub const sheet_s_with_tabs = """
-  Date\tcoho\tPink\tNotes
-  2027-03-01\t300\t0\t
-  2027-03-02\t300\t\tHigh water, weir open
-  2027-03-03\t300\t40
-  2027-03-05\t100\t1,200\t
-  2027-04-02\t\t\t
-  2027-02-28\t7\t\t
-  """
-
-pub const six_mistakes = """
-  Date,Coho,Pink
-  2027-03-01,10,5
-  03/02/2027,10,5
-  2027-03-03,-1,2.5
-  2027-03-01,10,5
-  2027-03-10,0,
-  2027-03-04,1,200,5
-  """
-
-pub const with_dittos = """
-  Date,Coho,Notes
-  2027-03-01,100,High water
-  2027-03-02,200,"
-  2027-03-03,300,"
-  2027-03-04,400,
-  """
-
-// A line for each of these many days, with one fish on each.
-pub fn daily_ones(species: Str, first: Date, days: Int) -> Text {
-  last = first.plus_days(days - 1) else panic("it's near 2027")
-  "Date,{species}\n" + first.through(last).map(day => "{day},1\n").join("")
+import ./helpers/samples { march, steelhead }
+import ./helpers/sheets {
+  daily_ones, march_sheet, march_sheet_with_tabs, six_mistakes, with_dittos,
 }
 
 fn pool(species: Str) -> Pool { Pool { terms: Terms { ..steelhead(), species } } }
@@ -56,7 +15,7 @@ fn mistakes_in(text: Str) -> List<Text> {
 }
 
 test "a sheet reads the same with commas or tabs, a byte order mark, or any line endings" {
-  text: Text = each(sheet_s, sheet_s_with_tabs)
+  text: Text = each(march_sheet, march_sheet_with_tabs)
   sheet = on_march_9(each("", "\u{feff}") + text.replace("\n", each("\n", "\r\n", "\r", "\n \n")))
   expect sheet.mistakes == [] and sheet.ignored_columns == ["Notes"] and sheet.skipped_count == 1
   expect sheet.figures.map((key, fish) => "{key.0} {key.1} {fish}") == [

@@ -9,9 +9,9 @@ import ./main { play }
 import ./people
 import ./people { invited }
 import ./picks { claiming, moving, open_pool }
-import ./pools { march, steelhead }
 import ./reports
 import ./reports { Scene, mid_run, table_rows }
+import ./helpers/samples { march, steelhead }
 
 // Three pools reach their targets on March 6, and a fourth is still open. Ann wins this season's
 // steelhead for 100. Bo moves once in each of the other two, and wins them for 50.

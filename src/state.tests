@@ -1,8 +1,7 @@
 // These tests break each rule in `State.rules` on purpose. The mutations never do, so nothing else
 // would notice if a rule were weakened or removed.
 import ../share/terms { characters_in }
-import ./board { pick, undo }
-import ./pools { march, steelhead }
+import ./helpers/samples { march, pick, steelhead, undo }
 
 const technician = Role.technician.rank()
 

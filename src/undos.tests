@@ -14,10 +14,10 @@ import ./main { play }
 import ./people { invited }
 import ./picks { claiming, moving, open_pool }
 import ./pools
-import ./pools { coho, march }
 import ./reports
 import ./reports { table_rows }
 import ./standings
+import ./helpers/samples { coho, march }
 
 pub data Slip { id: Text, admin: TestClient, ann: TestClient, bo: TestClient }
 
