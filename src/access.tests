@@ -2,15 +2,14 @@ import calls { Seen }
 import server/access_test { Customer }
 import server/scenarios { anonymous }
 import server/two_worlds
-import ./account { joined, signed_in }
 import ./counts
 import ./imports
 import ./main { play }
-import ./people { invited }
-import ./picks { claiming, moving, open_pool }
 import ./preview { Preview }
-import ./undos { undoing }
 import ./helpers/samples { march }
+import ./helpers/server { claiming, moving, open_pool, undoing }
+import ./helpers/users { invited, joined }
+import ./people
 
 // Everyone at a station shares its pools, so this is about roles. It fails if a player can use
 // what's only for technicians, or a technician what's only for admins. It finds each export by

@@ -7,34 +7,11 @@ import server/scenarios {
 }
 import ./main { play }
 import ./people
-import ./people { invited }
-import ./picks { open_pool }
 import ./reset
+import ./helpers/pages { sign_in_by_form }
 import ./helpers/samples { coho }
-
-// `Server.FILE.NAME(…)` makes the call that the page would. A client's `send` sends it and returns
-// the result, or fails as it would on the page. `post_call` returns the whole reply.
-pub fn joined(name: Str) -> TestClient { invited(name).0 }
-
-// Returns the code in the newest mail to them, which starts with a link that ends in it.
-pub fn mailed_code(name: Str, since: Checkpoint) -> Text {
-  to_them: Text = "MAIL {name.lower_ascii()}@example.com"
-  expect becomes_true(20s, () => not since.outgoing_calls(to_them).is_empty())
-  line = copy last_as_reply(since.outgoing_calls(to_them)).body.lines()[0]
-  Text(line.cut('#').1 else panic("every mail starts with a link"))
-}
-
-// The settings in `play` add an admin, who is `signed_in("admin")`.
-pub fn signed_in(name: Str) -> TestClient {
-  signing_in = Server.account.sign_in("{name}@example.com", "a-password")
-  as_user(name).with_login(anonymous().post_call(signing_in))
-}
-
-pub fn sign_in_by_form(tab: BrowserTab, name: Str, password: Str) {
-  tab.type("Email", "{name}@example.com")
-  tab.type("Password", password)
-  tab.click("Sign in")
-}
+import ./helpers/server { open_pool }
+import ./helpers/users { invited, joined, mailed_code, name_refusal, renaming, signed_in }
 
 test "signing in takes the right password, which its owner can change" with scenarios, test_tabs {
   play(() => {
@@ -83,11 +60,6 @@ test "someone changes their name, but not to a blank" with scenarios, test_tabs 
   })
 }
 
-pub fn renaming(from: Str, to: Str) -> ExportCall<Text> {
-  Server.account.rename(Edit.of(Text(from), Text(to)))
-}
-
-pub const name_refusal = "Someone already has that name."
 const blank_refusal = "Enter a name of up to 100 characters."
 
 test "a name is refused if another account has it, even a disabled or an invited one"

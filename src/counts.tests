@@ -1,11 +1,12 @@
 import test_tabs { css }
 import server/scenarios { wait }
 import ../share/terms { Terms }
-import ./account { joined, signed_in }
 import ./main { play }
 import ./pools
-import ./reports { mid_run, table_rows }
+import ./reports { mid_run }
+import ./helpers/pages { table_rows }
 import ./helpers/samples { march, steelhead }
+import ./helpers/users { joined, signed_in }
 
 test "a count is for a day of the season that has begun at the station" with scenarios {
   play(() => {

@@ -2,21 +2,16 @@ import calls { Edit }
 import tasks
 import test_tabs { BrowserTab, css }
 import server/scenarios { kill, start, wait }
-import ./account { joined }
 import ./counts
 import ./imports { weir }
 import ./main { play }
-import ./people { invited }
-import ./picks { claiming, moving, open_pool }
 import ./pools
-import ./reports { mid_run, table_rows }
-import ./undos { before_a_slip, undoing, undone_after_midnight }
+import ./reports { mid_run }
+import ./undos { before_a_slip, undone_after_midnight }
+import ./helpers/pages { deeds, table_rows }
 import ./helpers/samples { coho, march }
-
-// What was done, and by whom.
-pub fn deeds(tab: BrowserTab) -> List<Text> {
-  table_rows(tab).map(row => Text(row.cut_text(" | Mar").0))
-}
+import ./helpers/server { claiming, moving, open_pool, undoing }
+import ./helpers/users { invited, joined }
 
 test "the history has each claim, move, count and correction, newest first"
     with scenarios, test_tabs {

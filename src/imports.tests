@@ -3,18 +3,19 @@ import tasks
 import test_tabs { css }
 import server/scenarios { TestClient, checkpoint, kill, move_clock, start }
 import ../share/terms { Terms }
-import ./account { joined, signed_in }
 import ./contest { Offer }
 import ./counts
 import ./history
 import ./main { play }
-import ./people { invited }
-import ./picks { claiming, moving, open_pool }
 import ./pools
 import ./preview { Outcome, Winner }
 import ./reports
 import ./helpers/samples { march, steelhead }
+import ./helpers/server { claiming, moving, open_pool }
 import ./helpers/sheets { daily_ones, march_sheet, six_mistakes, with_dittos }
+import ./helpers/users { invited, joined, signed_in }
+import ./picks
+import ./account
 
 // The first three are pools' ids.
 pub data Weir {

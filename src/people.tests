@@ -1,25 +1,11 @@
 import tasks
 import test_tabs { open_tab }
 import server/scenarios { TestClient, anonymous, checkpoint, consistently, kill, start }
-import ./account { joined, mailed_code, name_refusal, renaming, signed_in }
 import ./main { play }
 import ./people
 import ./reset
 import ./roles { Role }
-
-// Returns someone whom the admin has invited, and their account's id.
-pub fn invited(name: Str, role: Role = :player) -> (TestClient, Text) {
-  (admin, since) = (signed_in("admin"), checkpoint())
-  mailbox = name.lower_ascii()
-  admin.send(Server.people.invite(name, "{mailbox}@example.com", role))
-  anonymous().send(Server.reset.set_password(mailed_code(name, since), "a-password"))
-  (signed_in(mailbox), id_of(admin, mailbox))
-}
-
-pub fn id_of(staff: TestClient, name: Str) -> Text {
-  everyone = staff.send(Server.people.list())
-  copy (everyone.first_where(it => it.email == "{name}@example.com") else panic("not listed")).id
-}
+import ./helpers/users { id_of, invited, joined, mailed_code, name_refusal, renaming, signed_in }
 
 test "an admin invites someone as a technician, demotes them, and disables them"
     with scenarios, test_tabs {

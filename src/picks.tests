@@ -5,39 +5,15 @@ import server/scenarios {
   TestClient, anonymous, becomes_true, checkpoint, kill, move_clock, start, wait,
 }
 import ../share/terms { Terms }
-import ./account { joined, signed_in }
 import ./counts
 import ./history
 import ./main { play }
-import ./people { invited }
-import ./pools
 import ./reports
-import ./reports { mid_run, table_rows }
+import ./reports { mid_run }
+import ./helpers/pages { table_rows }
 import ./helpers/samples { coho, march, steelhead }
-
-// Returns the admin, and the id of the pool that they've opened.
-pub fn open_pool(terms: Terms = steelhead()) -> (TestClient, Text) {
-  admin = signed_in("admin")
-  id = admin.send(Server.pools.open(terms))
-  (admin, id)
-}
-
-// These two are for days of March, in a pool with the stakes of `steelhead`.
-pub fn claiming(id: Str, day: Int) -> ExportCall<()> {
-  Server.picks.take_day(
-    id,
-    march(day),
-    Seen.of(Offer { held_day: none, points: 100, target: 1000 }),
-  )
-}
-
-pub fn moving(id: Str, from: Int, to: Int, points: Int = 50) -> ExportCall<()> {
-  Server.picks.take_day(
-    id,
-    march(to),
-    Seen.of(Offer { held_day: march(from), points, target: 1000 }),
-  )
-}
+import ./helpers/server { claiming, moving, open_pool }
+import ./helpers/users { invited, joined }
 
 test "a player can only take a free day of the season that's still to come" with scenarios {
   play(() => {

@@ -1,13 +1,12 @@
 import test_tabs { css }
 import time { Date }
 import server/scenarios { anonymous, wait }
-import ./account { joined, signed_in }
 import ./main { play }
-import ./people { invited }
-import ./picks { claiming, moving, open_pool }
 import ./reports
 import ./reports { mid_run }
 import ./helpers/samples { coho, march, steelhead }
+import ./helpers/server { claiming, moving, open_pool }
+import ./helpers/users { invited, joined, signed_in }
 
 test "only a technician or an admin opens a pool" with scenarios {
   play(() => {

@@ -3,28 +3,21 @@ import test_tabs { BrowserTab, css }
 import server/scenarios { becomes_true, kill, start, wait }
 import ../share/terms { Terms }
 import ./counts
-import ./history { deeds }
 import ./imports { Weir, march_sheet_counts, weir }
 import ./main { play }
-import ./picks { moving }
 import ./pools
 import ./standings
-import ./undos { undoing }
+import ./helpers/pages { deeds, preview_by_page }
 import ./helpers/samples { march, steelhead }
+import ./helpers/server { moving, undoing }
 import ./helpers/sheets { daily_ones, march_sheet, march_sheet_with_tabs, six_mistakes }
 
 // Opens Tess's page, and previews a sheet there.
 fn previewing(scene: Weir, text: Str) -> BrowserTab {
   tab = scene.tess.open_tab("/")
   tab.click("Import counts")
-  preview(tab, text)
+  preview_by_page(tab, text)
   tab
-}
-
-pub fn preview(tab: BrowserTab, text: Str) {
-  tab.type("Sheet", "")
-  tab.paste("Sheet", text)
-  tab.click("Preview")
 }
 
 // The lines of one pool's card.
@@ -107,7 +100,7 @@ test "the same sheet has nothing more to save, as a file or with tabs" with scen
       tab.type(css("input[type=file]"), "s.csv")
       expect becomes_true(1s, () => tab.value("Sheet") == march_sheet)
     } else {
-      preview(tab, march_sheet_with_tabs)
+      preview_by_page(tab, march_sheet_with_tabs)
     }
 
     expect becomes_true(1s, () => tab.is_visible(nothing_to_save)) and not offers_save(tab)
@@ -139,7 +132,7 @@ test "a count that differs stays, unless the box is ticked" with scenarios, test
     expect scene.ann.open_tab("/pools/{scene.coho}").is_visible("You win 100 points")
 
     tab.click("Import counts")
-    preview(tab, later_sheet)
+    preview_by_page(tab, later_sheet)
     expect tab.is_visible(nothing_to_save) and not offers_save(tab)
   })
 }
@@ -235,10 +228,10 @@ test "a sheet that's too long is refused, as text or as a file" with scenarios, 
   play(() => {
     tab = previewing(weir(), daily_ones("Coho", Date { year: 2020, month: 1, day: 1 }, 2000))
     expect tab.texts(css(".mistakes li")) == ["Line 2001: A sheet can have up to 2,000 lines."]
-    preview(tab, "Date,".pad_end(200_001, 'x'))
+    preview_by_page(tab, "Date,".pad_end(200_001, 'x'))
     expect tab.texts(css("main .alert")) == ["A sheet can have up to 200,000 characters."]
 
-    preview(tab, march_sheet)
+    preview_by_page(tab, march_sheet)
     tab.add_file("big.csv", "text/csv", "x".repeat(1_000_000))
     tab.type(css("input[type=file]"), "big.csv")
     expect tab.texts(css("main .alert")) == ["A sheet can have up to 200,000 characters."]

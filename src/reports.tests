@@ -3,12 +3,13 @@ import test_tabs { BrowserTab, css }
 import server/scenarios { TestClient, becomes_true, checkpoint, move_clock, wait }
 import ../share/run { Fish }
 import ./account
-import ./account { joined, sign_in_by_form, signed_in }
 import ./counts
 import ./main { play }
-import ./picks { claiming, moving, open_pool }
 import ./pools
+import ./helpers/pages { sign_in_by_form, table_rows }
 import ./helpers/samples { coho, march, steelhead }
+import ./helpers/server { claiming, moving, open_pool }
+import ./helpers/users { joined, signed_in }
 
 pub data Scene { id: Text, admin: TestClient, ann: TestClient, bo: TestClient, cy: TestClient }
 
@@ -33,12 +34,6 @@ pub fn Scene.count(self, day: Int, fish: Fish) {
 }
 
 pub fn Scene.address(self) -> Text { "/pools/{@id}" }
-
-// Returns each row of the table on the screen, with a bar between its cells. A player's name
-// follows the initial that's in their avatar.
-pub fn table_rows(tab: BrowserTab) -> List<Text> {
-  tab.texts(css("tbody td")).chunks(tab.count(css("thead th"))).map(cells => cells.join(" | "))
-}
 
 test "an open pool's card has its total, its players and the reader's own day"
     with scenarios, test_tabs {

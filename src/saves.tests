@@ -3,22 +3,21 @@ import calls { Edit, Seen }
 import test_tabs { BrowserTab, css }
 import server/scenarios { TestClient, anonymous, checkpoint, wait }
 import ../share/terms { Terms }
-import ./account { joined, mailed_code, renaming, sign_in_by_form, signed_in }
 import ./contest { Offer }
 import ./counts
 import ./history
 import ./main { play }
 import ./people
-import ./people { id_of, invited }
 import ./picks
-import ./picks { open_pool }
 import ./pools
-import ./preview { preview }
 import ./reports
 import ./reset
 import ./saves
-import ./undos { move_by_page, set_clock, undoing }
+import ./helpers/pages { move_by_page, preview_by_page, sign_in_by_form }
 import ./helpers/samples { march, steelhead }
+import ./helpers/server { open_pool, set_clock, undoing }
+import ./helpers/users { id_of, invited, joined, mailed_code, renaming, signed_in }
+import ./account
 
 data Creek { id: Text, admin: TestClient, tess: TestClient, ann: TestClient }
 
@@ -88,7 +87,7 @@ test "a sheet whose replies were lost can be saved again after a correction"
     scene.tess.send(Server.counts.enter(scene.id, march(2), 100))
     tab = scene.admin.open_tab("/pools/import")
     tab.click("Replace counts that differ")
-    preview(tab, "Date,Coho\n2027-03-02,900")
+    preview_by_page(tab, "Date,Coho\n2027-03-02,900")
     with_replies_lost(tab, "imports/save", () => tab.click("Save 1 count"))
     _ = scene.tess.send(Server.counts.correct(scene.id, march(2), Edit.of(900, 100)))
     tab.click("Preview")
@@ -180,7 +179,7 @@ fn Save.press(self, tab: BrowserTab) {
     :sheet => {
       if not tab.is_checked("Replace counts that differ") {
         tab.click("Replace counts that differ")
-        preview(tab, "Date,Coho\n2027-03-02,900")
+        preview_by_page(tab, "Date,Coho\n2027-03-02,900")
       }
 
       tab.click("Save 1 count")
@@ -335,7 +334,7 @@ test "a sheet that's sent again after its new day was corrected isn't said to be
   play(() => {
     scene = creek()
     tab = scene.admin.open_tab("/pools/import")
-    preview(tab, "Date,Coho\n2027-03-02,900")
+    preview_by_page(tab, "Date,Coho\n2027-03-02,900")
     with_replies_lost(tab, "imports/save", () => tab.click("Save 1 count"))
     _ = scene.tess.send(Server.counts.correct(scene.id, march(2), Edit.of(900, 100)))
     tab.click("Save 1 count")

@@ -3,7 +3,6 @@
 import calls { Edit, ExportCall, Seen }
 import server/scenarios { TestClient, kill, move_clock, start }
 import ../share/terms { Terms }
-import ./account { joined, signed_in }
 import ./by_hand { HandPool, Holding, date }
 import ./contest { Offer, Phase }
 import ./counts
@@ -16,8 +15,9 @@ import ./pools
 import ./preview { Difference, Outcome, PoolPreview, Preview, Winner }
 import ./reports
 import ./standings
-import ./undos { undoing }
 import ./helpers/samples { pick, steelhead, undo }
+import ./helpers/server { undoing }
+import ./helpers/users { joined, signed_in }
 
 type Run = steelhead | coho
 type Who = ann | bo | cy

@@ -3,15 +3,15 @@ import test_tabs { css }
 import time { Date }
 import server/scenarios { becomes_true, kill, move_clock, start }
 import ../share/terms { Terms }
-import ./account { joined }
 import ./counts
 import ./main { play }
 import ./people
-import ./people { invited }
-import ./picks { claiming, moving, open_pool }
 import ./reports
-import ./reports { Scene, mid_run, table_rows }
+import ./reports { Scene, mid_run }
+import ./helpers/pages { table_rows }
 import ./helpers/samples { march, steelhead }
+import ./helpers/server { claiming, moving, open_pool }
+import ./helpers/users { invited, joined }
 
 // Three pools reach their targets on March 6, and a fourth is still open. Ann wins this season's
 // steelhead for 100. Bo moves once in each of the other two, and wins them for 50.

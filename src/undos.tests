@@ -5,19 +5,18 @@ import server/scenarios {
   TestClient, anonymous, becomes_true, checkpoint, kill, move_clock, start, wait,
 }
 import ../share/terms { Prize, Terms }
-import ./account { joined }
 import ./contest { Offer }
 import ./counts
 import ./history
-import ./history { deeds }
 import ./main { play }
-import ./people { invited }
-import ./picks { claiming, moving, open_pool }
 import ./pools
 import ./reports
-import ./reports { table_rows }
 import ./standings
+import ./helpers/pages { deeds, move_by_page, table_rows }
 import ./helpers/samples { coho, march }
+import ./helpers/server { claiming, moving, open_pool, set_clock, undoing }
+import ./helpers/users { invited, joined }
+import ./picks
 
 pub data Slip { id: Text, admin: TestClient, ann: TestClient, bo: TestClient }
 
@@ -32,13 +31,6 @@ pub fn before_a_slip(prize: Prize = 100) -> Slip {
   set_clock(5, 12h)
   scene
 }
-
-// Sets the server's clock to this time on a day of March, in UTC.
-pub fn set_clock(day: Int, time: Duration) {
-  move_clock(Duration.from_ms((march(day).start_of_day() + time).ms() - checkpoint().at))
-}
-
-pub fn undoing(id: Str, number: Int) -> ExportCall<()> { Server.undos.undo_move(id, number) }
 
 // Ann's day, points and moves.
 fn Slip.anns_guess(self) -> (Int, Int, Int) {
@@ -285,11 +277,6 @@ const undo_button = "Undo my move"
 
 fn Slip.open(self, player: TestClient, show: Str = "calendar") -> BrowserTab {
   player.open_tab("/pools/{@id}?show={show}")
-}
-
-pub fn move_by_page(tab: BrowserTab, day: Str) {
-  tab.click(day)
-  tab.click("Move my guess")
 }
 
 fn offer_on(tab: BrowserTab) -> List<Text> { tab.texts(css(".undo > *")) }

@@ -1,0 +1,44 @@
+// What scenes ask of the server.
+//
+// `Server.FILE.NAME(…)` makes the call that the page would. A client's `send` sends it and returns
+// the result, or fails as it would on the page. `post_call` returns the whole reply.
+import calls { ExportCall, Seen }
+import server/scenarios { TestClient, checkpoint, move_clock }
+import ../../share/terms { Terms }
+import ../contest { Offer }
+import ../picks
+import ../pools
+import ../undos
+import ./samples { march, steelhead }
+import ./users { signed_in }
+
+// Returns the admin, and the id of the pool that they've opened.
+pub fn open_pool(terms: Terms = steelhead()) -> (TestClient, Text) {
+  admin = signed_in("admin")
+  id = admin.send(Server.pools.open(terms))
+  (admin, id)
+}
+
+// These two are for days of March, in a pool with the stakes of `steelhead`.
+pub fn claiming(id: Str, day: Int) -> ExportCall<()> {
+  Server.picks.take_day(
+    id,
+    march(day),
+    Seen.of(Offer { held_day: none, points: 100, target: 1000 }),
+  )
+}
+
+pub fn moving(id: Str, from: Int, to: Int, points: Int = 50) -> ExportCall<()> {
+  Server.picks.take_day(
+    id,
+    march(to),
+    Seen.of(Offer { held_day: march(from), points, target: 1000 }),
+  )
+}
+
+pub fn undoing(id: Str, number: Int) -> ExportCall<()> { Server.undos.undo_move(id, number) }
+
+// Sets the server's clock to this time on a day of March, in UTC.
+pub fn set_clock(day: Int, time: Duration) {
+  move_clock(Duration.from_ms((march(day).start_of_day() + time).ms() - checkpoint().at))
+}
