@@ -5,11 +5,11 @@ import server/two_worlds
 import ./counts
 import ./imports
 import ./main { play }
+import ./people
 import ./preview { Preview }
 import ./helpers/samples { march }
 import ./helpers/server { claiming, moving, open_pool, undoing }
 import ./helpers/users { invited, joined }
-import ./people
 
 // Everyone at a station shares its pools, so this is about roles. It fails if a player can use
 // what's only for technicians, or a technician what's only for admins. It finds each export by

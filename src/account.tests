@@ -1,10 +1,6 @@
-import calls { ExportCall }
 import tasks
-import test_tabs { BrowserTab, css, open_tab }
-import server/scenarios {
-  Checkpoint, Reply, TestClient, anonymous, as_user, becomes_true, checkpoint, consistently,
-  last_as_reply,
-}
+import test_tabs { css, open_tab }
+import server/scenarios { anonymous, checkpoint, consistently }
 import ./main { play }
 import ./people
 import ./reset

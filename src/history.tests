@@ -1,7 +1,7 @@
 import calls { Edit }
 import tasks
-import test_tabs { BrowserTab, css }
-import server/scenarios { kill, start, wait }
+import test_tabs { css }
+import server/scenarios { start, wait }
 import ./counts
 import ./imports { weir }
 import ./main { play }
@@ -10,7 +10,7 @@ import ./reports { mid_run }
 import ./undos { before_a_slip, undone_after_midnight }
 import ./helpers/pages { deeds, table_rows }
 import ./helpers/samples { coho, march }
-import ./helpers/server { claiming, moving, open_pool, undoing }
+import ./helpers/server { claiming, crash_and_restart, moving, open_pool, undoing }
 import ./helpers/users { invited, joined }
 
 test "the history has each claim, move, count and correction, newest first"
@@ -154,8 +154,7 @@ test "a won pool that's relabeled, corrected and called off shows it all, even a
     rows = table_rows(tab)
     expect rows[0].contains("| Mar 1, 2027, 11:") and rows[2].contains("| Mar 1, 2027, 10:")
 
-    kill()
-    start([])
+    crash_and_restart()
     tab.reload()
     expect table_rows(tab) == rows
   })

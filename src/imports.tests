@@ -1,21 +1,21 @@
 import calls { Edit, ExportCall }
 import tasks
 import test_tabs { css }
-import server/scenarios { TestClient, checkpoint, kill, move_clock, start }
+import server/scenarios { TestClient }
 import ../share/terms { Terms }
+import ./account
 import ./contest { Offer }
 import ./counts
 import ./history
 import ./main { play }
+import ./picks
 import ./pools
 import ./preview { Outcome, Winner }
 import ./reports
 import ./helpers/samples { march, steelhead }
-import ./helpers/server { claiming, moving, open_pool }
+import ./helpers/server { claiming, crash_and_restart, moving, open_pool, set_clock }
 import ./helpers/sheets { daily_ones, march_sheet, six_mistakes, with_dittos }
 import ./helpers/users { invited, joined, signed_in }
-import ./picks
-import ./account
 
 // The first three are pools' ids.
 pub data Weir {
@@ -49,12 +49,8 @@ fn weir_on_march_1(pink_zone: Str = "UTC") -> Weir {
 // The same, at noon on March 9.
 pub fn weir() -> Weir {
   made = weir_on_march_1()
-  skip_to(9, 12h)
+  set_clock(9, 12h)
   made
-}
-
-fn skip_to(day: Int, time: Duration) {
-  move_clock(Duration.from_ms((march(day).start_of_day() + time).ms() - checkpoint().at))
 }
 
 fn Weir.preview(self, text: Str, should_replace: Bool = false) -> Preview {
@@ -141,9 +137,9 @@ test "a move is set aside in the preview just as it is once the sheet is saved" 
   (moved_on, winner, set_aside) = each((5, "ann", 1), (4, "bo", 0))
   play(() => {
     scene = weir_on_march_1()
-    skip_to(moved_on, 12h)
+    set_clock(moved_on, 12h)
     scene.ann.send(moving(scene.coho, 4, 20))
-    skip_to(9, 12h)
+    set_clock(9, 12h)
     expect scene.preview(march_sheet).pools[0].after == won_on_march_5(winner, set_aside)
     scene.save(march_sheet)
     saved = scene.ann.send(Server.reports.pool(scene.coho))
@@ -155,7 +151,7 @@ test "a move is set aside in the preview just as it is once the sheet is saved" 
 test "a figure has to wait for its day at each station that would take it" with scenarios {
   play(() => {
     (scene, text) = (weir_on_march_1("America/Anchorage"), "Date,Coho,Pink\n2027-03-09,5,5")
-    skip_to(9, 8h + 59m)
+    set_clock(9, 8h + 59m)
     expect scene.tess.send(Server.imports.review(text, false)) is :refused([mistake], 1)
       and (mistake.line, mistake.column) == (2, "Pink")
     coho_alone = Seen.of(scene.preview("Date,Coho\n2027-03-09,5"))
@@ -163,7 +159,7 @@ test "a figure has to wait for its day at each station that would take it" with 
       and e.message == out_of_date
     expect scene.counts() == [[], [], []]
 
-    skip_to(9, 9h)
+    set_clock(9, 9h)
     scene.save(text)
     expect scene.counts() == [[(9, 5)], [(9, 5)], [(9, 5)]]
   })
@@ -208,7 +204,7 @@ test "ditto marks in a sheet's notes don't change who wins" with scenarios {
     free_claim = Seen.of(Offer { held_day: none, points: 100, target: 600 })
     joined("Ann").send(Server.picks.take_day(id, march(3), free_claim))
     joined("Bo").send(Server.picks.take_day(id, march(4), free_claim))
-    skip_to(5, 12h)
+    set_clock(5, 12h)
     :ready(shown) =
       admin.send(Server.imports.review(with_dittos, false)) else panic("the sheet has mistakes")
     expect shown.pools.map(it => (it.new_days, it.total)) == [(4, 1000)]
@@ -316,8 +312,7 @@ test "a crash leaves all of a sheet or none, and sending it again saves it once"
     _ = simulate(() => same_call.post_call(call))
     expect scene.counts() == [[], [], []] or scene.counts() == march_sheet_counts
     same_call.send(call)
-    kill()
-    start([])
+    crash_and_restart()
     expect scene.counts() == march_sheet_counts and scene.entries() == 11
   })
 }

@@ -1,10 +1,11 @@
 import tasks
-import test_tabs { open_tab }
-import server/scenarios { TestClient, anonymous, checkpoint, consistently, kill, start }
+import test_tabs
+import server/scenarios { TestClient, anonymous, checkpoint, consistently, start }
 import ./main { play }
 import ./people
 import ./reset
 import ./roles { Role }
+import ./helpers/server { crash_and_restart }
 import ./helpers/users { id_of, invited, joined, mailed_code, name_refusal, renaming, signed_in }
 
 test "an admin invites someone as a technician, demotes them, and disables them"
@@ -120,8 +121,7 @@ test "disabling or demoting an admin withdraws the invitations that she was the 
     expect accepts(invite_as(eve, "gus"))
     _ = invite_as(eve, "hal")
     hals_code = invite_as(admin, "hal")
-    kill()
-    start([])
+    crash_and_restart()
 
     for is_removed in [true, false] {
       if is_disabled {
@@ -213,10 +213,7 @@ fn Office.take(edit self, event: Event) {
       if Int(role) < Int(@roles[Int(sender)]) { @waiting.retain((_, sent) => sent.0 != sender) }
       @roles[Int(sender)] = role
     }
-    :restart => {
-      kill()
-      start([])
-    }
+    :restart => crash_and_restart()
   }
 
   guests = Guest.all.filter(it => @waiting.has(it) or @joined.has(it)).map(it => Text(it.name))

@@ -1,9 +1,7 @@
-import calls { Edit, ExportCall }
+import calls { Edit }
 import tasks
 import test_tabs { css }
-import server/scenarios {
-  TestClient, anonymous, becomes_true, checkpoint, kill, move_clock, start, wait,
-}
+import server/scenarios { TestClient, anonymous, becomes_true, move_clock, wait }
 import ../share/terms { Terms }
 import ./counts
 import ./history
@@ -12,7 +10,7 @@ import ./reports
 import ./reports { mid_run }
 import ./helpers/pages { table_rows }
 import ./helpers/samples { coho, march, steelhead }
-import ./helpers/server { claiming, moving, open_pool }
+import ./helpers/server { claiming, crash_and_restart, moving, open_pool, set_clock }
 import ./helpers/users { invited, joined }
 
 test "a player can only take a free day of the season that's still to come" with scenarios {
@@ -160,8 +158,7 @@ test "a move is charged once, even if the server crashes and it's sent again" wi
     same_call = ann.with_header("idempotency-key", "first-move")
     _ = simulate(() => same_call.post_call(moving(id, 10, 11)))
     same_call.send(moving(id, 10, 11))
-    kill()
-    start([])
+    crash_and_restart()
     ann.send(moving(id, 11, 12, points: 25))
   })
 }
@@ -177,7 +174,7 @@ fn close_call(zone: Str = "UTC", moves_at: Duration = 12h) -> CloseCall {
   (tess, _) = invited("tess", :technician)
   ann.send(claiming(id, 12))
   tess.send(claiming(id, 25))
-  move_clock(Duration.from_ms((march(9).start_of_day() + moves_at).ms() - checkpoint().at))
+  set_clock(9, moves_at)
   tess.send(Server.counts.enter(id, march(8), 950))
   tess.send(moving(id, 25, 10))
   move_clock(1h)

@@ -1,6 +1,6 @@
 // Importing a sheet through the page. Its field needs a real browser, so these are given more time.
 import test_tabs { BrowserTab, css }
-import server/scenarios { becomes_true, kill, start, wait }
+import server/scenarios { becomes_true, wait }
 import ../share/terms { Terms }
 import ./counts
 import ./imports { Weir, march_sheet_counts, weir }
@@ -9,7 +9,7 @@ import ./pools
 import ./standings
 import ./helpers/pages { deeds, preview_by_page }
 import ./helpers/samples { march, steelhead }
-import ./helpers/server { moving, undoing }
+import ./helpers/server { crash_and_restart, moving, undoing }
 import ./helpers/sheets { daily_ones, march_sheet, march_sheet_with_tabs, six_mistakes }
 
 // Opens Tess's page, and previews a sheet there.
@@ -81,8 +81,7 @@ test "a technician previews a sheet and saves it, and a player then sees the res
         "Claimed Mar 6 | bo",
       ]
       expect scene.counts() == march_sheet_counts
-      kill()
-      start([])
+      crash_and_restart()
       watching.reload()
     }
   })

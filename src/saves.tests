@@ -1,23 +1,21 @@
 // Saving something again, after the page has given up on hearing what became of the first try.
-import calls { Edit, Seen }
+import calls { Edit }
 import test_tabs { BrowserTab, css }
 import server/scenarios { TestClient, anonymous, checkpoint, wait }
 import ../share/terms { Terms }
-import ./contest { Offer }
+import ./account
 import ./counts
 import ./history
 import ./main { play }
 import ./people
-import ./picks
 import ./pools
 import ./reports
 import ./reset
 import ./saves
 import ./helpers/pages { move_by_page, preview_by_page, sign_in_by_form }
 import ./helpers/samples { march, steelhead }
-import ./helpers/server { open_pool, set_clock, undoing }
+import ./helpers/server { claiming, guess_of, moving, open_pool, set_clock, undoing }
 import ./helpers/users { id_of, invited, joined, mailed_code, renaming, signed_in }
-import ./account
 
 data Creek { id: Text, admin: TestClient, tess: TestClient, ann: TestClient }
 
@@ -27,18 +25,15 @@ fn creek_terms() -> Terms { Terms { ..steelhead(), species: "Coho", target: 600 
 fn creek() -> Creek {
   (admin, id) = open_pool(creek_terms())
   scene = Creek { id, admin, tess: invited("tess", :technician).0, ann: joined("ann") }
-  free_claim = Seen.of(Offer { held_day: none, points: 100, target: 600 })
-  scene.ann.send(Server.picks.take_day(id, march(3), free_claim))
-  joined("bo").send(Server.picks.take_day(id, march(4), free_claim))
+  scene.ann.send(claiming(id, 3, creek_terms()))
+  joined("bo").send(claiming(id, 4, creek_terms()))
   set_clock(5, 12h)
   scene
 }
 
-// Ann's day, points and moves, and how many moves the history lists.
-fn Creek.anns_guess(self) -> (Int, Int, Int, Int) {
-  me = @ann.send(Server.reports.pool(@id)).me else panic("Ann has claimed")
-  listed = @ann.send(Server.history.of_pool(@id)).count(it => it.deed is :moved(_, _))
-  (me.day.day, me.points, me.moves, listed)
+// This includes those that were undone.
+fn Creek.moves_listed(self) -> Int {
+  @ann.send(Server.history.of_pool(@id)).count(it => it.deed is :moved(_, _))
 }
 
 fn Creek.counts(self) -> List<Int> {
@@ -74,7 +69,7 @@ test "a move whose replies were lost can be undone and made again" with scenario
     with_replies_lost(tab, "take_day", () => move_by_page(tab, "Mar 20"))
     tab.click("Undo my move")
     move_by_page(tab, "Mar 20")
-    expect scene.anns_guess() == (20, 50, 1, 2)
+    expect guess_of(scene.ann, scene.id) == (20, 50, 1) and scene.moves_listed() == 2
     expect tab.is_visible("Mar 20 is yours.") and not says_saved_once(tab)
   })
 }
@@ -133,15 +128,14 @@ test "a move that stands is charged once, however late its request comes again"
       tab = scene.ann.open_tab("/pools/{scene.id}")
       with_replies_lost(tab, "take_day", () => move_by_page(tab, "Mar 20"))
     } else {
-      price = Seen.of(Offer { held_day: march(3), points: 50, target: 600 })
-      call = Server.picks.take_day(scene.id, march(20), price)
+      call = moving(scene.id, 3, 20, terms: creek_terms())
       for _ in 0..2 {
         scene.ann.with_header("idempotency-key", "move").send(call)
         wait(50s)
       }
     }
 
-    expect scene.anns_guess() == (20, 50, 1, 1)
+    expect guess_of(scene.ann, scene.id) == (20, 50, 1) and scene.moves_listed() == 1
   })
 }
 
@@ -236,7 +230,7 @@ fn Creek.pink_pools(self) -> List<Text> {
 fn Creek.has(self, save: Save) -> Bool {
   everyone = @tess.send(Server.people.list())
   match save {
-    :move => @anns_guess().0 == 20
+    :move => guess_of(@ann, @id).0 == 20
     :sheet | :correction => @counts() == [900]
     :opening | :terms => @pink_pools().size == 1
     :invitation => everyone.any(it => it.name == "Di")
@@ -351,9 +345,9 @@ test "after an undo whose replies were lost, the next move can be undone"
     move_by_page(tab, "Mar 20")
     with_replies_lost(tab, "undo_move", () => tab.click("Undo my move"))
     move_by_page(tab, "Mar 20")
-    expect scene.anns_guess() == (20, 50, 1, 2)
+    expect guess_of(scene.ann, scene.id) == (20, 50, 1) and scene.moves_listed() == 2
     tab.click("Undo my move")
-    expect scene.anns_guess() == (3, 100, 0, 2)
+    expect guess_of(scene.ann, scene.id) == (3, 100, 0) and scene.moves_listed() == 2
   })
 }
 

@@ -1,7 +1,7 @@
 // Plays two pools through the real server, and after each step compares what it says with pools
 // that are kept by hand.
 import calls { Edit, ExportCall, Seen }
-import server/scenarios { TestClient, kill, move_clock, start }
+import server/scenarios { TestClient, move_clock }
 import ../share/terms { Terms }
 import ./by_hand { HandPool, Holding, date }
 import ./contest { Offer, Phase }
@@ -16,7 +16,7 @@ import ./preview { Difference, Outcome, PoolPreview, Preview, Winner }
 import ./reports
 import ./standings
 import ./helpers/samples { pick, steelhead, undo }
-import ./helpers/server { undoing }
+import ./helpers/server { crash_and_restart, undoing }
 import ./helpers/users { joined, signed_in }
 
 type Run = steelhead | coho
@@ -244,10 +244,7 @@ fn Station.take_step(edit self, step: Step) {
     }
     :call_off(run) => expect is_accepted(@admin, Server.pools.call_off(@ids[Int(run)]))
       == @by_hand[Int(run)].call_off()
-    :crash => {
-      kill()
-      start([])
-    }
+    :crash => crash_and_restart()
     :pause(minutes) => {
       move_clock(1m * minutes)
       @minute += minutes

@@ -1,7 +1,7 @@
 import calls { Edit }
 import test_tabs { css }
 import time { Date }
-import server/scenarios { becomes_true, kill, move_clock, start }
+import server/scenarios { becomes_true, move_clock }
 import ../share/terms { Terms }
 import ./counts
 import ./main { play }
@@ -10,7 +10,7 @@ import ./reports
 import ./reports { Scene, mid_run }
 import ./helpers/pages { table_rows }
 import ./helpers/samples { march, steelhead }
-import ./helpers/server { claiming, moving, open_pool }
+import ./helpers/server { claiming, crash_and_restart, moving, open_pool }
 import ./helpers/users { invited, joined }
 
 // Three pools reach their targets on March 6, and a fourth is still open. Ann wins this season's
@@ -41,8 +41,7 @@ test "points add up across seasons and species, and last through a restart"
     with scenarios, test_tabs {
   play(() => {
     scene = three_results()
-    kill()
-    start([])
+    crash_and_restart()
     tab = scene.cy.open_tab("/")
     tab.click("Standings")
     expect table_rows(tab) == [

@@ -1,11 +1,8 @@
-import calls { Edit, ExportCall, Seen }
+import calls { Edit }
 import tasks
 import test_tabs { BrowserTab, css }
-import server/scenarios {
-  TestClient, anonymous, becomes_true, checkpoint, kill, move_clock, start, wait,
-}
+import server/scenarios { TestClient, anonymous, becomes_true, move_clock, wait }
 import ../share/terms { Prize, Terms }
-import ./contest { Offer }
 import ./counts
 import ./history
 import ./main { play }
@@ -14,28 +11,23 @@ import ./reports
 import ./standings
 import ./helpers/pages { deeds, move_by_page, table_rows }
 import ./helpers/samples { coho, march }
-import ./helpers/server { claiming, moving, open_pool, set_clock, undoing }
+import ./helpers/server {
+  claiming, crash_and_restart, guess_of, moving, open_pool, set_clock, undoing,
+}
 import ./helpers/users { invited, joined }
-import ./picks
 
 pub data Slip { id: Text, admin: TestClient, ann: TestClient, bo: TestClient }
 
 // On March 1, Ann claimed March 10 and Bo claimed March 16. It's now noon on March 5, the last day
 // to join. Those are picks 0 and 1, so the first move will be number 2.
 pub fn before_a_slip(prize: Prize = 100) -> Slip {
-  (admin, id) = open_pool(Terms { ..coho(), prize, last_day_to_join: march(5) })
+  terms = Terms { ..coho(), prize, last_day_to_join: march(5) }
+  (admin, id) = open_pool(terms)
   scene = Slip { id, admin, ann: joined("ann"), bo: joined("bo") }
-  free_claim = Seen.of(Offer { held_day: none, points: prize, target: 1000 })
-  scene.ann.send(Server.picks.take_day(id, march(10), free_claim))
-  scene.bo.send(Server.picks.take_day(id, march(16), free_claim))
+  scene.ann.send(claiming(id, 10, terms))
+  scene.bo.send(claiming(id, 16, terms))
   set_clock(5, 12h)
   scene
-}
-
-// Ann's day, points and moves.
-fn Slip.anns_guess(self) -> (Int, Int, Int) {
-  me = @ann.send(Server.reports.pool(@id)).me else panic("Ann has claimed")
-  (me.day.day, me.points, me.moves)
 }
 
 // Returns why the undo was refused, having checked that it changed nothing.
@@ -75,7 +67,7 @@ test "the server refuses an undo at five minutes, or if its clock has gone back 
     scene.ann.send(moving(scene.id, 10, 20))
     move_clock(each(5m, -1h))
     expect scene.refusal(scene.ann, 2) == too_late
-    expect scene.anns_guess() == (20, 50, 1)
+    expect guess_of(scene.ann, scene.id) == (20, 50, 1)
   })
 }
 
@@ -88,7 +80,7 @@ test "only the latest move can be undone, and only once" with scenarios {
     expect scene.refusal(scene.ann, 2) == moved_since
     move_clock(1m)
     scene.ann.send(undoing(scene.id, 3))
-    expect scene.anns_guess() == (20, 50, 1)
+    expect guess_of(scene.ann, scene.id) == (20, 50, 1)
     expect [2, 3, 4].map(number => scene.refusal(scene.ann, number))
       == [moved_since, "You've already undone that move.", "An undo can't be undone."]
 
@@ -96,7 +88,7 @@ test "only the latest move can be undone, and only once" with scenarios {
     scene.ann.send(moving(scene.id, 20, 22, points: 25))
     expect scene.refusal(scene.ann, 3) == "You've already undone that move."
     scene.ann.send(undoing(scene.id, 5))
-    expect scene.anns_guess() == (20, 50, 1)
+    expect guess_of(scene.ann, scene.id) == (20, 50, 1)
   })
 }
 
@@ -107,7 +99,7 @@ test "an undo goes back to a day that has passed, and its move isn't in the stan
     set_clock(12, 12h)
     scene.ann.send(moving(scene.id, 10, 20))
     scene.ann.send(undoing(scene.id, 2))
-    expect scene.anns_guess() == (10, 100, 0)
+    expect guess_of(scene.ann, scene.id) == (10, 100, 0)
     scene.ann.send(moving(scene.id, 10, 21))
     set_clock(22, 12h)
     tess.send(Server.counts.enter(scene.id, march(19), 1000))
@@ -122,9 +114,9 @@ test "an undo gives back the points that were rounded away" with scenarios {
   play(() => {
     scene = before_a_slip(prize)
     scene.ann.send(moving(scene.id, 10, 20, halved))
-    expect scene.anns_guess() == (20, halved, 1)
+    expect guess_of(scene.ann, scene.id) == (20, halved, 1)
     scene.ann.send(undoing(scene.id, 2))
-    expect scene.anns_guess() == (10, prize, 0)
+    expect guess_of(scene.ann, scene.id) == (10, prize, 0)
   })
 }
 
@@ -142,7 +134,7 @@ test "nobody undoes a first claim, or someone else's move" with scenarios {
 
     // Bo's later move doesn't stop her.
     scene.ann.send(undoing(scene.id, 3))
-    expect scene.anns_guess() == (10, 100, 0)
+    expect guess_of(scene.ann, scene.id) == (10, 100, 0)
   })
 }
 
@@ -155,7 +147,7 @@ test "366 moves can each be undone, and then there are none left" with scenarios
       scene.ann.send(undoing(scene.id, 2 + 2 * made))
     }
 
-    expect scene.anns_guess() == (10, 100, 0)
+    expect guess_of(scene.ann, scene.id) == (10, 100, 0)
     expect scene.ann.send(moving(scene.id, 10, 20)) fails e
       and e.message == "You've made all the moves that one pool allows."
   })
@@ -172,7 +164,7 @@ test "an undo is refused while someone else holds the day that was left" with sc
       == "bo now has the day that you left, so your move can't be undone."
     scene.bo.send(undoing(scene.id, 3))
     scene.ann.send(undoing(scene.id, 2))
-    expect scene.anns_guess() == (10, 100, 0)
+    expect guess_of(scene.ann, scene.id) == (10, 100, 0)
   })
 }
 
@@ -209,13 +201,14 @@ test "an undo on the target's day can't change the result" with scenarios {
     set_clock(11, 12h)
     scene.admin.send(Server.counts.enter(scene.id, march(reached_on), 1000))
     expect scene.bo.send(Server.reports.pool(scene.id)).winner?.name == winner
-    expect scene.anns_guess() == guess
+    expect guess_of(scene.ann, scene.id) == guess
   })
 }
 
 test "a move can be undone on the season's last day, when no day is left to choose" with scenarios {
   play(() => {
-    expect undone_after_midnight(30).anns_guess() == (10, 100, 0)
+    scene = undone_after_midnight(30)
+    expect guess_of(scene.ann, scene.id) == (10, 100, 0)
   })
 }
 
@@ -253,9 +246,8 @@ test "an undo is saved once, even if the server crashes and it's sent again" wit
     same_call = scene.ann.with_header("idempotency-key", "the-undo")
     _ = simulate(() => same_call.post_call(undoing(scene.id, 3)))
     same_call.send(undoing(scene.id, 3))
-    kill()
-    start([])
-    expect scene.anns_guess() == (20, 50, 1)
+    crash_and_restart()
+    expect guess_of(scene.ann, scene.id) == (20, 50, 1)
   })
 }
 
@@ -267,7 +259,7 @@ test "a move that arrives again after its undo isn't made again" with scenarios 
     same_call.send(moving(scene.id, 10, 20))
     scene.ann.send(undoing(scene.id, 2))
     same_call.send(moving(scene.id, 10, 20))
-    expect scene.anns_guess() == (10, 100, 0)
+    expect guess_of(scene.ann, scene.id) == (10, 100, 0)
   })
 }
 
@@ -296,9 +288,8 @@ test "a move is undone at 4:59, after a restart and a reload, and everyone sees 
     (tab, watching) = (scene.open(scene.ann), scene.open(scene.bo, "players"))
     set_clock(5, 12h)
     move_by_page(tab, "Mar 20")
-    expect scene.anns_guess() == (20, 50, 1)
-    kill()
-    start([])
+    expect guess_of(scene.ann, scene.id) == (20, 50, 1)
+    crash_and_restart()
     tab.reload()
     expect offer_on(tab) == [back_to_march_10, undo_button]
     wait(5s)
@@ -309,8 +300,7 @@ test "a move is undone at 4:59, after a restart and a reload, and everyone sees 
 
     for is_restarted in [false, true] {
       if is_restarted {
-        kill()
-        start([])
+        crash_and_restart()
         tab.reload()
         watching.reload()
       }
@@ -345,7 +335,7 @@ test "the offer goes from an open page at five minutes, even if it's offline"
     expect tab.is_visible(undo_button)
     wait(1s)
     expect offer_on(tab) == [] and scene.refusal(scene.ann, 2) == too_late
-    expect scene.anns_guess() == (20, 50, 1)
+    expect guess_of(scene.ann, scene.id) == (20, 50, 1)
   })
 }
 
@@ -375,13 +365,13 @@ test "a page that shows an earlier move can't undo a later one, and is told why"
     scene.ann.send(moving(scene.id, 20, 22, points: 25))
     wait(5s)
     tab.set_network(:ok)
-    expect is_told(tab, moved_since) and scene.anns_guess() == (22, 25, 2)
+    expect is_told(tab, moved_since) and guess_of(scene.ann, scene.id) == (22, 25, 2)
 
     wait(1m)
     expect offer_on(tab)[0]
       == "You moved to Mar 22. For five minutes, you can go back to Mar 20 and 50 points."
     tab.click(undo_button)
-    expect offer_on(tab) == [] and scene.anns_guess() == (20, 50, 1)
+    expect offer_on(tab) == [] and guess_of(scene.ann, scene.id) == (20, 50, 1)
   })
 }
 
@@ -422,9 +412,9 @@ test "an undo is made once, whatever the network does, and the player can then m
     tab.set_network(each(:ok, :lost_request(1), :lost_reply(1), :repeat(5s)), only: "undo_move")
     tab.click(undo_button)
     wait(45s)
-    expect scene.anns_guess() == (10, 100, 0) and not is_told(tab, "undo")
+    expect guess_of(scene.ann, scene.id) == (10, 100, 0) and not is_told(tab, "undo")
     move_by_page(tab, "Mar 21")
-    expect scene.anns_guess() == (21, 50, 1)
+    expect guess_of(scene.ann, scene.id) == (21, 50, 1)
     tab.click("History")
     expect deeds(tab).count(deed => deed.starts_with("Undid")) == 1
   })
