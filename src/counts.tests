@@ -3,9 +3,9 @@ import server/scenarios { wait }
 import ../share/terms { Terms }
 import ./main { play }
 import ./pools
-import ./reports { mid_run }
 import ./helpers/pages { table_rows }
 import ./helpers/samples { march, steelhead }
+import ./helpers/scenes { mid_run }
 import ./helpers/users { joined, signed_in }
 
 test "a count is for a day of the season that has begun at the station" with scenarios {

@@ -3,15 +3,14 @@ import tasks
 import test_tabs { css }
 import server/scenarios { start, wait }
 import ./counts
-import ./imports { weir }
 import ./main { play }
 import ./pools
-import ./reports { mid_run }
-import ./undos { before_a_slip, undone_after_midnight }
 import ./helpers/pages { deeds, table_rows }
 import ./helpers/samples { coho, march }
+import ./helpers/scenes { before_a_move, mid_run, undone_after_midnight }
 import ./helpers/server { claiming, crash_and_restart, moving, open_pool, undoing }
 import ./helpers/users { invited, joined }
+import ./helpers/weir { weir }
 
 test "the history has each claim, move, count and correction, newest first"
     with scenarios, test_tabs {
@@ -45,7 +44,7 @@ test "the history has each claim, move, count and correction, newest first"
 test "the history marks just the move that was undone, and lists its undo"
     with scenarios, test_tabs {
   play(() => {
-    scene = before_a_slip()
+    scene = before_a_move()
     scene.ann.send(moving(scene.id, 10, 20))
     scene.ann.send(moving(scene.id, 20, 22, points: 25))
     scene.bo.send(moving(scene.id, 16, 17))

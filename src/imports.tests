@@ -1,94 +1,19 @@
-import calls { Edit, ExportCall }
+import calls { Edit }
 import tasks
 import test_tabs { css }
-import server/scenarios { TestClient }
+import server/scenarios
 import ../share/terms { Terms }
 import ./account
-import ./contest { Offer }
 import ./counts
-import ./history
 import ./main { play }
-import ./picks
 import ./pools
 import ./preview { Outcome, Winner }
 import ./reports
 import ./helpers/samples { march, steelhead }
-import ./helpers/server { claiming, crash_and_restart, moving, open_pool, set_clock }
+import ./helpers/scenes { Creek, creek }
+import ./helpers/server { crash_and_restart, moving, set_clock }
 import ./helpers/sheets { daily_ones, march_sheet, six_mistakes, with_dittos }
-import ./helpers/users { invited, joined, signed_in }
-
-// The first three are pools' ids.
-pub data Weir {
-  coho: Text,
-  big_coho: Text,
-  pink: Text,
-  admin: TestClient,
-  tess: TestClient,
-  ann: TestClient,
-  bo: TestClient,
-}
-
-// It's March 1, and nothing has been counted. In the first pool, Ann has March 4 and Bo March 6.
-fn weir_on_march_1(pink_zone: Str = "UTC") -> Weir {
-  admin = signed_in("admin")
-  weir = Weir {
-    coho: admin.send(Server.pools.open(Terms { ..steelhead(), species: "Coho" })),
-    big_coho: admin.send(Server.pools.open(Terms { ..steelhead(), species: "Coho", target: 2000 })),
-    pink: admin.send(Server.pools.open(Terms { ..steelhead(), species: "Pink", zone: pink_zone })),
-    admin,
-    tess: invited("tess", :technician).0,
-    ann: joined("ann"),
-    bo: joined("bo"),
-  }
-
-  weir.ann.send(claiming(weir.coho, 4))
-  weir.bo.send(claiming(weir.coho, 6))
-  weir
-}
-
-// The same, at noon on March 9.
-pub fn weir() -> Weir {
-  made = weir_on_march_1()
-  set_clock(9, 12h)
-  made
-}
-
-fn Weir.preview(self, text: Str, should_replace: Bool = false) -> Preview {
-  :ready(shown) =
-    @tess.send(Server.imports.review(text, should_replace)) else panic("the sheet has mistakes")
-  shown
-}
-
-// The call that saves a sheet as it previews now.
-fn Weir.saving(self, text: Str, should_replace: Bool = false) -> ExportCall<()> {
-  Server.imports.save(text, should_replace, Seen.of(@preview(text, should_replace)))
-}
-
-pub fn Weir.save(self, text: Str, should_replace: Bool = false) {
-  @tess.send(@saving(text, should_replace))
-}
-
-// Each pool's days of March that have a count, and those counts.
-pub fn Weir.counts(self) -> List<List<(Int, Int)>> {
-  [@coho, @big_coho, @pink].map(id => {
-    @ann.send(Server.reports.pool(id)).counts.map(it => (Int(it.day.day), Int(it.fish)))
-  })
-}
-
-// What `Weir.counts` gives once `march_sheet` is saved.
-pub const march_sheet_counts: List<List<(Int, Int)>> = [
-  [(1, 300), (2, 300), (3, 300), (5, 100)],
-  [(1, 300), (2, 300), (3, 300), (5, 100)],
-  [(1, 0), (3, 40), (5, 1200)],
-]
-
-// How many counts and corrections the three histories list.
-pub fn Weir.entries(self) -> Int {
-  [@coho, @big_coho, @pink].sum(id => {
-    @ann.send(Server.history.of_pool(id))
-      .count(it => it.deed is :counted(_, _) | :corrected(_, _, _))
-  })
-}
+import ./helpers/weir { Weir, march_sheet_counts, weir, weir_on_march_1 }
 
 const undecided = Outcome { phase: :open, target_day: none, winner: none, picks_set_aside: 0 }
 
@@ -200,18 +125,14 @@ test "a sheet that spans two seasons fills both, and the later one shows the ear
 
 test "ditto marks in a sheet's notes don't change who wins" with scenarios {
   play(() => {
-    (admin, id) = open_pool(Terms { ..steelhead(), species: "Coho", target: 600 })
-    free_claim = Seen.of(Offer { held_day: none, points: 100, target: 600 })
-    joined("Ann").send(Server.picks.take_day(id, march(3), free_claim))
-    joined("Bo").send(Server.picks.take_day(id, march(4), free_claim))
-    set_clock(5, 12h)
+    Creek { id, admin, .. } = creek()
     :ready(shown) =
       admin.send(Server.imports.review(with_dittos, false)) else panic("the sheet has mistakes")
     expect shown.pools.map(it => (it.new_days, it.total)) == [(4, 1000)]
 
     admin.send(Server.imports.save(with_dittos, false, Seen.of(shown)))
     saved = admin.send(Server.reports.pool(id))
-    expect saved.target_day == march(3) and saved.winner?.name == "Ann"
+    expect saved.target_day == march(3) and saved.winner?.name == "ann"
     expect saved.winner?.points == 100
   })
 }

@@ -7,9 +7,9 @@ import ./counts
 import ./history
 import ./main { play }
 import ./reports
-import ./reports { mid_run }
 import ./helpers/pages { table_rows }
 import ./helpers/samples { coho, march, steelhead }
+import ./helpers/scenes { mid_run }
 import ./helpers/server { claiming, crash_and_restart, moving, open_pool, set_clock }
 import ./helpers/users { invited, joined }
 

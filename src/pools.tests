@@ -3,8 +3,8 @@ import time { Date }
 import server/scenarios { anonymous, wait }
 import ./main { play }
 import ./reports
-import ./reports { mid_run }
 import ./helpers/samples { coho, march, steelhead }
+import ./helpers/scenes { mid_run }
 import ./helpers/server { claiming, moving, open_pool }
 import ./helpers/users { invited, joined, signed_in }
 

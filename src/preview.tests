@@ -3,7 +3,6 @@ import test_tabs { BrowserTab, css }
 import server/scenarios { becomes_true, wait }
 import ../share/terms { Terms }
 import ./counts
-import ./imports { Weir, march_sheet_counts, weir }
 import ./main { play }
 import ./pools
 import ./standings
@@ -11,6 +10,7 @@ import ./helpers/pages { deeds, preview_by_page }
 import ./helpers/samples { march, steelhead }
 import ./helpers/server { crash_and_restart, moving, undoing }
 import ./helpers/sheets { daily_ones, march_sheet, march_sheet_with_tabs, six_mistakes }
+import ./helpers/weir { Weir, march_sheet_counts, weir }
 
 // Opens Tess's page, and previews a sheet there.
 fn previewing(scene: Weir, text: Str) -> BrowserTab {

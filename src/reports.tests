@@ -1,6 +1,6 @@
 import calls { Edit }
 import test_tabs { BrowserTab, css }
-import server/scenarios { TestClient, becomes_true, checkpoint, move_clock, wait }
+import server/scenarios { becomes_true, checkpoint, move_clock, wait }
 import ../share/run { Fish }
 import ./account
 import ./counts
@@ -8,32 +8,9 @@ import ./main { play }
 import ./pools
 import ./helpers/pages { sign_in_by_form, table_rows }
 import ./helpers/samples { coho, march, steelhead }
+import ./helpers/scenes { Scene, mid_run }
 import ./helpers/server { claiming, moving, open_pool }
 import ./helpers/users { joined, signed_in }
-
-pub data Scene { id: Text, admin: TestClient, ann: TestClient, bo: TestClient, cy: TestClient }
-
-// It's March 5. Cy has March 2, Ann has March 6, and Bo has moved to March 12. So far 600 fish have
-// been counted, and March 3 has no count.
-pub fn mid_run() -> Scene {
-  (admin, id) = open_pool()
-  scene = Scene { id, admin, ann: joined("ann"), bo: joined("bo"), cy: joined("cy") }
-  scene.ann.send(claiming(id, 6))
-  scene.bo.send(claiming(id, 20))
-  scene.cy.send(claiming(id, 2))
-  wait(96h)
-  scene.count(1, 100)
-  scene.count(4, 300)
-  scene.count(2, 200)
-  scene.bo.send(moving(id, 20, 12))
-  scene
-}
-
-pub fn Scene.count(self, day: Int, fish: Fish) {
-  @admin.send(Server.counts.enter(@id, march(day), fish))
-}
-
-pub fn Scene.address(self) -> Text { "/pools/{@id}" }
 
 test "an open pool's card has its total, its players and the reader's own day"
     with scenarios, test_tabs {

@@ -1,7 +1,7 @@
 // Saving something again, after the page has given up on hearing what became of the first try.
 import calls { Edit }
 import test_tabs { BrowserTab, css }
-import server/scenarios { TestClient, anonymous, checkpoint, wait }
+import server/scenarios { anonymous, checkpoint, wait }
 import ../share/terms { Terms }
 import ./account
 import ./counts
@@ -13,23 +13,10 @@ import ./reports
 import ./reset
 import ./saves
 import ./helpers/pages { move_by_page, preview_by_page, sign_in_by_form }
-import ./helpers/samples { march, steelhead }
-import ./helpers/server { claiming, guess_of, moving, open_pool, set_clock, undoing }
-import ./helpers/users { id_of, invited, joined, mailed_code, renaming, signed_in }
-
-data Creek { id: Text, admin: TestClient, tess: TestClient, ann: TestClient }
-
-fn creek_terms() -> Terms { Terms { ..steelhead(), species: "Coho", target: 600 } }
-
-// On March 1, Ann claimed March 3 and Bo claimed March 4. It's now noon on March 5.
-fn creek() -> Creek {
-  (admin, id) = open_pool(creek_terms())
-  scene = Creek { id, admin, tess: invited("tess", :technician).0, ann: joined("ann") }
-  scene.ann.send(claiming(id, 3, creek_terms()))
-  joined("bo").send(claiming(id, 4, creek_terms()))
-  set_clock(5, 12h)
-  scene
-}
+import ./helpers/samples { march }
+import ./helpers/scenes { Creek, creek, creek_terms }
+import ./helpers/server { guess_of, moving, undoing }
+import ./helpers/users { id_of, joined, mailed_code, renaming, signed_in }
 
 // This includes those that were undone.
 fn Creek.moves_listed(self) -> Int {

@@ -7,9 +7,9 @@ import ./counts
 import ./main { play }
 import ./people
 import ./reports
-import ./reports { Scene, mid_run }
 import ./helpers/pages { table_rows }
 import ./helpers/samples { march, steelhead }
+import ./helpers/scenes { Scene, mid_run }
 import ./helpers/server { claiming, crash_and_restart, moving, open_pool }
 import ./helpers/users { invited, joined }
 

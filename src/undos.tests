@@ -2,7 +2,6 @@ import calls { Edit }
 import tasks
 import test_tabs { BrowserTab, css }
 import server/scenarios { TestClient, anonymous, becomes_true, move_clock, wait }
-import ../share/terms { Prize, Terms }
 import ./counts
 import ./history
 import ./main { play }
@@ -10,28 +9,15 @@ import ./pools
 import ./reports
 import ./standings
 import ./helpers/pages { deeds, move_by_page, table_rows }
-import ./helpers/samples { coho, march }
+import ./helpers/samples { march }
+import ./helpers/scenes { Rivals, before_a_move, undone_after_midnight }
 import ./helpers/server {
   claiming, crash_and_restart, guess_of, moving, open_pool, set_clock, undoing,
 }
 import ./helpers/users { invited, joined }
 
-pub data Slip { id: Text, admin: TestClient, ann: TestClient, bo: TestClient }
-
-// On March 1, Ann claimed March 10 and Bo claimed March 16. It's now noon on March 5, the last day
-// to join. Those are picks 0 and 1, so the first move will be number 2.
-pub fn before_a_slip(prize: Prize = 100) -> Slip {
-  terms = Terms { ..coho(), prize, last_day_to_join: march(5) }
-  (admin, id) = open_pool(terms)
-  scene = Slip { id, admin, ann: joined("ann"), bo: joined("bo") }
-  scene.ann.send(claiming(id, 10, terms))
-  scene.bo.send(claiming(id, 16, terms))
-  set_clock(5, 12h)
-  scene
-}
-
 // Returns why the undo was refused, having checked that it changed nothing.
-fn Slip.refusal(self, player: TestClient, number: Int) -> Text {
+fn Rivals.refusal(self, player: TestClient, number: Int) -> Text {
   (pool, history) = (Server.reports.pool(@id), Server.history.of_pool(@id))
   before = (@admin.send(pool), @admin.send(history))
   _ = player.send(undoing(@id, number)) catch e {
@@ -63,7 +49,7 @@ test "the five minutes begin with the move, and exactly five is too late" {
 test "the server refuses an undo at five minutes, or if its clock has gone back before the move"
     with scenarios {
   play(() => {
-    scene = before_a_slip()
+    scene = before_a_move()
     scene.ann.send(moving(scene.id, 10, 20))
     move_clock(each(5m, -1h))
     expect scene.refusal(scene.ann, 2) == too_late
@@ -73,7 +59,7 @@ test "the server refuses an undo at five minutes, or if its clock has gone back 
 
 test "only the latest move can be undone, and only once" with scenarios {
   play(() => {
-    scene = before_a_slip()
+    scene = before_a_move()
     scene.ann.send(moving(scene.id, 10, 20))
     move_clock(1m)
     scene.ann.send(moving(scene.id, 20, 22, points: 25))
@@ -95,7 +81,7 @@ test "only the latest move can be undone, and only once" with scenarios {
 test "an undo goes back to a day that has passed, and its move isn't in the standings"
     with scenarios {
   play(() => {
-    (scene, (tess, _)) = (before_a_slip(), invited("tess", :technician))
+    (scene, (tess, _)) = (before_a_move(), invited("tess", :technician))
     set_clock(12, 12h)
     scene.ann.send(moving(scene.id, 10, 20))
     scene.ann.send(undoing(scene.id, 2))
@@ -112,7 +98,7 @@ test "an undo goes back to a day that has passed, and its move isn't in the stan
 test "an undo gives back the points that were rounded away" with scenarios {
   (prize, halved) = each((25, 12), (1, 0))
   play(() => {
-    scene = before_a_slip(prize)
+    scene = before_a_move(prize)
     scene.ann.send(moving(scene.id, 10, 20, halved))
     expect guess_of(scene.ann, scene.id) == (20, halved, 1)
     scene.ann.send(undoing(scene.id, 2))
@@ -122,7 +108,7 @@ test "an undo gives back the points that were rounded away" with scenarios {
 
 test "nobody undoes a first claim, or someone else's move" with scenarios {
   play(() => {
-    (scene, cy, (_, other_id)) = (before_a_slip(), joined("cy"), open_pool())
+    (scene, cy, (_, other_id)) = (before_a_move(), joined("cy"), open_pool())
     cy.send(claiming(scene.id, 25))
     expect scene.refusal(cy, 2) == "A first claim can't be undone."
     scene.ann.send(moving(scene.id, 10, 20))
@@ -141,7 +127,7 @@ test "nobody undoes a first claim, or someone else's move" with scenarios {
 test "366 moves can each be undone, and then there are none left" with scenarios {
   set_time_limit(2m)
   play(() => {
-    scene = before_a_slip()
+    scene = before_a_move()
     for made in 0..366 {
       scene.ann.send(moving(scene.id, 10, 20))
       scene.ann.send(undoing(scene.id, 2 + 2 * made))
@@ -157,7 +143,7 @@ test "366 moves can each be undone, and then there are none left" with scenarios
 
 test "an undo is refused while someone else holds the day that was left" with scenarios {
   play(() => {
-    scene = before_a_slip()
+    scene = before_a_move()
     scene.ann.send(moving(scene.id, 10, 20))
     scene.bo.send(moving(scene.id, 16, 10))
     expect scene.refusal(scene.ann, 2)
@@ -170,7 +156,7 @@ test "an undo is refused while someone else holds the day that was left" with sc
 
 test "an undo is refused once the target is reached, or the pool is called off" with scenarios {
   play(() => {
-    scene = before_a_slip()
+    scene = before_a_move()
     scene.ann.send(moving(scene.id, 10, 20))
     scene.admin.send(Server.counts.enter(scene.id, march(5), 1000))
     expect scene.refusal(scene.ann, 2) == "The target has been reached, so nobody can undo a move."
@@ -181,16 +167,6 @@ test "an undo is refused once the target is reached, or the pool is called off" 
     scene.admin.send(Server.pools.call_off(scene.id))
     expect scene.refusal(scene.ann, 4) == "This pool has been called off."
   })
-}
-
-// Ann moves to March 31 at 23:58 on this day, and undoes it at 00:01.
-pub fn undone_after_midnight(day: Int) -> Slip {
-  scene = before_a_slip()
-  set_clock(day, 23h + 58m)
-  scene.ann.send(moving(scene.id, 10, 31))
-  move_clock(3m)
-  scene.ann.send(undoing(scene.id, 2))
-  scene
 }
 
 test "an undo on the target's day can't change the result" with scenarios {
@@ -217,7 +193,7 @@ test "a move can be undone on the season's last day, when no day is left to choo
 test "when two undos race a move to the day that was left, just one of the three is saved"
     with scenarios {
   play(() => {
-    scene = before_a_slip()
+    scene = before_a_move()
     scene.ann.send(moving(scene.id, 10, 20))
     statuses = simulate(
       only: [],
@@ -240,7 +216,7 @@ test "when two undos race a move to the day that was left, just one of the three
 
 test "an undo is saved once, even if the server crashes and it's sent again" with scenarios {
   play(() => {
-    scene = before_a_slip()
+    scene = before_a_move()
     scene.ann.send(moving(scene.id, 10, 20))
     scene.ann.send(moving(scene.id, 20, 22, points: 25))
     same_call = scene.ann.with_header("idempotency-key", "the-undo")
@@ -254,7 +230,7 @@ test "an undo is saved once, even if the server crashes and it's sent again" wit
 // An undo restores the price that the move was agreed at, so only its key marks it as a repeat.
 test "a move that arrives again after its undo isn't made again" with scenarios {
   play(() => {
-    scene = before_a_slip()
+    scene = before_a_move()
     same_call = scene.ann.with_header("idempotency-key", "the-move")
     same_call.send(moving(scene.id, 10, 20))
     scene.ann.send(undoing(scene.id, 2))
@@ -267,7 +243,7 @@ test "a move that arrives again after its undo isn't made again" with scenarios 
 
 const undo_button = "Undo my move"
 
-fn Slip.open(self, player: TestClient, show: Str = "calendar") -> BrowserTab {
+fn Rivals.open(self, player: TestClient, show: Str = "calendar") -> BrowserTab {
   player.open_tab("/pools/{@id}?show={show}")
 }
 
@@ -284,7 +260,7 @@ test "a move is undone at 4:59, after a restart and a reload, and everyone sees 
     with scenarios, test_tabs {
   set_time_limit(2m)
   play(() => {
-    scene = before_a_slip()
+    scene = before_a_move()
     (tab, watching) = (scene.open(scene.ann), scene.open(scene.bo, "players"))
     set_clock(5, 12h)
     move_by_page(tab, "Mar 20")
@@ -326,7 +302,7 @@ test "a move is undone at 4:59, after a restart and a reload, and everyone sees 
 test "the offer goes from an open page at five minutes, even if it's offline"
     with scenarios, test_tabs {
   play(() => {
-    scene = before_a_slip()
+    scene = before_a_move()
     tab = scene.open(scene.ann)
     move_by_page(tab, "Mar 20")
     wait(4m)
@@ -341,7 +317,7 @@ test "the offer goes from an open page at five minutes, even if it's offline"
 
 test "each move has its own five minutes, by the server's clock" with scenarios, test_tabs {
   play(() => {
-    scene = before_a_slip()
+    scene = before_a_move()
     tab = scene.open(scene.ann)
     move_by_page(tab, "Mar 20")
     wait(4m)
@@ -356,7 +332,7 @@ test "each move has its own five minutes, by the server's clock" with scenarios,
 test "a page that shows an earlier move can't undo a later one, and is told why"
     with scenarios, test_tabs {
   play(() => {
-    scene = before_a_slip()
+    scene = before_a_move()
     tab = scene.open(scene.ann)
     move_by_page(tab, "Mar 20")
     wait(1m)
@@ -377,7 +353,7 @@ test "a page that shows an earlier move can't undo a later one, and is told why"
 
 test "an undo that arrives too late says why, though its offer has gone" with scenarios, test_tabs {
   play(() => {
-    scene = before_a_slip()
+    scene = before_a_move()
     tab = scene.open(scene.ann)
     move_by_page(tab, "Mar 20")
     wait(4m + 58s)
@@ -391,7 +367,7 @@ test "an undo that arrives too late says why, though its offer has gone" with sc
 test "a claim brings no offer, and a move's confirmation mentions the five minutes"
     with scenarios, test_tabs {
   play(() => {
-    scene = before_a_slip()
+    scene = before_a_move()
     tab = scene.open(joined("cy"))
     tab.click("Mar 25")
     tab.click("Claim this day")
@@ -406,7 +382,7 @@ test "a claim brings no offer, and a move's confirmation mentions the five minut
 test "an undo is made once, whatever the network does, and the player can then move"
     with scenarios, test_tabs {
   play(() => {
-    scene = before_a_slip()
+    scene = before_a_move()
     tab = scene.open(scene.ann)
     move_by_page(tab, "Mar 20")
     tab.set_network(each(:ok, :lost_request(1), :lost_reply(1), :repeat(5s)), only: "undo_move")
@@ -422,7 +398,7 @@ test "an undo is made once, whatever the network does, and the player can then m
 
 test "the offer follows what happens in the five minutes" with scenarios, test_tabs {
   play(() => {
-    scene = before_a_slip()
+    scene = before_a_move()
     set_clock(5, 23h + 58m)
     scene.ann.send(moving(scene.id, 10, 20))
     tab = scene.open(scene.ann)
