@@ -5,7 +5,7 @@ import ./main { play }
 import ./pools
 import ./helpers/pages { table_rows }
 import ./helpers/samples { march, steelhead }
-import ./helpers/scenes { mid_run }
+import ./helpers/scenes { mid_run, rivals }
 import ./helpers/users { joined, signed_in }
 
 test "a count is for a day of the season that has begun at the station" with scenarios {
@@ -62,6 +62,26 @@ test "a player sees each day's count and total, with no buttons" with scenarios,
       "Mon, Mar 1 | 100 | 100",
     ]
     expect not tab.is_visible("Enter a count")
+  })
+}
+
+test "a new count starts on the day after the latest, or else on the latest day that was missed"
+    with scenarios, test_tabs {
+  play(() => {
+    scene = rivals()
+    scene.admin.send(Server.counts.enter(scene.id, march(1), 10))
+    tab = scene.admin.open_tab("/pools/{scene.id}")
+    for (counted, offered) in [(3, 4), (5, 4), (4, 2)] {
+      scene.admin.send(Server.counts.enter(scene.id, march(counted), 10))
+      wait(3s)
+      tab.click("Enter a count")
+      expect tab.value(css("input[type=date]")) == "{march(offered)}"
+      tab.click("Cancel")
+    }
+
+    scene.admin.send(Server.counts.enter(scene.id, march(2), 10))
+    wait(3s)
+    expect tab.is_visible("Edit pool") and not tab.is_visible("Enter a count")
   })
 }
 

@@ -1,6 +1,13 @@
 // Scenes run the real main on a simulated network, disk and clock. reports.tests has examples.
 import server/scenarios
-import ./helpers/users { joined }  // so that stet eval has it
+import ./history
+import ./people
+import ./reports
+import ./standings
+import ./counts
+import ./helpers/samples { march }
+import ./helpers/scenes { rivals }
+import ./helpers/users { accepts, invite_as, joined }  // `joined` is for stet eval
 
 // Starts the server and runs a scene. Put any settings that the server needs here, as in "LIMIT=5".
 pub fn play(scene: fn()) {
@@ -13,4 +20,26 @@ pub fn play(scene: fn()) {
   ]
 
   scenarios.run(main, settings: settings, scene)
+}
+
+// Every build in a scene runs today's code, so this can't show that an earlier release's data
+// opens.
+test "a new build on the same data shows what the last one did, and its links still work"
+    with scenarios {
+  play(() => {
+    scene = rivals()
+    scene.admin.send(Server.counts.enter(scene.id, march(5), 1000))
+    code = invite_as(scene.admin, "di")
+    shown = [0, 1].map(build => {
+      scenarios.start_build(build, [])
+      (
+        scene.admin.send(Server.reports.pool(scene.id)),
+        scene.admin.send(Server.history.of_pool(scene.id)),
+        scene.admin.send(Server.standings.of(none, none)),
+        scene.admin.send(Server.people.list()),
+      )
+    })
+
+    expect shown[0] == shown[1] and accepts(code)
+  })
 }

@@ -6,7 +6,9 @@ import ./people
 import ./reset
 import ./roles { Role }
 import ./helpers/server { crash_and_restart }
-import ./helpers/users { id_of, invited, joined, mailed_code, name_refusal, renaming, signed_in }
+import ./helpers/users {
+  accepts, id_of, invite_as, invited, joined, mailed_code, name_refusal, renaming, signed_in,
+}
 
 test "an admin invites someone as a technician, demotes them, and disables them"
     with scenarios, test_tabs {
@@ -96,17 +98,6 @@ test "an admin who's added at start-up gets the first free name" with scenarios 
 }
 
 // ## Invitations whose sender is removed
-
-// Returns the code in the link that's mailed.
-fn invite_as(sender: TestClient, name: Str, role: Role = :player) -> Text {
-  since = checkpoint()
-  sender.send(Server.people.invite(name, "{name}@example.com", role))
-  mailed_code(name, since)
-}
-
-fn accepts(code: Str) -> Bool {
-  anonymous().post_call(Server.reset.set_password(code, "a-password")).status() == 200
-}
 
 fn listed_names(staff: TestClient) -> List<Text> {
   staff.send(Server.people.list()).map(it => it.name).sorted()

@@ -7,9 +7,9 @@ import ./counts
 import ./history
 import ./main { play }
 import ./reports
-import ./helpers/pages { table_rows }
+import ./helpers/pages { banner, table_rows }
 import ./helpers/samples { coho, march, steelhead }
-import ./helpers/scenes { mid_run }
+import ./helpers/scenes { mid_run, rivals }
 import ./helpers/server { claiming, crash_and_restart, moving, open_pool, set_clock }
 import ./helpers/users { invited, joined }
 
@@ -286,6 +286,16 @@ test "the calendar shows each day's owner, and offers only free days to come"
   })
 }
 
+test "someone who's too late to join can watch, but is offered no day" with scenarios, test_tabs {
+  play(() => {
+    scene = rivals()
+    tab = joined("cy").open_tab("/pools/{scene.id}")
+    expect banner(tab) == ["You're watching this one", "The last day to join this pool has passed."]
+    expect tab.count(css(".day")) == 31 and tab.count(css(".day:not([disabled])")) == 0
+    expect not tab.is_visible("Choose a day")
+  })
+}
+
 test "a move that's overtaken is refused in plain words, and costs nothing"
     with scenarios, test_tabs {
   is_rival = each(true, false)
@@ -313,7 +323,7 @@ test "a move is made once, whatever the network does" with scenarios, test_tabs 
     tab.set_network(each(:lost_request(1), :lost_reply(1), :repeat(5s)), only: "take_day")
     tab.click("Move my guess")
     wait(45s)
-    expect tab.texts(css(".news > *")) == [
+    expect banner(tab) == [
       "Your day is Mar 8",
       "As the guesses stand, you win 50 points if the target is reached on Mar 6 – Mar 10.",
     ]

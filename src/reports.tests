@@ -6,9 +6,9 @@ import ./account
 import ./counts
 import ./main { play }
 import ./pools
-import ./helpers/pages { sign_in_by_form, table_rows }
+import ./helpers/pages { banner, sign_in_by_form, table_rows }
 import ./helpers/samples { coho, march, steelhead }
-import ./helpers/scenes { Scene, mid_run }
+import ./helpers/scenes { Scene, mid_run, rivals }
 import ./helpers/server { claiming, moving, open_pool }
 import ./helpers/users { joined, signed_in }
 
@@ -38,8 +38,6 @@ test "past pools are listed with their results, latest first" with scenarios, te
     ]
   })
 }
-
-fn banner(tab: BrowserTab) -> List<Text> { tab.texts(css(".news > *")) }
 
 test "a tie goes to the earlier date, and later counts don't change that"
     with scenarios, test_tabs {
@@ -289,6 +287,10 @@ test "the chart marks the target's day and the winner" with scenarios, test_tabs
   })
 }
 
+fn stats(tab: BrowserTab) -> List<Text> {
+  tab.texts(css(".stats div > *")).chunks(3).map(stat => stat.join(" | "))
+}
+
 test "the forecast and last season's run are in the figures and on the chart"
     with scenarios, test_tabs {
   play(() => {
@@ -301,7 +303,7 @@ test "the forecast and last season's run are in the figures and on the chart"
     }
 
     tab = scene.ann.open_tab(scene.address())
-    expect tab.texts(css(".stats div > *")).chunks(3).map(stat => stat.join(" | ")) == [
+    expect stats(tab) == [
       "Fish so far | 600 | 400 to go",
       "Latest count | 300 | On Mar 4",
       "Target, at this pace | Mar 7 | 600 fish in 4 days",
@@ -309,6 +311,19 @@ test "the forecast and last season's run are in the figures and on the chart"
     ]
     expect tab.attribute(css(".forecast"), "points") == "11.29,52.00 20.97,20.00"
     expect tab.attribute(css(".earlier"), "points") == "1.61,80.00 11.29,0.00"
+  })
+}
+
+test "the forecast names no day for a run that has stalled, or is too slow for its season"
+    with scenarios, test_tabs {
+  play(() => {
+    scene = rivals()
+    scene.admin.send(Server.counts.enter(scene.id, march(1), 0))
+    tab = scene.ann.open_tab("/pools/{scene.id}")
+    expect stats(tab)[2] == "Target, at this pace | Not in sight | 0 fish in 1 day"
+    scene.admin.send(Server.counts.enter(scene.id, march(2), 10))
+    tab.reload()
+    expect stats(tab)[2] == "Target, at this pace | After Mar 31 | 10 fish in 2 days"
   })
 }
 

@@ -7,10 +7,10 @@ import ./counts
 import ./main { play }
 import ./people
 import ./reports
-import ./helpers/pages { table_rows }
-import ./helpers/samples { march, steelhead }
-import ./helpers/scenes { Scene, mid_run }
-import ./helpers/server { claiming, crash_and_restart, moving, open_pool }
+import ./helpers/pages { banner, preview_by_page, table_rows }
+import ./helpers/samples { coho, march, steelhead }
+import ./helpers/scenes { Scene, mid_run, rivals }
+import ./helpers/server { claiming, crash_and_restart, moving, open_pool, set_clock }
 import ./helpers/users { invited, joined }
 
 // Three pools reach their targets on March 6, and a fourth is still open. Ann wins this season's
@@ -113,5 +113,29 @@ test "a disabled player keeps their day, and can still win" with scenarios {
     admin.send(Server.counts.enter(id, march(2), 1000))
     expect admin.send(Server.standings.of(none, none)).rows.map(row => (row.name, row.points))
       == [("ann", 100), ("Admin", 0)]
+  })
+}
+
+test "a win with no points left is a win, but makes nobody a leader" with scenarios, test_tabs {
+  set_time_limit(2m)
+  play(() => {
+    scene = rivals(Terms { ..coho(), prize: 1 })
+    scene.ann.send(moving(scene.id, 10, 8, points: 0))
+    set_clock(8, 12h)
+    office = scene.admin.open_tab("/pools/import")
+    preview_by_page(office, "Date,Coho\n2027-03-08,1000")
+    expect office.texts(css("article p.changed"))
+      == ["After: Target reached on Mar 8. ann wins 0 points. 0 claims or moves are set aside."]
+
+    scene.admin.send(Server.counts.enter(scene.id, march(8), 1000))
+    tab = scene.bo.open_tab("/pools/{scene.id}")
+    expect banner(tab) == [
+      "ann wins 0 points",
+      "The 1,000th fish passed on Mar 8. The winning guess was Mar 8, spot on.",
+    ]
+    tab.click("Standings")
+    expect table_rows(tab)
+      == ["1 a ann | 0 | 1 | 1 | 1 | 0.0 days", "1 b bo | 0 | 0 | 1 | 0 | 8.0 days"]
+    expect tab.count(css(".leaders")) == 0
   })
 }

@@ -10,7 +10,7 @@ import ./reports
 import ./standings
 import ./helpers/pages { deeds, move_by_page, table_rows }
 import ./helpers/samples { march }
-import ./helpers/scenes { Rivals, before_a_move, undone_after_midnight }
+import ./helpers/scenes { Rivals, before_a_move, rivals, undone_after_midnight }
 import ./helpers/server {
   claiming, crash_and_restart, guess_of, moving, open_pool, set_clock, undoing,
 }
@@ -31,6 +31,7 @@ fn Rivals.refusal(self, player: TestClient, number: Int) -> Text {
 
 const too_late = "A move can only be undone in the five minutes after it."
 const moved_since = "You've moved again since, so that move can't be undone."
+const day_is_taken = "bo now has the day that you left, so your move can't be undone."
 const not_yours = "You can only undo a move of your own."
 
 test "the five minutes begin with the move, and exactly five is too late" {
@@ -146,11 +147,25 @@ test "an undo is refused while someone else holds the day that was left" with sc
     scene = before_a_move()
     scene.ann.send(moving(scene.id, 10, 20))
     scene.bo.send(moving(scene.id, 16, 10))
-    expect scene.refusal(scene.ann, 2)
-      == "bo now has the day that you left, so your move can't be undone."
+    expect scene.refusal(scene.ann, 2) == day_is_taken
     scene.bo.send(undoing(scene.id, 3))
     scene.ann.send(undoing(scene.id, 2))
     expect guess_of(scene.ann, scene.id) == (10, 100, 0)
+  })
+}
+
+test "a rival can hold the day that was left until it's too late, and pay nothing" with scenarios {
+  play(() => {
+    scene = rivals()
+    scene.ann.send(moving(scene.id, 10, 20))
+    set_clock(5, 12h + 20s)
+    scene.bo.send(moving(scene.id, 16, 10))
+    expect scene.refusal(scene.ann, 2) == day_is_taken
+    set_clock(5, 12h + 5m + 10s)
+    scene.bo.send(undoing(scene.id, 3))
+    expect scene.refusal(scene.ann, 2) == too_late
+    expect guess_of(scene.ann, scene.id) == (20, 50, 1)
+      and guess_of(scene.bo, scene.id) == (16, 100, 0)
   })
 }
 
@@ -404,7 +419,7 @@ test "the offer follows what happens in the five minutes" with scenarios, test_t
     tab = scene.open(scene.ann)
     scene.bo.send(moving(scene.id, 16, 10))
     wait(3s)
-    expect offer_on(tab) == ["bo now has the day that you left, so your move can't be undone."]
+    expect offer_on(tab) == [day_is_taken]
     scene.bo.send(moving(scene.id, 10, 11, points: 25))
     wait(2m)
     expect offer_on(tab)

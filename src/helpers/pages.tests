@@ -12,6 +12,9 @@ pub fn deeds(tab: BrowserTab) -> List<Text> {
   table_rows(tab).map(row => Text(row.cut_text(" | Mar").0))
 }
 
+// The headline and the detail at the top of a pool's screen.
+pub fn banner(tab: BrowserTab) -> List<Text> { tab.texts(css(".news > *")) }
+
 pub fn sign_in_by_form(tab: BrowserTab, name: Str, password: Str) {
   tab.type("Email", "{name}@example.com")
   tab.type("Password", password)

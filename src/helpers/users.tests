@@ -43,3 +43,15 @@ pub fn renaming(from: Str, to: Str) -> ExportCall<Text> {
 }
 
 pub const name_refusal = "Someone already has that name."
+
+// Returns the code in the link that's mailed.
+pub fn invite_as(sender: TestClient, name: Str, role: Role = :player) -> Text {
+  since = checkpoint()
+  sender.send(Server.people.invite(name, "{name}@example.com", role))
+  mailed_code(name, since)
+}
+
+// Tries to choose a password by a mailed link, and returns whether that worked.
+pub fn accepts(code: Str) -> Bool {
+  anonymous().post_call(Server.reset.set_password(code, "a-password")).status() == 200
+}
