@@ -2,7 +2,7 @@
 // takes `Staff` is only for technicians and admins.
 import calls
 import server/backend { Staff, User }
-import ./contest { Contest, Move, Phase }
+import ./contest { Contest, Phase }
 import ./roles { Role }
 import ./state { Pool, State }
 import ./verdict { saved_ledger }
@@ -79,23 +79,4 @@ table pick_rules(
   :open       | _    | true | _    => "The last day to join this pool has passed."
   :open       | _    | _    | true => "You've made all the moves that one pool allows."
   :open       | _    | _    | _    => none
-}
-
-// Returns the pool's pick with this number, if it's this player's latest and is a move.
-pub fn move_to_undo(pool: Contest, player_id: Str, number: Int) -> Move {
-  if pool.latest_move(player_id) is some(latest) and latest.number == number { return latest }
-  if pool.picks.get(number)?.player_id != player_id {
-    fail calls.forbidden("You can only undo a move of your own.")
-  }
-
-  is_claim = pool.picks.find_where(pick => pick.player_id == player_id) == number
-  next = pool.picks[number + 1..].first_where(pick => pick.player_id == player_id)
-  fail calls.invalid(why_not_undone(is_claim, pool.picks[number].is_undo, next?.is_undo == true))
-}
-
-table why_not_undone(is_claim: Bool, is_undo: Bool, is_undone: Bool) -> Text {
-  true | _    | _    => "A first claim can't be undone."
-  _    | true | _    => "An undo can't be undone."
-  _    | _    | true => "You've already undone that move."
-  _    | _    | _    => "You've moved again since, so that move can't be undone."
 }

@@ -22,18 +22,6 @@ pub spec fn Offer.agrees_with(self, ledger: Ledger, player_id: Str) -> Bool {
     and @target == ledger.terms.target
 }
 
-// A move, with its number among the pool's picks.
-pub data Move { number: Size, from: Date, to: Date, made_on: Date, at: Moment }
-
-const time_to_undo = 5m
-
-// Returns none once it's too late. A clock that's been put back to before the move can't tell how
-// long ago that was, so it gives none too.
-pub fn Move.time_left_to_undo(self, now: Moment) -> Duration? {
-  age = now - @at
-  if 0s <= age < time_to_undo { time_to_undo - age } else { none }
-}
-
 pub type Contest {
   pub readonly id: Text,
   pub readonly terms: Terms,
@@ -105,15 +93,6 @@ pub fn Contest.offer_to(self, player_id: Str) -> Offer {
   held = @board.guesses.get(player_id)
   moves = if held is some(guess) { guess.moves + 1 } else { 0 }
   Offer { held_day: held?.day, points: scoring.points(@terms.prize, moves), target: @terms.target }
-}
-
-// Returns none unless the last thing that this player did was to move.
-pub fn Contest.latest_move(self, player_id: Str) -> Move? {
-  number = try @picks.find_last_where(pick => pick.player_id == player_id)
-  latest = @picks[number]
-  if latest.is_undo { return none }
-  left = try @picks[..number].last_where(pick => pick.player_id == player_id)
-  Move { number, from: left.day, to: latest.day, made_on: latest.made_on, at: latest.at }
 }
 
 pub fn Contest.winner_id(self) -> Text? {

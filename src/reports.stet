@@ -121,7 +121,7 @@ fn report(db: State, contest: Contest, user: User, now: Moment) -> PoolReport {
     undos_set_aside: contest.undos_set_aside(),
     offer: contest.offer_to(user.id),
     refusal: access.pick_refusal(contest, user.id),
-    undo: undos.offer_to(db, contest, user.id, now),
+    undo: undos.undo_offer(db, contest, user.id, now),
     may_manage: access.may_manage(user, contest),
   }
 }

@@ -1,14 +1,18 @@
-// Undoing a move that was made by mistake.
+// Undoing a move that was made by mistake. Every reason for refusing an undo is in this file.
 import calls
 import time
+import time { Date }
 import server/backend { Tx, User }
 import ./access
 import ./account
 import ./board { Pick }
-import ./contest { Contest, Move }
+import ./contest { Contest }
 import ./scoring
 import ./state { State }
 import ./verdict { Ledger, saved_ledger }
+
+// A move, with its number among the pool's picks.
+pub data Move { number: Size, from: Date, to: Date, made_on: Date, at: Moment }
 
 // `number` is that of the move that the page showed. So a screen that's out of date can't undo a
 // later one.
@@ -29,12 +33,7 @@ export mutation undo_move(user: User, edit db: State, edit tx: Tx, pool_id: Text
   }
 
   contest = access.contest(db, user, pool_id, tx.now)
-  latest = access.move_to_undo(contest, tx.user_id, number)
-  if latest.time_left_to_undo(tx.now) is none {
-    fail calls.invalid("A move can only be undone in the five minutes after it.")
-  }
-
-  if obstacle_to(db, contest, latest) is some(reason) { fail calls.invalid(reason) }
+  latest = move_to_undo(db, contest, tx.user_id, number, tx.now)
   if not contest.terms.covers(latest.from) {
     panic("only a guess that's in the season can be saved")
   }
@@ -56,7 +55,7 @@ export mutation undo_move(user: User, edit db: State, edit tx: Tx, pool_id: Text
 pub data UndoOffer { latest: Move, points: Int, time_left: time.Milliseconds, obstacle: Text? }
 
 // Returns none unless the pool is open, and this player has a move that's still in time to undo.
-pub fn offer_to(db: State, contest: Contest, player_id: Str, now: Moment) -> UndoOffer? {
+pub fn undo_offer(db: State, contest: Contest, player_id: Str, now: Moment) -> UndoOffer? {
   // The page offers just the undo that the server would accept.
   claim every number: Int {
     may_undo(contest.ledger(), player_id, number, now)
@@ -70,10 +69,61 @@ pub fn offer_to(db: State, contest: Contest, player_id: Str, now: Moment) -> Und
   }
 
   if contest.phase is :decided | :called_off { return none }
-  latest = try contest.latest_move(player_id)
+  latest = try latest_move(contest, player_id)
   time_left = try latest.time_left_to_undo(now)
   points = scoring.points(contest.terms.prize, contest.board.guesses[player_id].moves - 1)
   UndoOffer { latest, points, time_left, obstacle: obstacle_to(db, contest, latest) }
+}
+
+// ## Why an undo is refused
+
+// Returns the move that has this number, if the player may undo it now.
+fn move_to_undo(db: State, contest: Contest, player_id: Str, number: Int, now: Moment) -> Move {
+  if contest.picks.get(number)?.player_id != player_id {
+    fail calls.forbidden("You can only undo a move of your own.")
+  }
+
+  if latest_move(contest, player_id) is not some(latest) or latest.number != number {
+    fail calls.invalid(why_not_latest_move(contest.picks, number))
+  }
+
+  if latest.time_left_to_undo(now) is none {
+    fail calls.invalid("A move can only be undone in the five minutes after it.")
+  }
+
+  if obstacle_to(db, contest, latest) is some(reason) { fail calls.invalid(reason) }
+  latest
+}
+
+// Returns none unless the last thing that this player did was to move.
+fn latest_move(contest: Contest, player_id: Str) -> Move? {
+  number = try contest.picks.find_last_where(pick => pick.player_id == player_id)
+  latest = contest.picks[number]
+  if latest.is_undo { return none }
+  left = try contest.picks[..number].last_where(pick => pick.player_id == player_id)
+  Move { number, from: left.day, to: latest.day, made_on: latest.made_on, at: latest.at }
+}
+
+// This is for a pick that isn't its player's latest move.
+fn why_not_latest_move(picks: [Pick], number: Int) -> Text {
+  asked = picks[number]
+  if picks.find_where(pick => pick.player_id == asked.player_id) == number {
+    return "A first claim can't be undone."
+  }
+
+  if asked.is_undo { return "An undo can't be undone." }
+  next = picks[number + 1..].first_where(pick => pick.player_id == asked.player_id)
+  if next?.is_undo == true { return "You've already undone that move." }
+  "You've moved again since, so that move can't be undone."
+}
+
+const time_to_undo = 5m
+
+// Returns none once it's too late. A clock that's been put back to before the move can't tell how
+// long ago that was, so it gives none too.
+fn Move.time_left_to_undo(self, now: Moment) -> Duration? {
+  age = now - @at
+  if 0s <= age < time_to_undo { time_to_undo - age } else { none }
 }
 
 // Returns what has happened since the move that stops its undo, if anything.

@@ -2,10 +2,9 @@
 import icons { Icon }
 import time { Date }
 import widgets/toasts
-import ../../src/contest { Move }
 import ../../src/reports
 import ../../src/undos
-import ../../src/undos { UndoOffer }
+import ../../src/undos { Move, UndoOffer }
 import ./saving
 import ./wording
 
