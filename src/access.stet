@@ -1,8 +1,9 @@
 // Who may see and do what. Queries and mutations get their pools from here, and an export that
-// takes `Staff` is only for technicians and admins.
+// takes `Staff` is only for technicians and admins. The rules of play are the same for every role,
+// and are in picks.stet and undos.stet.
 import calls
 import server/backend { Staff, User }
-import ./contest { Contest, Phase }
+import ./contest { Contest }
 import ./roles { Role }
 import ./state { Pool, State }
 import ./verdict { saved_ledger }
@@ -47,36 +48,4 @@ pub fn contests(db: State, _user: User, now: Moment) -> List<Contest> {
   all = db.pools.all().to_list().map(((id, pool)) => Contest(db, id, pool, now))
   prove all.all_distinct(pool => pool.id)
   all.sorted_by(pool => pool.terms.first_day)
-}
-
-// Moves cost nothing once a player's points are gone, but each is kept for good. This is one for
-// each day of the longest season.
-const most_moves = 366
-
-// Returns why this player may not claim or move, or none if they may. The page is sent the answer,
-// so it offers only what the server would allow.
-pub fn pick_refusal(pool: Contest, player_id: Str) -> Text? {
-  is_too_late_to_join =
-    not pool.board.guesses.has(player_id) and pool.terms.is_closed_to_newcomers(pool.today)
-
-  // A move that's undone is still used up.
-  moves_used = pool.picks.count(pick => pick.player_id == player_id and not pick.is_undo) - 1
-  is_out_of_moves = moves_used >= most_moves
-  is_last_day = pool.today == pool.terms.last_day
-  pick_rules(pool.phase, is_last_day, is_too_late_to_join, is_out_of_moves)
-}
-
-table pick_rules(
-  phase: Phase,
-  is_last_day: Bool,
-  is_too_late_to_join: Bool,
-  is_out_of_moves: Bool,
-) -> Text? {
-  :decided    | _    | _    | _    => "The target has been reached, so nobody can claim or move."
-  :called_off | _    | _    | _    => "This pool has been called off."
-  :fell_short | _    | _    | _    => "The season is over."
-  :open       | true | _    | _    => "The season ends today, so there's no day left to choose."
-  :open       | _    | true | _    => "The last day to join this pool has passed."
-  :open       | _    | _    | true => "You've made all the moves that one pool allows."
-  :open       | _    | _    | _    => none
 }

@@ -11,17 +11,6 @@ import ./verdict { Ledger, saved_ledger }
 
 pub type Phase = open | decided | fell_short | called_off
 
-// What a player's next pick would mean: the day they'd give up, and the points they'd play for.
-pub data Offer { held_day: Date?, points: Int, target: Int }
-
-// A first claim plays for the whole prize, and a move for half of what the player has now.
-pub spec fn Offer.agrees_with(self, ledger: Ledger, player_id: Str) -> Bool {
-  @held_day == ledger.day_of(player_id)
-    and @points
-      == (if @held_day is none { ledger.terms.prize } else { ledger.playing_for(player_id) / 2 })
-    and @target == ledger.terms.target
-}
-
 pub type Contest {
   pub readonly id: Text,
   pub readonly terms: Terms,
@@ -85,14 +74,6 @@ pub fn Contest.undos_set_aside(self) -> Int {
   claim result == @ledger().undos_set_aside()
 
   @picks[@picks_in_time..].count(pick => pick.is_undo)
-}
-
-pub fn Contest.offer_to(self, player_id: Str) -> Offer {
-  claim result.agrees_with(@ledger(), player_id)
-
-  held = @board.guesses.get(player_id)
-  moves = if held is some(guess) { guess.moves + 1 } else { 0 }
-  Offer { held_day: held?.day, points: scoring.points(@terms.prize, moves), target: @terms.target }
 }
 
 pub fn Contest.winner_id(self) -> Text? {

@@ -7,7 +7,9 @@ import ../share/run { DailyCount }
 import ../share/terms { Terms, species_key }
 import ./access
 import ./account
-import ./contest { Contest, Offer, Phase }
+import ./contest { Contest, Phase }
+import ./picks
+import ./picks { PickOffer }
 import ./scoring
 import ./scoring { Stretch }
 import ./state { State }
@@ -47,7 +49,7 @@ pub data PoolReport {
   undos_set_aside: Int,  // which are among those picks
 
   // What the user's next pick would mean, and why they can't make one, if they can't.
-  offer: Offer,
+  offer: PickOffer,
   refusal: Text?,
   undo: UndoOffer?,
   may_manage: Bool,
@@ -119,8 +121,8 @@ fn report(db: State, contest: Contest, user: User, now: Moment) -> PoolReport {
     players,
     picks_set_aside: contest.picks.size - contest.picks_in_time,
     undos_set_aside: contest.undos_set_aside(),
-    offer: contest.offer_to(user.id),
-    refusal: access.pick_refusal(contest, user.id),
+    offer: picks.pick_offer(contest, user.id),
+    refusal: picks.pick_refusal(contest, user.id),
     undo: undos.undo_offer(db, contest, user.id, now),
     may_manage: access.may_manage(user, contest),
   }

@@ -4,13 +4,14 @@ import calls { Edit, ExportCall, Seen }
 import server/scenarios { TestClient, move_clock }
 import ../share/terms { Terms }
 import ./by_hand { HandPool, Holding, date }
-import ./contest { Offer, Phase }
+import ./contest { Phase }
 import ./counts
 import ./history
 import ./history { Deed }
 import ./imports
 import ./main { play }
 import ./picks
+import ./picks { PickOffer }
 import ./pools
 import ./preview { Difference, Outcome, PoolPreview, Preview, Winner }
 import ./reports
@@ -116,9 +117,9 @@ fn changed(terms: Terms, change: Change, today: Int) -> Terms {
   }
 }
 
-fn offer_by_hand(pool: HandPool, who: Who) -> Offer {
+fn offer_by_hand(pool: HandPool, who: Who) -> PickOffer {
   held = pool.holding(who.name)
-  Offer {
+  PickOffer {
     held_day: held.map(it => date(it.day)),
     points: held.map(it => it.points / 2) else pool.terms.prize,
     target: pool.terms.target,

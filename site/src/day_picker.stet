@@ -6,8 +6,8 @@ import locale
 import time { Date, YearMonth }
 import widgets/dialog
 import widgets/toasts
-import ../../src/contest { Offer }
 import ../../src/picks
+import ../../src/picks { PickOffer }
 import ../../src/reports
 import ../../src/reports { PoolReport }
 import ./saving
@@ -34,7 +34,7 @@ pub view DayPicker(pool: PoolReport) {
   </div>
 }
 
-fn take_day(pool_id: Text, day: Date, seen: Seen<Offer>) {
+fn take_day(pool_id: Text, day: Date, seen: Seen<PickOffer>) {
   await saving.carry_out(
     () => await Server.picks.take_day(pool_id, day, seen),
     stands: _ => (await Server.reports.pool(pool_id)).me?.day == day,

@@ -5,8 +5,8 @@
 import calls { ExportCall, Seen }
 import server/scenarios { TestClient, checkpoint, kill, move_clock, start }
 import ../../share/terms { Terms }
-import ../contest { Offer }
 import ../picks
+import ../picks { PickOffer }
 import ../pools
 import ../reports
 import ../undos
@@ -22,7 +22,7 @@ pub fn open_pool(terms: Terms = steelhead()) -> (TestClient, Text) {
 
 // These two are for days of March. `terms` has the pool's stakes.
 pub fn claiming(id: Str, day: Int, terms: Terms = steelhead()) -> ExportCall<()> {
-  free_claim = Offer { held_day: none, points: terms.prize, target: terms.target }
+  free_claim = PickOffer { held_day: none, points: terms.prize, target: terms.target }
   Server.picks.take_day(id, march(day), Seen.of(free_claim))
 }
 
@@ -33,7 +33,7 @@ pub fn moving(
   points: Int = 50,
   terms: Terms = steelhead(),
 ) -> ExportCall<()> {
-  price = Offer { held_day: march(from), points, target: terms.target }
+  price = PickOffer { held_day: march(from), points, target: terms.target }
   Server.picks.take_day(id, march(to), Seen.of(price))
 }
 
