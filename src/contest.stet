@@ -70,10 +70,25 @@ table phase_of(is_called_off: Bool, is_reached: Bool, has_ended: Bool) -> Phase 
   _    | _    | _    => :open
 }
 
+// This includes the undos.
+pub fn Contest.picks_set_aside(self) -> Int {
+  claim result == @ledger().picks.size - @ledger().picks_in_time().size
+
+  @picks.size - @picks_in_time
+}
+
 pub fn Contest.undos_set_aside(self) -> Int {
   claim result == @ledger().undos_set_aside()
 
   @picks[@picks_in_time..].count(pick => pick.is_undo)
+}
+
+// What a player who's on the board would win.
+pub fn Contest.points_of(self, player_id: Str) -> Int {
+  proved require @board.guesses.has(player_id)
+  claim result == @ledger().playing_for(player_id)
+
+  scoring.points(@terms.prize, @board.guesses[player_id].moves)
 }
 
 pub fn Contest.winner_id(self) -> Text? {

@@ -48,7 +48,5 @@ test "the winner and their points match a pool that's kept by hand" (turns: [Tur
 
   contest = Contest(db, "pool", Pool { terms: steelhead() }, march(20).start_of_day())
   expect contest.target_day == target_day and contest.winner_id() == win?.0
-  if win is some((winner_id, points)) {
-    expect contest.board.guesses.get(winner_id).map(it => scoring.points(100, it.moves)) == points
-  }
+  if win is some((winner_id, points)) { expect contest.points_of(winner_id) == points }
 }

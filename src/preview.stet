@@ -6,7 +6,6 @@ import ../share/run
 import ../share/run { Fish }
 import ./account
 import ./contest { Contest, Phase }
-import ./scoring
 import ./state { Pool, State }
 import ./verdict { Ledger, saved_ledger }
 
@@ -128,11 +127,9 @@ fn outcome_of(db: State, contest: Contest) -> Outcome {
   Outcome {
     phase: contest.phase,
     target_day: contest.target_day,
-    winner: contest.winner_id().map(id => Winner {
-      name: account.name_of(db, id),
-      points: scoring.points(contest.terms.prize, contest.board.guesses[id].moves),
-    }),
-    picks_set_aside: contest.picks.size - contest.picks_in_time,
+    winner: contest.winner_id()
+      .map(id => Winner { name: account.name_of(db, id), points: contest.points_of(id) }),
+    picks_set_aside: contest.picks_set_aside(),
     undos_set_aside: contest.undos_set_aside(),
   }
 }

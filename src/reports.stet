@@ -119,7 +119,7 @@ fn report(db: State, contest: Contest, user: User, now: Moment) -> PoolReport {
     winner: players.first_where(player => player.outlook is :won),
     me: players.first_where(player => player.is_me),
     players,
-    picks_set_aside: contest.picks.size - contest.picks_in_time,
+    picks_set_aside: contest.picks_set_aside(),
     undos_set_aside: contest.undos_set_aside(),
     offer: picks.pick_offer(contest, user.id),
     refusal: picks.pick_refusal(contest, user.id),
@@ -149,7 +149,7 @@ fn players_in(db: State, contest: Contest, user_id: Str) -> List<Player> {
       is_me: id == user_id,
       day: guess.day,
       moves: guess.moves,
-      points: scoring.points(contest.terms.prize, guess.moves),
+      points: contest.points_of(id),
       stretch,
       outlook: if id == winner_id { :won } else { outlook_for(contest, stretch) },
     }

@@ -6,7 +6,6 @@ import ../share/terms { species_key }
 import ./access
 import ./account
 import ./contest { Contest }
-import ./scoring
 import ./state { State }
 
 pub data Standing {
@@ -29,7 +28,7 @@ pub Standing is fields.Fields
 pub data Standings { rows: List<Standing>, seasons: List<Int>, species: List<Text> }
 
 // How one player did in one pool.
-data Outcome { player_id: Text, is_win: Bool, points: Int, moves: Int, miss: Int }
+data Finish { player_id: Text, is_win: Bool, points: Int, moves: Int, miss: Int }
 
 export query of(user: User, db: State, now: Now, season: Int?, species: Text?) -> Standings {
   // `access.contests` claims to give each saved pool once.
@@ -45,7 +44,7 @@ export query of(user: User, db: State, now: Now, season: Int?, species: Text?) -
 
   prove identical(chosen, pools)
   Standings {
-    rows: ranked(add_up(db, all_outcomes(chosen), user.id)),
+    rows: ranked(add_up(db, all_finishes(chosen), user.id)),
     seasons: Map.of(decided, pool => (pool.terms.season(), true)).keys().reversed(),
     species: species_in(decided),
   }
@@ -61,7 +60,7 @@ fn species_in(pools: [Contest]) -> List<Text> {
   spellings.values().sorted_by(name => species_key(name))
 }
 
-fn outcomes(pool: Contest) -> List<Outcome> {
+fn finishes(pool: Contest) -> List<Finish> {
   claim every id: Text {
     points_in(result, id) == pool.ledger().points_won(id)
       and wins_in(result, id) == (if pool.ledger().has_won(id) { 1 } else { 0 })
@@ -70,10 +69,10 @@ fn outcomes(pool: Contest) -> List<Outcome> {
 
   (:decided, some(target_day)) = (pool.phase, pool.target_day) else return []
   winner_id = pool.winner_id()
-  found = pool.board.guesses.map((player_id, guess) => Outcome {
+  found = pool.board.guesses.map((player_id, guess) => Finish {
     player_id,
     is_win: player_id == winner_id,
-    points: if player_id == winner_id { scoring.points(pool.terms.prize, guess.moves) } else { 0 },
+    points: if player_id == winner_id { pool.points_of(player_id) } else { 0 },
     moves: guess.moves,
     miss: time.days_between(guess.day, target_day).abs(),
   })
@@ -92,7 +91,7 @@ fn outcomes(pool: Contest) -> List<Outcome> {
   found
 }
 
-fn all_outcomes(pools: [Contest]) -> List<Outcome> {
+fn all_finishes(pools: [Contest]) -> List<Finish> {
   claim every id: Text {
     points_in(result, id) == pools.sum(pool => pool.ledger().points_won(id))
   }
@@ -105,10 +104,10 @@ fn all_outcomes(pools: [Contest]) -> List<Outcome> {
     plays_in(result, id) == pools.count(pool => has_played(pool, id))
   }
 
-  pools.flat_map(outcomes)
+  pools.flat_map(finishes)
 }
 
-fn add_up(db: State, all: [Outcome], user_id: Str) -> List<Standing> {
+fn add_up(db: State, all: [Finish], user_id: Str) -> List<Standing> {
   claim result.all_distinct(row => row.id)
   claim every id: Text {
     (plays_in(all, id) > 0) == any row in result { row.id == id }
@@ -120,7 +119,7 @@ fn add_up(db: State, all: [Outcome], user_id: Str) -> List<Standing> {
       and row.played == plays_in(all, row.id)
   }
 
-  all.group_by(outcome => outcome.player_id).map((id, own) => Standing {
+  all.group_by(finish => finish.player_id).map((id, own) => Standing {
     id,
     name: account.name_of(db, id),
     is_me: id == user_id,
@@ -187,17 +186,17 @@ spec fn is_same_score(a: Standing, b: Standing) -> Bool {
   a.id == b.id and a.points == b.points and a.wins == b.wins and a.played == b.played
 }
 
-spec fn points_in(all: [Outcome], id: Str) -> Int {
+spec fn points_in(all: [Finish], id: Str) -> Int {
   all.filter(it => it.player_id == id).sum(it => it.points)
 }
 
-spec fn wins_in(all: [Outcome], id: Str) -> Int {
+spec fn wins_in(all: [Finish], id: Str) -> Int {
   all.filter(it => it.player_id == id).count(it => it.is_win)
 }
 
-spec fn plays_in(all: [Outcome], id: Str) -> Int { all.filter(it => it.player_id == id).size }
+spec fn plays_in(all: [Finish], id: Str) -> Int { all.filter(it => it.player_id == id).size }
 
-proof fn each_counts_once(all: [Outcome]) {
+proof fn each_counts_once(all: [Finish]) {
   require all.all_distinct(it => it.player_id)
   claim every it in all {
     points_in(all, it.player_id) == it.points
