@@ -47,8 +47,7 @@ export mutation correct(
   count = db.counts.get((pool_id, day)) else fail calls.not_found("That day has no count yet.")
   fish = change.over(count.latest.fish)
   if fish != count.latest.fish {
-    replaced = count.replaced + [count.latest]
-    db.counts.put((pool_id, day), Count { latest: new_entry(tx, fish), replaced })
+    db.counts.put((pool_id, day), count.corrected_to(new_entry(tx, fish)))
   }
 
   fish

@@ -181,7 +181,7 @@ fn save_figures(edit db: State, figures: Map<(Text, Date), Fish>, request: Reque
     match db.counts.get(key) {
       none => db.counts.put(key, Count { latest })
       some(saved) => if request.should_replace and fish != saved.latest.fish {
-        db.counts.put(key, Count { latest, replaced: saved.replaced + [saved.latest] })
+        db.counts.put(key, saved.corrected_to(latest))
       }
     }
   }

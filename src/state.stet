@@ -54,6 +54,10 @@ pub data Entry { fish: Fish, technician_id: Text, at: Moment, is_from_sheet: Boo
 // `replaced` has the figures that have been corrected, oldest first.
 pub data Count { latest: Entry, replaced: List<Entry> = [] }
 
+pub fn Count.corrected_to(self, entry: Entry) -> Count {
+  Count { latest: entry, replaced: @replaced + [@latest] }
+}
+
 // An edit of a pool's terms, or its calling off.
 pub data Revision { from: Pool, to: Pool, editor_id: Text, at: Moment }
 
