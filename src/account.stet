@@ -1,6 +1,7 @@
 // Signing in, and a user's own account. People join only by invitation: people.stet sends one, and
 // reset.stet takes the password that they choose by its link.
 import calls { Edit }
+import json
 import server/backend { Password, Session, Tx, User }
 import ./roles { Role }
 import ./state { database, name_key, State }
@@ -25,7 +26,13 @@ pub fn may_have_name(db: State, user_id: Str, name: Str) -> Bool {
 }
 
 const name_is_taken = "Someone already has that name."
-const name_is_needed = "Enter a name of up to 100 characters."
+const name_is_needed = message_for_a_blank_name()
+
+// A `where` can't take its message from a constant, so this asks `UserName` what it says.
+fn message_for_a_blank_name() -> Text {
+  _ = json.decode<UserName>(`""`) catch e { return "{e.reason}" }
+  panic("a name can't be blank")
+}
 
 pub fn set_name(edit db: State, user_id: Str, name: UserName) {
   if name_key(name) == "" { fail calls.invalid(name_is_needed) }

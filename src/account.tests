@@ -97,6 +97,22 @@ test "nobody takes a name by adding an invisible character, or has only that" wi
   })
 }
 
+test "a name that's blank or too long gets the same refusal, in a renaming or an invitation"
+    with scenarios {
+  name = each("", "x".repeat(101))
+  play(() => {
+    admin = signed_in("admin")
+    expect admin.send(renaming("Admin", name)) fails e and e.message == blank_refusal
+
+    // This is written out, since the name doesn't fit the call's type.
+    body = `{"email": "cy@example.com", "role": "player", "name": "` + name + `"}`
+    expect admin.with_header("idempotency-key", "cy")
+        .post("/_calls/people/invite", body)
+        .text_at("message")
+      == blank_refusal
+  })
+}
+
 test "a name can be 100 characters, even those that take the most room" with scenarios {
   // Each of these grows when names are compared.
   name = each("\u{1d160}", "\u{fb2c}", "\u{1f82}").repeat(100)
