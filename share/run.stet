@@ -1,6 +1,6 @@
 // The arithmetic of a run of fish. Each function takes the daily counts in order of date.
 import time { Date }
-import ./terms { Target }
+import ./terms { Target, Terms }
 
 pub type Fish = Int where 0 <= it <= 10_000_000, "Enter a count from 0 to 10,000,000 fish."
 
@@ -38,6 +38,12 @@ pub fn target_day(counts: [DailyCount], target: Target) -> Date? {
   }
 
   none
+}
+
+// The days of the season that have no count, up to and including `last_day`.
+pub fn uncounted_days(counts: [DailyCount], terms: Terms, last_day: Date) -> List<Date> {
+  counted = Set.of(counts.map(count => count.day))
+  terms.days_begun(last_day).filter(day => not counted.has(day))
 }
 
 // A day's count, and the total up to the end of that day.

@@ -14,3 +14,19 @@ test "the target's day is the first on which the total is at least the target" {
   expect target_day(counts, 1301) is none
   expect target_day([], 1) is none
 }
+
+test "a day of the season is uncounted if it has no count, but not if it has one of 0" {
+  terms = Terms {
+    species: "Pink",
+    target: 1000,
+    prize: 100,
+    first_day: july(2),
+    last_day: july(6),
+    zone: "UTC",
+  }
+
+  counts = july_counts([(3, 0), (5, 40)])
+  expect uncounted_days(counts, terms, july(1)) == []
+  expect uncounted_days(counts, terms, july(4)) == [july(2), july(4)]
+  expect uncounted_days(counts, terms, july(31)) == [july(2), july(4), july(6)]
+}

@@ -43,28 +43,25 @@ fn caveats(pool: PoolReport) -> List<Text> {
 }
 
 fn missing_counts_warning(pool: PoolReport) -> Text? {
-  if pool.target_day is some(day) {
-    days = (try uncounted_by(pool, day)).with_noun("earlier day has", "earlier days have")
-    return "{days} no count. A late count could change this result."
-  }
+  last_day = try last_day_that_matters(pool)
+  missed = run.uncounted_days(pool.counts, pool.terms, last_day).size
+  if missed == 0 { return none }
 
-  if pool.phase is :fell_short {
-    days = (try uncounted_by(pool, pool.terms.last_day)).with_noun("day has", "days have")
-    return "{days} no count. A late count could change this result."
+  noun = if pool.target_day is none { "day" } else { "earlier day" }
+  days = missed.with_noun("{noun} has", "{noun}s have")
+  if pool.phase is :open {
+    "Up to {wording.day(last_day)}, {days} no count. A late count could change this, so you may not need to move."
+  } else {
+    "{days} no count. A late count could change this result."
   }
-
-  if pool.me is some(me) and me.outlook is :passed {
-    days = (try uncounted_by(pool, me.stretch.last)).with_noun("day has", "days have")
-    return "Up to {wording.day(me.stretch.last)}, {days} no count. A late count could change this, so you may not need to move."
-  }
-
-  none
 }
 
-// How many days of the season have no count, up to and including this one, if any.
-fn uncounted_by(pool: PoolReport, last_day: Date) -> Int? {
-  missed = pool.terms.days_begun(last_day).size - pool.counts.count(it => it.day <= last_day)
-  if missed > 0 { missed } else { none }
+// The last day for which a late count could change a result, or the news that the reader has been
+// passed by.
+fn last_day_that_matters(pool: PoolReport) -> Date? {
+  if pool.target_day is some(day) { return day }
+  if pool.phase is :fell_short { return pool.terms.last_day }
+  if pool.me is some(me) and me.outlook is :passed { me.stretch.last } else { none }
 }
 
 fn news_of(pool: PoolReport) -> News {

@@ -14,13 +14,9 @@ import ./layout { Field }
 import ./saving
 import ./wording
 
-fn uncounted_days(pool: PoolReport) -> List<Date> {
-  pool.terms.days_begun(pool.today).filter(day => pool.counts.all(it => it.day != day))
-}
-
 // This is the day after the latest count, or else the latest day that was missed.
 pub fn next_to_count(pool: PoolReport) -> Date? {
-  days = uncounted_days(pool)
+  days = run.uncounted_days(pool.counts, pool.terms, pool.today)
   days.first_where(day => pool.counts.all(it => it.day < day)) else days.last()
 }
 
@@ -54,7 +50,8 @@ pub view EnterCount(pool: PoolReport, day: Date, on.close) {
       <h2>"New count"</h2>
       <Field label="Day" type="date" value={edit @draft.day} required/>
       <Field label="Fish that day" inputmode="numeric" value={edit @draft.fish} required autofocus/>
-      if @draft.value() is some(count) and uncounted_days(pool).has(count.day) {
+      if @draft.value() is some(count)
+          and run.uncounted_days(pool.counts, pool.terms, pool.today).has(count.day) {
         <Consequence pool={pool} count={count}/>
       }
       <Buttons on.close={on.close()}/>
