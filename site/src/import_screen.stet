@@ -37,9 +37,15 @@ fn save_sheet(asked: Checked, shown: Preview) {
   await saving.carry_out(
     () => await Server.imports.save(asked.text, asked.should_replace, seen),
     stands: _ => await Server.imports.review(asked.text, asked.should_replace) is :ready(now)
-      and counts_to_save(now) == 0
-      and same_days(now) == same_days(shown) + counts_to_save(shown),
+      and is_still_saved(shown, now),
   )
+}
+
+// Each count that a sheet saved is "the same" in its next preview. Having nothing left to save
+// isn't enough, since a day that has been corrected since then differs, and may just be left as it
+// is.
+fn is_still_saved(shown: Preview, now: Preview) -> Bool {
+  counts_to_save(now) == 0 and same_days(now) == same_days(shown) + counts_to_save(shown)
 }
 
 fn same_days(shown: Preview) -> Int { shown.pools.sum(pool => pool.same_days) }

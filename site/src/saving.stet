@@ -7,7 +7,18 @@ import notices
 import ../../src/saves
 
 // The calls that the server has neither accepted nor refused, as far as this page has heard.
+//
+// One that's given up on stays in this count until the page is reloaded. Stet may take a call that
+// comes hours later for another try at it, and no later answer says that it has stopped doing so.
+// That only costs each later save a few queries.
 var unanswered = 0
+
+// What the server's answer to a call turns out to mean.
+type Meaning =
+  | stands      // Things are as the call asked.
+  | old_answer  // It was an earlier try's, whose change is gone, and this call saved nothing.
+  | overtaken   // This call was saved, and its change has gone already.
+  | unknown     // The server couldn't be asked.
 
 const changed_since = "That has been changed since it was saved. Check it, and try again."
 
@@ -21,21 +32,30 @@ pub fn carry_out<T>(
 
   saves_before = await Server.saves.count()
   answer = await answer_to(send)
-  is_old_answer = {
-    if await stands(answer) { return answer }
-    await Server.saves.count() == saves_before
-  } catch _ {
-    dismiss_saved_notices()
-    fail calls.refusal(:uncertain)
+  meaning = await meaning_of(answer, stands, saves_before) catch _ { Meaning.unknown }
+  if meaning is not :stands { dismiss_saved_notices() }
+  match meaning {
+    :stands => answer
+
+    // Now that the earlier try has been answered, Stet sends this as a new call.
+    :old_answer => await answer_to(send)
+
+    // Sending it again would save one press twice.
+    :overtaken => fail calls.invalid(changed_since)
+    :unknown => fail calls.refusal(:uncertain)
   }
-
-  dismiss_saved_notices()
-
-  // If this press was itself saved and then reversed, sending it again would save it twice.
-  if not is_old_answer { fail calls.invalid(changed_since) }
-  await answer_to(send)
 }
 
+fn meaning_of<T>(
+  answer: T,
+  stands: fn(T) -> Bool fails calls.CallError,
+  saves_before: Int,
+) -> Meaning {
+  if await stands(answer) { return :stands }
+  if await Server.saves.count() == saves_before { :old_answer } else { :overtaken }
+}
+
+// Sends the call, and counts it as unanswered until it's accepted or refused.
 fn answer_to<T>(send: fn() -> T fails calls.CallError) -> T {
   @unanswered += 1
   answer = await send() catch e {
@@ -47,7 +67,7 @@ fn answer_to<T>(send: fn() -> T fails calls.CallError) -> T {
   answer
 }
 
-// Stet says of another try that "it's been saved only once".
+// Stet says of another try that "it's been saved only once", which misleads if its change is gone.
 fn dismiss_saved_notices() {
   for notice in notices.all.filter(it => it.kind is :saved) { notice.choose(:dismiss) }
 }

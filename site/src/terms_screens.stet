@@ -86,6 +86,8 @@ view EditPoolScreen(id: Text) at "/pools/{id}/edit" in Shell {
 
 fn update_pool(id: Text, change: Edit<Terms>) {
   typed = form_state.typed(change)
+
+  // The server trims the species, so the terms as they were typed might never match the saved ones.
   terms = Terms { ..typed, species: unicode.trim(typed.species) }
   await saving.carry_out(
     () => await Server.pools.update(id, change),
