@@ -1,24 +1,28 @@
 // The rules about saved data. They run after every change, whichever mutation made it, and if one
-// is broken, nothing is saved. `stet prove` also shows that no mutation breaks those that have a
-// `proved require`, and state.tests breaks each of them on purpose.
+// is broken, nothing is saved. `stet prove` also shows that no mutation breaks one, which is
+// what each `proved require` asks for, and state.tests breaks each of them on purpose.
 //
 // The rules spell out what the mutations get from helpers such as `Terms.covers`. If they shared
 // those, a slip in one would change both sides, and the proof would still pass.
 part of state
 
+// The store takes its settings and its one hook from the same block as the rules.
 pub State is saved_state.Stored {
   keeps_members = true
   keeps_jobs = true
   staff_role = Role.technician.rank()  // The lowest rank for an export that takes `Staff`.
 
+  // This isn't a rule. The store runs it in every change, just before the rules.
   fn add_to_change(_before: State, edit after: State, edit tx: saved_state.Tx) {
-    after.save_counts.put(tx.user_id, (after.save_counts.get(tx.user_id) else 0) + 1)
+    saves.count_one_more(edit after, tx.user_id)
   }
 
   fn rules(before: State, after: State, edit tx: saved_state.Tx) {
     // A new table won't compile until it's listed here. Give it rules of its own.
     State { names, pools, counts, picks, revisions, inviters, save_counts } = after
     is_technician = tx.role >= Role.technician.rank()
+
+    // ### Names and invitations
 
     kept_names = tx.keeps_rule(
       "only a technician can set someone else's name",
@@ -43,6 +47,8 @@ pub State is saved_state.Stored {
       }),
     )
     proved require kept_inviters
+
+    // ### Pools
 
     kept_managers = tx.keeps_rule(
       "only a technician opens or edits a pool",
@@ -86,6 +92,8 @@ pub State is saved_state.Stored {
     )
     proved require kept_call_offs
 
+    // ### Revisions
+
     kept_records = tx.keeps_rule(
       "every change to a pool is recorded, with who made it and when",
       pool_changes_are_recorded(before, after, tx.user_id, tx.now),
@@ -113,6 +121,8 @@ pub State is saved_state.Stored {
     )
     proved require kept_apart
 
+    // ### Counts
+
     kept_counters = tx.keeps_rule(
       "only a technician enters a count, in their own name",
       counts.all_changes(before.counts, (_, _, count) => {
@@ -132,6 +142,8 @@ pub State is saved_state.Stored {
       old_figures_are_kept(before, after),
     )
     proved require kept_figures
+
+    // ### Picks
 
     kept_picks = tx.keeps_rule(
       "picks are added one at a time, and never changed",
@@ -172,7 +184,7 @@ pub State is saved_state.Stored {
     )
     proved require kept_deadline
 
-    // Picks are the only rows that a player can add, and every view of a pool replays them.
+    // Picks are the only rows that a player can pile up, and every view of a pool replays them.
     kept_sizes = tx.keeps_rule(
       "nobody makes more than a claim and 366 moves in a pool",
       picks_are_bounded(before, after),
@@ -184,6 +196,8 @@ pub State is saved_state.Stored {
       picks_precede_the_target(before, after),
     )
     proved require kept_closing
+
+    // ### Counts of saves
 
     // A page that saw no rise would send its call again.
     kept_save_counts = tx.keeps_rule(
@@ -277,6 +291,8 @@ fn call_offs_are_final(before: State, after: State) -> Bool {
 }
 
 fn State.is_still_on(self, pool_id: Str) -> Bool { @pools.get(pool_id)?.is_called_off == false }
+
+// ## Revisions
 
 fn pool_changes_are_recorded(before: State, after: State, editor_id: Str, at: Moment) -> Bool {
   after.pools.all_changes(before.pools, (id, old_pool, new_pool) => {

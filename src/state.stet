@@ -13,6 +13,7 @@ import ../share/run { DailyCount, Fish }
 import ../share/terms { Terms }
 import ./board { Board, Pick }
 import ./roles { Role }
+import ./saves
 
 // A form shows the message that follows each `where`. A name that's only invisible characters fits
 // this type, since one may have been saved, but nobody is given one now.
@@ -78,7 +79,7 @@ pub type State {
   // and a row may be for one that has since been accepted.
   pub inviters: store.Table<Text, Text> = store.Table(),
 
-  // How many changes each user has saved, by their id.
+  // How many changes each user has saved, by their id. saves.stet says why.
   pub save_counts: store.Table<Text, Int> = store.Table(),
 }
 
