@@ -44,7 +44,7 @@ fn Line.cell(self, column: Column) -> Str {
 
 // `pools` is every pool, including those that are called off.
 pub fn read_sheet(text: Str, pools: [Pool], now: Moment) -> Sheet {
-  (lines, stopped_by) = split(sheet_text.plain(text))
+  Reading { lines, stopped_by } = split(sheet_text.plain(text))
   var sheet = Sheet {}
   if lines.first() is some(header) {
     columns = sheet.read_header(header, takers_by_species(pools, now))
@@ -81,25 +81,40 @@ fn takers_by_species(pools: [Pool], now: Moment) -> Map<Text, List<Taker>> {
 
 // ## Lines and cells
 
-// Returns the lines that aren't blank, and any mistake that kept the rest from being read.
-fn split(text: Str) -> (List<Line>, Mistake?) {
+// The lines that aren't blank, and any mistake that kept the rest from being read.
+data Reading { lines: List<Line>, stopped_by: Mistake? = none }
+
+// Cells are separated by tabs if the header has one, and otherwise by commas. The header may follow
+// lines of blank cells, or wrap inside quotes, so it takes a reading to find it. The one by tabs
+// comes first, and is kept if it was right.
+fn split(text: Str) -> Reading {
   by_tabs = split_at(text, '\t')
-  has_tab = if by_tabs.0.first() is some(header) {
-    header.cells.size > 1 or header.cells[0].has('\t')
-  } else {
-    unicode.trim(text).cut('\n').0.has('\t')
+  if header_has_tab(text, by_tabs) { by_tabs } else { split_at(text, ',') }
+}
+
+fn header_has_tab(text: Str, by_tabs: Reading) -> Bool {
+  // A tab either parts two of the header's cells, or is inside the quotes of its only one.
+  if by_tabs.lines.first() is some(header) {
+    return header.cells.size > 1 or header.cells[0].has('\t')
   }
 
-  if has_tab { by_tabs } else { split_at(text, ',') }
+  // No header could be read, as when its quote is never closed, so the first line decides.
+  (first_line, _) = unicode.trim(text).cut('\n')
+  first_line.has('\t')
 }
 
 // A pasted note may have a quote that isn't doubled, as in `5" of rain`.
 const leniency = csv.Leniency { quotes: :allow_stray, trim_around_quotes: true }
 
+// This is how CSV writes a cell that's just one quote: doubled, and between two more.
+const quoted_ditto = `""""`
+
 // Rewrites the text as strict CSV. A quote that's alone in its cell is a ditto mark, and opens no
 // quoted cell. Inside one, the same text is its closing quote.
 fn strict_csv(text: Str, separator: csv.Separator) -> Text {
-  var repairer = csv.Repairer(separator, leniency, text.size + 4), strict = List<u8>()
+  // The repairer passes over a cell that's longer than its limit, so this is more than any can be.
+  longest_cell = text.size + quoted_ditto.size
+  var repairer = csv.Repairer(separator, leniency, longest_cell), strict = List<u8>()
   for number, line in text.split('\n') {
     for at, piece in line.split(separator) {
       if at > 0 {
@@ -109,7 +124,7 @@ fn strict_csv(text: Str, separator: csv.Separator) -> Text {
       }
 
       is_ditto = unicode.trim(piece) == `"` and not repairer.is_in_quotes()
-      repairer.add(if is_ditto { `""""` } else { piece }, edit strict)
+      repairer.add(if is_ditto { quoted_ditto } else { piece }, edit strict)
     }
   }
 
@@ -117,20 +132,21 @@ fn strict_csv(text: Str, separator: csv.Separator) -> Text {
   strict.utf8() else panic("a repair only adds or drops ASCII")
 }
 
-fn split_at(text: Str, separator: csv.Separator) -> (List<Line>, Mistake?) {
+fn split_at(text: Str, separator: csv.Separator) -> Reading {
   strict = strict_csv(text, separator)
   var reader = csv.reader(strict, separator), lines = List<Line>()
   loop {
     has_row = reader.next() catch e {
-      return (lines, Mistake { line: e.line, reason: "A quoted cell isn't closed properly." })
+      reason = "A quoted cell isn't closed properly."
+      return Reading { lines, stopped_by: Mistake { line: e.line, reason } }
     }
 
-    if not has_row { return (lines, none) }
+    if not has_row { return Reading { lines } }
     cells = reader.row.map(cell => Text(unicode.trim(cell)))
     if cells.all(cell => cell.is_empty()) { continue }
     if lines.size == most_lines {
       reason = "A sheet can have up to {most_lines.with_commas()} lines."
-      return (lines, Mistake { line: reader.line, reason })
+      return Reading { lines, stopped_by: Mistake { line: reader.line, reason } }
     }
 
     lines.push(Line { number: reader.line, cells })
