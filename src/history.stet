@@ -53,6 +53,7 @@ fn pick_events(db: State, contest: Contest) -> List<Event> {
       is_set_aside,
     })
 
+    // The move stands if its undo was set aside and it wasn't.
     if pick.is_undo and previous is some(moved) {
       events[moved].is_undone = events[moved].is_set_aside == is_set_aside
     }

@@ -66,6 +66,8 @@ export mutation save(
 
   sheet = sheet_in(text, db, staff, tx.now)
   if sheet.mistake_count > 0 {
+    // It had none when it was previewed. This is `check_unchanged`'s code, at which the page asks
+    // for a new preview.
     fail calls.invalid(out_of_date).with_code("changed_elsewhere")
   }
 

@@ -9,7 +9,7 @@ import ./helpers/samples { march }
 import ./helpers/scenes { rivals }
 import ./helpers/users { accepts, invite_as, joined }  // `joined` is for stet eval
 
-// Starts the server and runs a scene. Put any settings that the server needs here, as in "LIMIT=5".
+// Starts the server, with an admin and a mail relay, and runs a scene.
 pub fn play(scene: fn()) {
   settings: [Str] = [
     "ADMIN_EMAIL=admin@example.com",

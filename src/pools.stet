@@ -9,7 +9,7 @@ import ../share/terms { Species, Terms }
 import ./access
 import ./state { Pool, Revision, State }
 
-const longest_season = 366
+const longest_season = 366  // in days
 
 export query zones(_: Staff) -> List<Text> { tzdata.names() }
 

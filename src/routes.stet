@@ -16,7 +16,7 @@ import ./standings
 import ./state { database }
 import ./undos
 
-// To keep one user from filling the server, add `calls_per_tenant` (`stet doc OVERLOAD`).
+// This doesn't limit how often one user calls. `calls_per_tenant` would (`stet doc OVERLOAD`).
 pub fn config() -> http.Config {
   http.Config {
     // The log shows each mutation's id, so it mustn't be a secret.

@@ -199,7 +199,8 @@ fn Sheet.read_line(edit self, line: Line, columns: [Column], edit dated_lines: M
 fn date_problem(cell: Str, day: Date?, dated_lines: Map<Date, Int>) -> Text? {
   if cell.is_empty() { return "The date is missing." }
   date = day else return "This isn't a date that's written like 2027-03-05."
-  "{date} is also on line {try dated_lines.get(date)}."
+  earlier_line = try dated_lines.get(date)
+  "{date} is also on line {earlier_line}."
 }
 
 // Returns what's wrong with the figure, if anything. `day` is none if the line has no good date.

@@ -45,9 +45,14 @@ export query of(user: User, db: State, now: Now, season: Int?, species: Text?) -
   prove identical(chosen, pools)
   Standings {
     rows: ranked(add_up(db, all_finishes(chosen), user.id)),
-    seasons: Map.of(decided, pool => (pool.terms.season(), true)).keys().reversed(),
+    seasons: seasons_in(decided),
     species: species_in(decided),
   }
+}
+
+// The latest comes first. A Map keeps each key once, in the order of the pools, which is by date.
+fn seasons_in(pools: [Contest]) -> List<Int> {
+  Map.of(pools, pool => (pool.terms.season(), true)).keys().reversed()
 }
 
 // Each species is spelled as it was in its first pool.
@@ -144,6 +149,7 @@ fn ranked(rows: [Standing]) -> List<Standing> {
     any row in result { is_same_score(row, was) }
   }
 
+  // A sort keeps ties in their order, so the first only settles those of the second.
   in_order = rows.sorted_by(row => row.average_miss).sorted_by(row => -row.points)
   proof permutation_distinct(rows, in_order, row => row.id)
   in_order.map(row => Standing { ..row, rank: 1 + rows.count(other => other.points > row.points) })

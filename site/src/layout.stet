@@ -68,7 +68,7 @@ view NavLink(section: Str, children: view(), ...a) {
   </a>
 }
 
-// Goes around a visitor's forms, and an error.
+// Goes around the forms for a forgotten or a new password.
 pub view Plain(children: view()) in Layout { <main class="flow narrow">children()</main> }
 
 // An input and its label. If what's typed is refused, Stet puts the reason after the label, inside

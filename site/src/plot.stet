@@ -9,8 +9,8 @@ import ../../share/terms { Terms }
 // `step` is the number of fish between gridlines, and `top` is the number at the chart's top.
 pub data Plot { first_day: Date, last_day: Date, day_count: Int, step: Int, top: Int }
 
-// A run can go on far past its target. The chart stops at half as much again, so that the part
-// which decides the pool keeps most of the height.
+// A run can go on far past its target. The scale follows it to half as much again, and leaves a
+// quarter more above that, so the part which decides the pool keeps over half of the height.
 pub fn Plot.new(terms: Terms, total: Int) -> Plot {
   highest = total.clamp(terms.target, terms.target * 3 / 2)
   Plot {

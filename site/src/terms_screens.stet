@@ -58,6 +58,9 @@ view EditPoolScreen(id: Text) at "/pools/{id}/edit" in Shell {
   live is_admin = await Server.account.is_admin()
   var draft = Draft.of(@pool.terms)
 
+  // A claim that's set aside fixes the stakes too, though its player isn't listed.
+  live has_claims = not @pool.players.is_empty() or @pool.picks_set_aside > 0
+
   <title>"Edit {@pool.terms.title()}"</title>
   <h1>"Edit {@pool.terms.title()}"</h1>
   <form
@@ -69,11 +72,7 @@ view EditPoolScreen(id: Text) at "/pools/{id}/edit" in Shell {
       router.push("/pools/{id}")
     }
   >
-    <TermsFields
-      terms={edit @draft}
-      zones={@zones}
-      has_fixed_stakes={not @pool.players.is_empty() or @pool.picks_set_aside > 0}
-    />
+    <TermsFields terms={edit @draft} zones={@zones} has_fixed_stakes={@has_claims}/>
     <footer>
       <button type="button" on.click={router.push("/pools/{id}")}>"Cancel"</button>
       <button class="primary">"Save"</button>
@@ -171,6 +170,7 @@ view TermsFields(
 }
 
 view ZoneField(edit zone: Draft<Text>, zones: List<Text>) {
+  // A zone's name has underscores for spaces, as in America/Los_Angeles.
   live matches = zones.filter(name => text_search.contains(name, @zone.text().replace(" ", "_")))
 
   <div>
