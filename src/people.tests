@@ -167,7 +167,7 @@ type Event =
   | set_role(Sender, Role)
   | restart
 
-// The accounts, as they're kept by hand from the rules in NOTES.md.
+// The accounts, as they're kept by hand from the rules in README.md and NOTES.md.
 data Office {
   admin: TestClient,
   roles: List<Role> = [:admin, :admin],      // by Sender
