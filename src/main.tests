@@ -1,10 +1,10 @@
 // Scenes run the real main on a simulated network, disk and clock. reports.tests has examples.
 import server/scenarios
+import ./counts
 import ./history
 import ./people
 import ./reports
 import ./standings
-import ./counts
 import ./helpers/samples { march }
 import ./helpers/scenes { rivals }
 import ./helpers/users { accepts, invite_as, joined }  // `joined` is for stet eval
